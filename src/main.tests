@@ -2,18 +2,31 @@
 import server/access_test { Customer }
 import server/request_search
 import server/scenarios
-import ./scenes { log_in, sign_up }
+import ./scenes { log_in, new_team }
 
 pub fn with_server(scene: fn()) { scenarios.run(main, scene) }
 
 fn set_up_customer(name: Str) -> Customer {
-  (owner, spare) = (sign_up(name), log_in(name))
-  Customer { people: [owner], leavers: [(spare, spare.new_request("POST", "/logout", ""))] }
+  team = new_team(name)
+  (session, developer) = (log_in(name), team.add("{name}-dev", "developer"))
+  leaver = team.add("{name}-old", "maintainer")
+  Customer {
+    people: [team.maintainer, developer],
+    refused: [(developer, "PUT DELETE /projects/:project/members/*")],
+    leavers: [
+      (session, session.new_request("POST", "/logout", "")),
+      (leaver, team.maintainer.new_request("DELETE", "{team.path}/members/{name}-old", "")),
+    ],
+  }
 }
 
 test "each route keeps customers apart" with scenarios {
   set_time_limit(5m)
-  access_test.run(with_server, set_up_customer)
+
+  // Accounts belong to no project, so a maintainer may add anyone to theirs.
+  access_test.run(with_server, set_up_customer, [
+    :shared_input("PUT /projects/:project/members/:name", "name"),
+  ])
 }
 
 test "no sequence of requests breaks a rule" (seed: request_search.Seed) with scenarios {

@@ -3,15 +3,23 @@ import error
 import json { Json }
 import server/http { Created, Reply, Request, Response, SignedIn }
 import server/verbs { Verbs }
+import ./access
 import ./names { ProjectName }
-import ./state { Project, database }
+import ./paging { Listing, Wanted, listing }
+import ./state { Project, Role, database }
 
 const max_projects_per_creator = 100
 
-pub fn add_routes(edit router: http.Router<Text>) { router.write("POST /projects", create) }
+pub fn add_routes(edit router: http.Router<Text>) {
+  router.write("POST /projects", create)
+  router.read("GET /projects", list)
+  router.read("GET /projects/:project/members", list_members)
+  router.write("PUT /projects/:project/members/:name", set_role)
+  router.write("DELETE /projects/:project/members/:name", remove_member)
+}
 
 data NewProject is Json { name: ProjectName }
-data ProjectView is Json { id: Text, name: Text }
+data ProjectView is Json { id: Text, name: Text, role: Role }
 
 fn create(caller: SignedIn<Text>, request: Request, new: NewProject) -> Response {
   database.write(request, caller, (state, tx) => {
@@ -21,6 +29,69 @@ fn create(caller: SignedIn<Text>, request: Request, new: NewProject) -> Response
 
     id = tx.new_id()
     state.projects.insert(id, Project { name: new.name, creator: tx.user_id })
-    Created(ProjectView { id, name: new.name }).respond()
+    state.roles.insert((id, tx.user_id), :maintainer)
+    Created(ProjectView { id, name: new.name, role: :maintainer }).respond()
+  })
+}
+
+fn list(caller: SignedIn<Text>, request: Request, wanted: Wanted) -> Listing<ProjectView> {
+  database.read(request, state => {
+    rows = state.roles.all_with_key(it => it.member, caller.id)
+    listing(rows.page(wanted.from, wanted.limit, ((id, _), role) => {
+      project = state.projects.get(id) else panic("a project is never removed")
+      ProjectView { id, name: project.name, role }
+    }))
+  })
+}
+
+data MemberView is Json { name: Text, role: Role }
+
+fn list_members(
+  caller: SignedIn<Text>,
+  request: Request,
+  project: Str,
+  wanted: Wanted,
+) -> Listing<MemberView> {
+  // The state is read first, so that each of its members already has an account.
+  page = database.read(request, state => {
+    viewer = access.admit(state, caller, project, :see)
+    rows = state.roles.all().under(viewer.project)
+    rows.page(wanted.from, wanted.limit, ((_, id), role) => (copy id, role))
+  })
+
+  accounts = database.members()
+  items = page.items.map(((id, role)) => {
+    account = accounts.get(id) else panic("an account is never removed")
+    MemberView { name: account.name, role }
+  })
+
+  Listing { items, next: page.next }
+}
+
+data NewRole is Json { role: Role }
+
+fn set_role(
+  caller: SignedIn<Text>,
+  request: Request,
+  project: Str,
+  name: Str,
+  new: NewRole,
+) -> Response {
+  database.write(request, caller, (state, tx) => {
+    viewer = access.admit(state, caller, project, :manage)
+    member = error.found(tx.members.by_name(name))
+    state.roles.put((viewer.project, member.id), new.role)
+    http.empty(204)
+  })
+}
+
+fn remove_member(caller: SignedIn<Text>, request: Request, project: Str, name: Str) -> Response {
+  database.write(request, caller, (state, tx) => {
+    viewer = access.admit(state, caller, project, :manage)
+    member = error.found(tx.members.by_name(name))
+    if not state.roles.has((viewer.project, member.id)) { fail error.not_found() }
+    state.roles.remove((viewer.project, member.id))
+    tx.withhold_stored_responses(member.id)
+    http.empty(204)
   })
 }

@@ -1,6 +1,7 @@
+import tasks
 import server/scenarios { anonymous }
 import ./main { with_server }
-import ./scenes { sign_up }
+import ./scenes { new_team, sign_up }
 
 with scenarios
 
@@ -15,5 +16,32 @@ test "a member can create up to 100 projects" {
     }
 
     expect ann.post("/projects", `{"name":"shop"}`).status() == 409
+  })
+}
+
+test "a maintainer adds and removes people, and a developer can't" {
+  with_server(() => {
+    team = new_team("ann")
+    bo = team.add("bo", "developer")
+    expect bo.get("/projects").text_at("items.0.role") == "developer"
+    expect bo.get("{team.path}/members").int_at("items.size") == 2
+    expect bo.put("{team.path}/members/bo", `{"role":"maintainer"}`).status() == 403
+    expect bo.delete("{team.path}/members/ann").status() == 403
+
+    expect team.maintainer.delete("{team.path}/members/bo").status() == 204
+    expect bo.get("{team.path}/members").status() == 404
+    expect bo.get("/projects").int_at("items.size") == 0
+  })
+}
+
+test "a project keeps a maintainer, even if two step down at once" {
+  with_server(() => {
+    team = new_team("ann")
+    people = [copy team.maintainer, team.add("bo", "maintainer")]
+    statuses = simulate(only: [], () => tasks.map(people, person => {
+      person.put("{team.path}/members/{person.name}", `{"role":"developer"}`).status()
+    }))
+
+    expect statuses.sorted() == [204, 409]
   })
 }
