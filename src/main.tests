@@ -11,8 +11,13 @@ fn set_up_customer(name: Str) -> Customer {
   (session, developer) = (log_in(name), team.add("{name}-dev", "developer"))
   leaver = team.add("{name}-old", "maintainer")
   Customer {
-    people: [team.maintainer, developer],
-    refused: [(developer, "PUT DELETE /projects/:project/members/*")],
+    people: [team.maintainer, developer, team.key],
+    refused: [
+      (developer, "PUT DELETE /projects/:project/members/*"),
+      (developer, "/projects/:project/keys/*"),
+      (team.key, "/projects/:project/members/*"),
+      (team.key, "/projects/:project/keys/*"),
+    ],
     leavers: [
       (session, session.new_request("POST", "/logout", "")),
       (leaver, team.maintainer.new_request("DELETE", "{team.path}/members/{name}-old", "")),

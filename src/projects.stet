@@ -4,7 +4,8 @@ import json { Json }
 import server/http { Created, Reply, Request, Response, SignedIn }
 import server/verbs { Verbs }
 import ./access
-import ./names { ProjectName }
+import ./keys
+import ./names { Label }
 import ./paging { Listing, Wanted, listing }
 import ./state { Project, Role, database }
 
@@ -13,12 +14,13 @@ const max_projects_per_creator = 100
 pub fn add_routes(edit router: http.Router<Text>) {
   router.write("POST /projects", create)
   router.read("GET /projects", list)
+  router.with(access.people_and_keys, group => group.read("GET /projects/:project", show))
   router.read("GET /projects/:project/members", list_members)
   router.write("PUT /projects/:project/members/:name", set_role)
   router.write("DELETE /projects/:project/members/:name", remove_member)
 }
 
-data NewProject is Json { name: ProjectName }
+data NewProject is Json { name: Label }
 data ProjectView is Json { id: Text, name: Text, role: Role }
 
 fn create(caller: SignedIn<Text>, request: Request, new: NewProject) -> Response {
@@ -44,6 +46,14 @@ fn list(caller: SignedIn<Text>, request: Request, wanted: Wanted) -> Listing<Pro
   })
 }
 
+data ProjectName is Json { id: Text, name: Text }
+
+fn show(caller: SignedIn<Text>, project: Str) -> ProjectName {
+  viewer = access.admit_reader(caller, project)
+  row = database.state().projects.get(viewer.project) else panic("a project is never removed")
+  ProjectName { id: viewer.project, name: row.name }
+}
+
 data MemberView is Json { name: Text, role: Role }
 
 fn list_members(
@@ -52,9 +62,10 @@ fn list_members(
   project: Str,
   wanted: Wanted,
 ) -> Listing<MemberView> {
+  viewer = access.admit_reader(caller, project)
+
   // The state is read first, so that each of its members already has an account.
   page = database.read(request, state => {
-    viewer = access.admit(state, caller, project, :see)
     rows = state.roles.all().under(viewer.project)
     rows.page(wanted.from, wanted.limit, ((_, id), role) => (copy id, role))
   })
@@ -78,19 +89,21 @@ fn set_role(
   new: NewRole,
 ) -> Response {
   database.write(request, caller, (state, tx) => {
-    viewer = access.admit(state, caller, project, :manage)
+    viewer = access.admit(state, tx.members, caller, project, :manage)
     member = error.found(tx.members.by_name(name))
     state.roles.put((viewer.project, member.id), new.role)
+    if new.role is not :maintainer { keys.revoke_made_by(edit tx, viewer, member.id) }
     http.empty(204)
   })
 }
 
 fn remove_member(caller: SignedIn<Text>, request: Request, project: Str, name: Str) -> Response {
   database.write(request, caller, (state, tx) => {
-    viewer = access.admit(state, caller, project, :manage)
+    viewer = access.admit(state, tx.members, caller, project, :manage)
     member = error.found(tx.members.by_name(name))
     if not state.roles.has((viewer.project, member.id)) { fail error.not_found() }
     state.roles.remove((viewer.project, member.id))
+    keys.revoke_made_by(edit tx, viewer, member.id)
     tx.withhold_stored_responses(member.id)
     http.empty(204)
   })

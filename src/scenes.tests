@@ -11,13 +11,20 @@ pub fn log_in(name: Str) -> TestClient {
     .with_login(anonymous().post("/login", "name={name}&password={name}+password", :form))
 }
 
-// A project, and a client for its first maintainer.
-pub data Team { path: Text, maintainer: TestClient }
+// A project, and clients for its first maintainer and for a key that they made.
+pub data Team { path: Text, maintainer: TestClient, key: TestClient }
 
 pub fn new_team(name: Str) -> Team {
   maintainer = sign_up(name)
   id = maintainer.post("/projects", json.object().put("name", "{name} shop").finish()).text_at("id")
-  Team { path: "/projects/{id}", maintainer }
+  path = "/projects/{id}"
+  Team { path, maintainer, key: new_key(maintainer, path) }
+}
+
+pub fn new_key(maker: TestClient, project_path: Str) -> TestClient {
+  name = "{maker.name}-key"
+  made = maker.post("{project_path}/keys", json.object().put("label", name).finish())
+  as_user(name).with_header("authorization", "Bearer {made.text_at("key")}")
 }
 
 // Signs someone up, and gives them a role in the project.

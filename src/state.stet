@@ -1,9 +1,9 @@
 // The stored data, and the rules that every change to it has to follow.
 import server/saved_state { Tx }
 import server/store
-import ./names { ProjectName }
+import ./names { Label }
 
-pub data Project { name: ProjectName, creator: Text }
+pub data Project { name: Label, creator: Text }
 pub data ProjectIndexes { creator: store.Index<Text> }
 
 pub ProjectIndexes is store.Indexes<Text, Project> {
