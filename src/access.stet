@@ -8,19 +8,22 @@ import ./state { State, database }
 // The options of a route that a project's key may call, as well as a person.
 pub const people_and_keys = http.Options { caller_kinds: ["_", "team_key"] }
 
-pub type Action = see | manage
+pub type Action = see | submit | manage
 
 type Standing = maintainer | developer | key
 
 table may(standing: Standing, action: Action) -> Bool {
-  :maintainer | :see or :manage => true
-  :developer  | :see            => true
-  :key        | :see            => true
-  _           | _               => false
+  :maintainer | :see or :submit or :manage => true
+  :developer  | :see or :submit            => true
+  :key        | :see or :submit            => true
+  _           | _                          => false
 }
 
 // A caller who has been let into a project. Only this module can make one.
 pub check Viewer { pub readonly project: Text }
+
+// The key of one of the project's rows.
+pub fn Viewer.key(self, id: Str) -> (Text, Text) { (@project, id) }
 
 // Call this inside a change. Someone outside the project gets 404, as if it didn't exist.
 pub fn admit(

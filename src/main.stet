@@ -12,12 +12,14 @@ import server/saved_state
 import ./accounts
 import ./keys
 import ./projects
+import ./run_routes
 import ./state { database }
 
 fn add_routes(edit router: http.Router<Text>) {
   accounts.add_routes(edit router)
   projects.add_routes(edit router)
   keys.add_routes(edit router)
+  run_routes.add_routes(edit router)
   router.health("/healthz", () => true)
 }
 

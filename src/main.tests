@@ -10,6 +10,7 @@ fn set_up_customer(name: Str) -> Customer {
   team = new_team(name)
   (session, developer) = (log_in(name), team.add("{name}-dev", "developer"))
   leaver = team.add("{name}-old", "maintainer")
+  _ = team.submit(["{name} pays", "{name} ships"], build: "{name}-1")
   Customer {
     people: [team.maintainer, developer, team.key],
     refused: [

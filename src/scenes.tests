@@ -34,3 +34,20 @@ pub fn Team.add(self, name: Str, role: Str) -> TestClient {
   expect @maintainer.put("{@path}/members/{name}", body).status() == 204
   client
 }
+
+// The body of a submission whose tests have no setups.
+pub fn suite(names: [Str], runners: Int = 1, build: Str = "b1") -> Text {
+  tests = names.map(name => Map.of_pairs([("name", name)]))
+  json.object().put("build", build).put("runners", runners).put("tests", tests).finish()
+}
+
+// A run, and the key that its runners use.
+pub data Started { path: Text, key: TestClient }
+
+pub fn Team.submit(self, names: [Str], runners: Int = 1, build: Str = "b1") -> Started {
+  @submit_body(suite(names, runners, build))
+}
+
+pub fn Team.submit_body(self, body: Str) -> Started {
+  Started { path: "{@path}/runs/{@key.post("{@path}/runs", body).text_at("id")}", key: @key }
+}

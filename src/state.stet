@@ -2,6 +2,7 @@
 import server/saved_state { Tx }
 import server/store
 import ./names { Label }
+import ./runs { Entry, EntryIndexes, EntryKey, Run, RunKey }
 
 pub data Project { name: Label, creator: Text }
 pub data ProjectIndexes { creator: store.Index<Text> }
@@ -26,6 +27,9 @@ pub type State {
 
   // By project and member.
   pub roles: store.Table<(Text, Text), Role, store.InMemory, RoleIndexes> = store.Table(),
+
+  pub runs: store.Table<RunKey, Run> = store.Table(),
+  pub entries: store.Table<EntryKey, Entry, store.InMemory, EntryIndexes> = store.Table(),
 }
 
 pub State is store.Tables
@@ -43,7 +47,7 @@ pub State is saved_state.Stored {
   // saved.
   fn rules(before: State, after: State, edit tx: Tx) {
     // A new table won't compile until it's listed here.
-    State { projects, roles } = after
+    State { projects, roles, runs: _, entries: _ } = after
 
     is_fixed = projects.all_old_rows(before.projects, _ => false)
     tx.guard_rule("a project is never changed or removed", is_fixed)

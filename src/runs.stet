@@ -1,0 +1,72 @@
+// A run is one submitted suite. This has its rows, and how it begins.
+import error
+import server/store
+import ./names { Build }
+import ./plan { RunnerCount, Test }
+import ./state { State }
+
+const max_runs_per_project = 100_000
+const max_open_tests_per_project = 500_000
+
+pub type RunKey = (Text, Text)         // the project and the run
+pub type EntryKey = (Text, Text, Int)  // those, and the test's place in the running order
+
+pub data Run { build: Build, runners: RunnerCount, test_count: Size, submitted_at: Moment }
+
+// Where a test is. It has one stage, so it can't be in two bundles.
+pub type Stage = planned(bundle: Size) | settled
+
+// A test in a run. Each has a row of its own, so that saving a result doesn't rewrite the suite.
+pub data Entry { test: Test, stage: Stage }
+
+pub data EntryIndexes { planned: store.Index<(Text, Text, Int)>, unsettled: store.Index<RunKey> }
+
+pub EntryIndexes is store.Indexes<EntryKey, Entry> {
+  fn add_keys(edit self, key: EntryKey, entry: Entry) {
+    (project, run, _) = key
+    if entry.stage is not :settled { @unsettled.add((project, run)) }
+    match entry.stage {
+      :planned(bundle) => @planned.add((project, run, bundle))
+      :settled => {}
+    }
+  }
+}
+
+pub fn entry_key(run: RunKey, number: Int) -> EntryKey { (run.0, run.1, number) }
+
+// A run that's ready to be saved. `bundles` has a number for each of `tests`.
+pub data Draft { build: Build, runners: RunnerCount, tests: List<Test>, bundles: List<Size> }
+  where tests.size == bundles.size
+
+pub fn Draft.new(build: Build, runners: RunnerCount, take tests: List<Test>) -> Draft {
+  bundles = plan.deal(tests, runners)
+  Draft { build, runners, tests, bundles }
+}
+
+pub fn begin(edit state: State, key: RunKey, draft: Draft, now: Moment) {
+  if state.runs.count_under(key.0) >= max_runs_per_project {
+    fail error.conflict("The project has too many runs.", code: "too_many_runs")
+  }
+
+  if state.entries.count_under(key.0) + draft.tests.size > max_open_tests_per_project {
+    fail error.conflict("The project's open runs have too many tests.", code: "too_many_tests")
+  }
+
+  state.runs.insert(key, Run {
+    build: draft.build,
+    runners: draft.runners,
+    test_count: draft.tests.size,
+    submitted_at: now,
+  })
+
+  for number, test in draft.tests {
+    entry = Entry { test, stage: :planned(draft.bundles[number]) }
+    state.entries.insert(entry_key(key, number), entry)
+  }
+}
+
+pub fn find(state: State, key: RunKey) -> Run { error.found(state.runs.get(key)) }
+
+pub fn unsettled_count(state: State, key: RunKey) -> Int {
+  state.entries.count_by(it => it.unsettled, key)
+}

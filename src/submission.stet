@@ -1,0 +1,45 @@
+// What a developer submits, and how it becomes a list of tests to plan.
+import error
+import json { Json }
+import ./names { Build, Label, TestName }
+import ./plan { Estimate, Millis, RunnerCount, Setup, Test }
+
+pub const max_tests = 20_000
+const first_guess: Estimate = 1_000
+
+pub data Listed { name: TestName, setup: Label? = none }
+pub type TestList = List<Listed> where 1 <= it.size <= max_tests, "must have 1 to 20,000 tests"
+
+pub data Submission {
+  build: Build,
+  runners: RunnerCount,
+  setups: Map<Label, Millis> = Map(),  // how long each takes
+  tests: TestList,
+}
+
+pub Submission is Json
+
+// Returns the tests in running order. It refuses a name that's listed twice, which a report
+// couldn't show exactly once.
+pub fn Submission.to_tests(self) -> List<Test> {
+  var names = Set<Text>(), tests = List<Test>()
+  for at, listed in @tests {
+    if names.has(listed.name) {
+      fail error.bad_request("tests[{at}] has the name of an earlier test.", code: "duplicate_test")
+    }
+
+    var setup: Setup? = none
+    if listed.setup is some(name) {
+      ms = @setups.get(name) else fail error.bad_request(
+        "tests[{at}] has a setup that isn't in setups.",
+        code: "unknown_setup",
+      )
+      setup = Setup { name, ms }
+    }
+
+    names.add(listed.name)
+    tests.push(Test { name: listed.name, ms: first_guess, setup })
+  }
+
+  plan.running_order(tests)
+}
