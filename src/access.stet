@@ -8,15 +8,15 @@ import ./state { State, database }
 // The options of a route that a project's key may call, as well as a person.
 pub const people_and_keys = http.Options { caller_kinds: ["_", "team_key"] }
 
-pub type Action = see | submit | manage
+pub type Action = see | submit | run_tests | manage
 
 type Standing = maintainer | developer | key
 
 table may(standing: Standing, action: Action) -> Bool {
-  :maintainer | :see or :submit or :manage => true
-  :developer  | :see or :submit            => true
-  :key        | :see or :submit            => true
-  _           | _                          => false
+  :maintainer | :see or :submit or :manage    => true
+  :developer  | :see or :submit               => true
+  :key        | :see or :submit or :run_tests => true
+  _           | _                             => false
 }
 
 // A caller who has been let into a project. Only this module can make one.

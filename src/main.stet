@@ -13,6 +13,7 @@ import ./accounts
 import ./keys
 import ./projects
 import ./run_routes
+import ./runner_routes
 import ./state { database }
 
 fn add_routes(edit router: http.Router<Text>) {
@@ -20,6 +21,7 @@ fn add_routes(edit router: http.Router<Text>) {
   projects.add_routes(edit router)
   keys.add_routes(edit router)
   run_routes.add_routes(edit router)
+  runner_routes.add_routes(edit router)
   router.health("/healthz", () => true)
 }
 

@@ -10,7 +10,13 @@ fn set_up_customer(name: Str) -> Customer {
   team = new_team(name)
   (session, developer) = (log_in(name), team.add("{name}-dev", "developer"))
   leaver = team.add("{name}-old", "maintainer")
-  _ = team.submit(["{name} pays", "{name} ships"], build: "{name}-1")
+  run = team.submit_body("""
+    \{"build":"{name}-1","runners":1,"setups":\{"db":500},
+     "tests":[\{"name":"{name} pays","setup":"db"},\{"name":"{name} ships"}]}
+    """)
+
+  _ = run.fetch("{name}-runner")
+  _ = run.send("{name}-runner", "{name} pays", "passed")
   Customer {
     people: [team.maintainer, developer, team.key],
     refused: [

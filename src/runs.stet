@@ -1,7 +1,9 @@
 // A run is one submitted suite. This has its rows, and how it begins.
 import error
 import server/store
-import ./names { Build }
+import ./attempts { Attempt }
+import ./dispatch { RunnerKey }
+import ./names { Build, RunnerName, TestName }
 import ./plan { RunnerCount, Test }
 import ./state { State }
 
@@ -14,12 +16,25 @@ pub type EntryKey = (Text, Text, Int)  // those, and the test's place in the run
 pub data Run { build: Build, runners: RunnerCount, test_count: Size, submitted_at: Moment }
 
 // Where a test is. It has one stage, so it can't be in two bundles.
-pub type Stage = planned(bundle: Size) | settled
+pub type Stage =
+  | planned(bundle: Size)  // in a bundle that nobody has fetched
+  | queued(RunnerName)     // in a runner's bundle, and not started
+  | running(RunnerName)
+  | settled
 
 // A test in a run. Each has a row of its own, so that saving a result doesn't rewrite the suite.
-pub data Entry { test: Test, stage: Stage }
+pub data Entry { test: Test, stage: Stage, attempts: List<Attempt> = [] }
 
-pub data EntryIndexes { planned: store.Index<(Text, Text, Int)>, unsettled: store.Index<RunKey> }
+// One attempt at one test.
+pub data Turn { test: TestName, attempt: Int }
+
+pub fn Entry.turn(self) -> Turn { Turn { test: @test.name, attempt: @attempts.size + 1 } }
+
+pub data EntryIndexes {
+  planned: store.Index<(Text, Text, Int)>,
+  queued: store.Index<RunnerKey>,
+  unsettled: store.Index<RunKey>,
+}
 
 pub EntryIndexes is store.Indexes<EntryKey, Entry> {
   fn add_keys(edit self, key: EntryKey, entry: Entry) {
@@ -27,7 +42,8 @@ pub EntryIndexes is store.Indexes<EntryKey, Entry> {
     if entry.stage is not :settled { @unsettled.add((project, run)) }
     match entry.stage {
       :planned(bundle) => @planned.add((project, run, bundle))
-      :settled => {}
+      :queued(runner) => @queued.add((project, run, runner))
+      :running(_) | :settled => {}
     }
   }
 }

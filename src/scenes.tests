@@ -1,6 +1,6 @@
 // Helpers for the tests that run the real server on a simulated network, disk and clock.
 import json
-import server/scenarios { TestClient, anonymous, as_user }
+import server/scenarios { Reply, TestClient, anonymous, as_user }
 
 pub fn sign_up(name: Str) -> TestClient {
   as_user(name).with_login(anonymous().post("/join", "name={name}&password={name}+password", :form))
@@ -50,4 +50,25 @@ pub fn Team.submit(self, names: [Str], runners: Int = 1, build: Str = "b1") -> S
 
 pub fn Team.submit_body(self, body: Str) -> Started {
   Started { path: "{@path}/runs/{@key.post("{@path}/runs", body).text_at("id")}", key: @key }
+}
+
+pub fn Started.fetch(self, runner: Str) -> Reply {
+  @key.post("{@path}/bundles", json.object().put("runner", runner).finish())
+}
+
+pub fn Started.send(
+  self,
+  runner: Str,
+  test: Str,
+  outcome: Str,
+  attempt: Int = 1,
+  ms: Int = 1_000,
+) -> Reply {
+  turn = json.object().put("runner", runner).put("test", test).put("attempt", attempt)
+  @key.post("{@path}/results", turn.put("outcome", outcome).put("ms", ms).finish())
+}
+
+// The names of the tests in one of a reply's lists.
+pub fn names_in(reply: Reply, list: Str) -> List<Text> {
+  List.filled_by(reply.int_at("{list}.size"), at => reply.text_at("{list}.{at}.test"))
 }

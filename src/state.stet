@@ -1,6 +1,7 @@
 // The stored data, and the rules that every change to it has to follow.
 import server/saved_state { Tx }
 import server/store
+import ./dispatch { Runner, RunnerKey }
 import ./names { Label }
 import ./runs { Entry, EntryIndexes, EntryKey, Run, RunKey }
 
@@ -30,6 +31,7 @@ pub type State {
 
   pub runs: store.Table<RunKey, Run> = store.Table(),
   pub entries: store.Table<EntryKey, Entry, store.InMemory, EntryIndexes> = store.Table(),
+  pub runners: store.Table<RunnerKey, Runner> = store.Table(),
 }
 
 pub State is store.Tables
@@ -47,7 +49,7 @@ pub State is saved_state.Stored {
   // saved.
   fn rules(before: State, after: State, edit tx: Tx) {
     // A new table won't compile until it's listed here.
-    State { projects, roles, runs: _, entries: _ } = after
+    State { projects, roles, runs: _, entries: _, runners: _ } = after
 
     is_fixed = projects.all_old_rows(before.projects, _ => false)
     tx.guard_rule("a project is never changed or removed", is_fixed)

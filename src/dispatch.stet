@@ -1,0 +1,106 @@
+// Hands a run's tests to its runners, and takes their results.
+//
+// A runner starts only the test that it was last told to, and gets the next in the reply to its
+// result. So the server always knows which of a bundle's tests haven't started.
+import error
+import ./attempts { Attempt }
+import ./names { RunnerName }
+import ./runs { Entry, RunKey, Stage, Turn, entry_key }
+import ./state { State }
+
+const max_runners_per_run = 2_000
+
+pub type RunnerKey = (Text, Text, Text)  // the project, the run and the runner's name
+
+pub data Runner {
+  running: Int? = none,  // the number of its test
+  last_reported: Turn? = none,
+}
+
+// A runner that's making a request.
+pub data Call { run: RunKey, runner: RunnerName, now: Moment }
+
+fn Call.runner_key(self) -> RunnerKey { (@run.0, @run.1, @runner) }
+
+// Gives the runner a bundle, and starts its first test. It's empty if there's nothing to do now.
+pub fn fetch(edit state: State, call: Call) -> List<Entry> {
+  check_in(edit state, call)
+  numbers = next_planned(state, call.run)
+  for number in numbers {
+    set_stage(edit state, call.run, number, :queued(call.runner))
+  }
+
+  start_next(edit state, call)
+  numbers.map(number => entry_at(state, call.run, number))
+}
+
+// Saves the result of the runner's test, and returns the one that it should run next. A result
+// that's sent twice in a row only counts once.
+pub fn record(edit state: State, call: Call, turn: Turn, attempt: Attempt) -> Entry? {
+  var runner = state.runners.get(call.runner_key()) else fail not_running()
+  if runner.last_reported != some(turn) {
+    number = runner.running else fail not_running()
+    if entry_at(state, call.run, number).turn() != turn { fail not_running() }
+    end_attempt(edit state, call.run, number, attempt)
+    runner.last_reported = turn
+    state.runners.put(call.runner_key(), runner)
+    start_next(edit state, call)
+  }
+
+  entry_at(state, call.run, try runner_at(state, call.runner_key()).running)
+}
+
+fn not_running() -> error.Error {
+  error.conflict("That isn't what this runner was told to run.", code: "not_running")
+}
+
+fn check_in(edit state: State, call: Call) {
+  if state.runners.get(call.runner_key()) is some(runner) {
+    if runner.running is not none {
+      fail error.conflict("This runner's bundle isn't finished.", code: "still_running")
+    }
+  } else if state.runners.count_under(call.run) >= max_runners_per_run {
+    fail error.conflict("The run has too many runners.", code: "too_many_runners")
+  }
+
+  state.runners.put(call.runner_key(), Runner {})
+}
+
+// The numbers of the tests in the first bundle that nobody has fetched.
+fn next_planned(state: State, run: RunKey) -> List<Int> {
+  first = state.entries.all_by(it => it.planned).under(run).limit(1).values()
+  [Entry { stage: :planned(bundle), .. }] = first else return []
+  state.entries.all_with_key(it => it.planned, (run.0, run.1, bundle)).keys().map(key => key.2)
+}
+
+fn start_next(edit state: State, call: Call) {
+  var runner = runner_at(state, call.runner_key())
+  queued = state.entries.all_with_key(it => it.queued, call.runner_key()).limit(1).keys()
+  runner.running = queued.first()?.2
+  if runner.running is some(number) {
+    set_stage(edit state, call.run, number, :running(call.runner))
+  }
+
+  state.runners.put(call.runner_key(), runner)
+}
+
+fn end_attempt(edit state: State, run: RunKey, number: Int, attempt: Attempt) {
+  var entry = entry_at(state, run, number)
+  entry.attempts.push(attempt)
+  entry.stage = :settled
+  state.entries.put(entry_key(run, number), entry)
+}
+
+fn set_stage(edit state: State, run: RunKey, number: Int, stage: Stage) {
+  var entry = entry_at(state, run, number)
+  entry.stage = stage
+  state.entries.put(entry_key(run, number), entry)
+}
+
+fn entry_at(state: State, run: RunKey, number: Int) -> Entry {
+  state.entries.get(entry_key(run, number)) else panic("an open run has all of its tests")
+}
+
+fn runner_at(state: State, key: RunnerKey) -> Runner {
+  state.runners.get(key) else panic("the runner has checked in")
+}

@@ -1,0 +1,96 @@
+// The routes that a runner calls, with a project's key.
+import json { Json }
+import server/http { Request, Response, SignedIn }
+import server/saved_state { Tx }
+import server/verbs { Verbs }
+import ./access
+import ./attempts { Attempt, Outcome }
+import ./dispatch { Call }
+import ./names { RunnerName, TestName }
+import ./plan { Millis }
+import ./run_routes
+import ./runs { Entry, Turn }
+import ./state { State, database }
+
+pub fn add_routes(edit router: http.Router<Text>) {
+  options = http.Options { ..run_routes.whole_suite, caller_kinds: ["team_key"] }
+  router.with(options, group => {
+    group.write("POST /projects/:project/runs/:run/bundles", fetch)
+    group.write("POST /projects/:project/runs/:run/results", record)
+  })
+}
+
+fn admit(
+  state: State,
+  tx: Tx,
+  caller: SignedIn<Text>,
+  project: Str,
+  run: Str,
+  runner: RunnerName,
+) -> Call {
+  key = access.admit(state, tx.members, caller, project, :run_tests).key(run)
+  _ = runs.find(state, key)
+  Call { run: key, runner, now: tx.now }
+}
+
+data TestView { test: Text, attempt: Int, setup: Text?, expected_ms: Int }
+TestView is Json { writes_null = true }
+
+fn TestView.of(entry: Entry) -> TestView {
+  Turn { test, attempt } = entry.turn()
+  TestView { test, attempt, setup: entry.test.setup?.name, expected_ms: entry.test.ms }
+}
+
+data Caller is Json { runner: RunnerName }
+
+type Instruction = run | wait | done
+data Bundle is Json { action: Instruction, tests: List<TestView> = [] }
+
+fn fetch(
+  caller: SignedIn<Text>,
+  request: Request,
+  project: Str,
+  run: Str,
+  who: Caller,
+) -> Response {
+  database.write(request, caller, (state, tx) => {
+    call = admit(state, tx, caller, project, run, who.runner)
+    tests = dispatch.fetch(edit state, call).map(TestView.of)
+    action: Instruction = if not tests.is_empty() {
+      :run
+    } else if runs.unsettled_count(state, call.run) > 0 {
+      :wait
+    } else {
+      :done
+    }
+
+    http.json_of(200, Bundle { action, tests })
+  })
+}
+
+data Result is Json {
+  runner: RunnerName,
+  test: TestName,
+  attempt: Int,
+  outcome: Outcome,
+  ms: Millis,
+}
+
+data Next { next: TestView? }
+Next is Json { writes_null = true }
+
+fn record(
+  caller: SignedIn<Text>,
+  request: Request,
+  project: Str,
+  run: Str,
+  sent: Result,
+) -> Response {
+  database.write(request, caller, (state, tx) => {
+    call = admit(state, tx, caller, project, run, sent.runner)
+    turn = Turn { test: sent.test, attempt: sent.attempt }
+    attempt = Attempt { runner: sent.runner, outcome: sent.outcome, ms: sent.ms }
+    next = dispatch.record(edit state, call, turn, attempt)
+    http.json_of(200, Next { next: next.map(TestView.of) })
+  })
+}

@@ -1,0 +1,40 @@
+import tasks
+import server/scenarios
+import ./main { with_server }
+import ./scenes { names_in, new_team }
+
+with scenarios
+
+test "a runner is led through its bundle, one test at a time" {
+  with_server(() => {
+    run = new_team("ann").submit(["a", "b"])
+    expect names_in(run.fetch("r1"), "tests") == ["a", "b"]
+    expect run.send("r1", "a", "passed").text_at("next.test") == "b"
+    expect run.fetch("r2").text_at("action") == "wait"
+    expect run.send("r1", "b", "skipped").json_at("next") == "null"
+    expect run.fetch("r1").text_at("action") == "done"
+  })
+}
+
+test "a result counts once, and only from the runner that was told to run the test" {
+  with_server(() => {
+    run = new_team("ann").submit(["a", "b", "c"])
+    _ = run.fetch("r1")
+    expect run.send("r2", "a", "passed").status() == 409
+    expect run.send("r1", "b", "passed").status() == 409
+    expect run.send("r1", "a", "passed", attempt: 2).status() == 409
+    for _ in 0..2 {
+      expect run.send("r1", "a", "passed").text_at("next.test") == "b"
+    }
+
+    expect run.key.get(run.path).int_at("unfinished") == 2
+  })
+}
+
+test "runners that fetch at the same time get different bundles" {
+  with_server(() => {
+    run = new_team("ann").submit(["a", "b", "c"], runners: 3)
+    bundles = simulate(only: [], () => tasks.map_index(3, at => run.fetch("r{at}")))
+    expect bundles.flat_map(bundle => names_in(bundle, "tests")).sorted() == ["a", "b", "c"]
+  })
+}
