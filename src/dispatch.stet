@@ -24,6 +24,7 @@ fn Call.runner_key(self) -> RunnerKey { (@run.0, @run.1, @runner) }
 
 // Gives the runner a bundle, and starts its first test. It's empty if there's nothing to do now.
 pub fn fetch(edit state: State, call: Call) -> List<Entry> {
+  if runs.find(state, call.run).ending is not none { return [] }
   check_in(edit state, call)
   numbers = next_planned(state, call.run)
   for number in numbers {
@@ -37,6 +38,7 @@ pub fn fetch(edit state: State, call: Call) -> List<Entry> {
 // Saves the result of the runner's test, and returns the one that it should run next. A result
 // that's sent twice in a row only counts once.
 pub fn record(edit state: State, call: Call, turn: Turn, attempt: Attempt) -> Entry? {
+  runs.check_open(state, call.run)
   var runner = state.runners.get(call.runner_key()) else fail not_running()
   if runner.last_reported != some(turn) {
     number = runner.running else fail not_running()
@@ -47,7 +49,9 @@ pub fn record(edit state: State, call: Call, turn: Turn, attempt: Attempt) -> En
     start_next(edit state, call)
   }
 
-  entry_at(state, call.run, try runner_at(state, call.runner_key()).running)
+  next = runner_at(state, call.runner_key()).running
+  runs.finish_if_settled(edit state, call.run, call.now)
+  entry_at(state, call.run, try next)
 }
 
 fn not_running() -> error.Error {

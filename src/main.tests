@@ -17,6 +17,7 @@ fn set_up_customer(name: Str) -> Customer {
 
   _ = run.fetch("{name}-runner")
   _ = run.send("{name}-runner", "{name} pays", "passed")
+  _ = team.submit(["{name} pays"], build: "{name}-1").cancel()
   Customer {
     people: [team.maintainer, developer, team.key],
     refused: [

@@ -1,10 +1,12 @@
 // The routes by which a developer submits a suite and follows its run.
+import error
 import json { Json }
 import server/http { Created, Reply, Request, Response, SignedIn }
 import server/verbs { Verbs }
 import ./access
 import ./paging { Listing, Wanted, listing }
-import ./runs { Draft, RunKey }
+import ./report { Report }
+import ./runs { Draft, Ending, RunKey }
 import ./state { State, database }
 import ./submission { Submission }
 
@@ -15,13 +17,26 @@ pub fn add_routes(edit router: http.Router<Text>) {
   router.with(access.people_and_keys, group => {
     group.read("GET /projects/:project/runs", list)
     group.read("GET /projects/:project/runs/:run", show)
-    group.with(http.Options { ..whole_suite, max_body: 16 << 20 }, large => {
-      large.write("POST /projects/:project/runs", submit)
+    group.with(whole_suite, large => {
+      large.read("GET /projects/:project/runs/:run/report", show_report)
+      large.write("POST /projects/:project/runs/:run/cancel", cancel)
+      large.with(http.Options { max_body: 16 << 20 }, upload => {
+        upload.write("POST /projects/:project/runs", submit)
+      })
     })
   })
 }
 
-data RunView is Json { id: Text, build: Text, submitted_at: Moment, tests: Int, unfinished: Int }
+data RunView {
+  id: Text,
+  build: Text,
+  submitted_at: Moment,
+  tests: Int,
+  unfinished: Int,
+  ending: Ending?,
+}
+
+RunView is Json { writes_null = true }
 
 fn view(state: State, key: RunKey) -> RunView {
   run = runs.find(state, key)
@@ -31,6 +46,7 @@ fn view(state: State, key: RunKey) -> RunView {
     submitted_at: run.submitted_at,
     tests: run.test_count,
     unfinished: runs.unsettled_count(state, key),
+    ending: run.ending,
   }
 }
 
@@ -66,5 +82,23 @@ fn list(
   database.read(request, state => {
     rows = state.runs.all().under(viewer.project).reversed()
     listing(rows.page(wanted.from, wanted.limit, (key, _) => view(state, key)))
+  })
+}
+
+// Ends the run now. Its report lists the tests that have no result as not run.
+fn cancel(caller: SignedIn<Text>, request: Request, project: Str, run: Str) -> Response {
+  database.write(request, caller, (state, tx) => {
+    key = access.admit(state, tx.members, caller, project, :submit).key(run)
+    tx.allow_when_full()
+    runs.finish(edit state, key, :canceled, tx.now)
+    http.json_of(200, view(state, key))
+  })
+}
+
+fn show_report(caller: SignedIn<Text>, request: Request, project: Str, run: Str) -> Report {
+  key = access.admit_reader(caller, project).key(run)
+  database.read(request, state => {
+    _ = runs.find(state, key)
+    state.reports.get(key) else fail error.conflict("The run isn't over yet.", code: "run_open")
   })
 }

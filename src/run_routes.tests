@@ -1,6 +1,6 @@
 import server/scenarios { kill, start }
 import ./main { with_server }
-import ./scenes { new_team, suite }
+import ./scenes { names_in, new_team, suite }
 
 with scenarios
 
@@ -38,5 +38,39 @@ test "a suite that can't be run as it's written is refused" {
     }
 
     expect team.key.get("{team.path}/runs").int_at("items.size") == 0
+  })
+}
+
+test "the last result ends the run, and the report lists every test" {
+  with_server(() => {
+    run = new_team("ann").submit(["b", "a", "c"])
+    _ = run.fetch("r1")
+    _ = run.send("r1", "b", "passed", ms: 7)
+    _ = run.send("r1", "a", "passed", ms: 8)
+    expect run.report().status() == 409
+    _ = run.send("r1", "c", "skipped", ms: 0)
+
+    expect run.key.get(run.path).text_at("ending.reason") == "completed"
+    expect run.report().json_at("suite_passed") == "true"
+    expect names_in(run.report(), "passed") == ["a", "b"]
+    expect names_in(run.report(), "skipped") == ["c"]
+    expect run.report().json_at("passed.0.attempts")
+      == `[{"runner":"r1","outcome":"passed","ms":8}]`
+  })
+}
+
+test "a canceled run fails, reports what wasn't run, and takes no more results" {
+  with_server(() => {
+    run = new_team("ann").submit(["a", "b", "c"])
+    _ = run.fetch("r1")
+    _ = run.send("r1", "a", "passed")
+    expect run.cancel().json_at("ending.suite_passed") == "false"
+    report = run.report()
+    expect names_in(report, "passed") == ["a"] and names_in(report, "not_run") == ["b", "c"]
+
+    expect run.send("r1", "b", "passed").text_at("error") == "run_over"
+    expect run.cancel().text_at("error") == "run_over"
+    expect run.fetch("r1").text_at("action") == "done"
+    expect run.report().body == report.body
   })
 }

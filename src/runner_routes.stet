@@ -29,7 +29,6 @@ fn admit(
   runner: RunnerName,
 ) -> Call {
   key = access.admit(state, tx.members, caller, project, :run_tests).key(run)
-  _ = runs.find(state, key)
   Call { run: key, runner, now: tx.now }
 }
 
@@ -58,7 +57,7 @@ fn fetch(
     tests = dispatch.fetch(edit state, call).map(TestView.of)
     action: Instruction = if not tests.is_empty() {
       :run
-    } else if runs.unsettled_count(state, call.run) > 0 {
+    } else if runs.find(state, call.run).ending is none {
       :wait
     } else {
       :done

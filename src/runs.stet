@@ -1,10 +1,11 @@
-// A run is one submitted suite. This has its rows, and how it begins.
+// A run is one submitted suite. This has its rows, and how it begins and ends.
 import error
 import server/store
 import ./attempts { Attempt }
 import ./dispatch { RunnerKey }
 import ./names { Build, RunnerName, TestName }
 import ./plan { RunnerCount, Test }
+import ./report { Evidence }
 import ./state { State }
 
 const max_runs_per_project = 100_000
@@ -13,7 +14,16 @@ const max_open_tests_per_project = 500_000
 pub type RunKey = (Text, Text)         // the project and the run
 pub type EntryKey = (Text, Text, Int)  // those, and the test's place in the running order
 
-pub data Run { build: Build, runners: RunnerCount, test_count: Size, submitted_at: Moment }
+pub type Reason = completed | canceled
+pub data Ending { at: Moment, reason: Reason, suite_passed: Bool }
+
+pub data Run {
+  build: Build,
+  runners: RunnerCount,
+  test_count: Size,
+  submitted_at: Moment,
+  ending: Ending? = none,
+}
 
 // Where a test is. It has one stage, so it can't be in two bundles.
 pub type Stage =
@@ -22,7 +32,8 @@ pub type Stage =
   | running(RunnerName)
   | settled
 
-// A test in a run. Each has a row of its own, so that saving a result doesn't rewrite the suite.
+// A test in an open run. Each has a row of its own, so that saving a result doesn't rewrite the
+// suite.
 pub data Entry { test: Test, stage: Stage, attempts: List<Attempt> = [] }
 
 // One attempt at one test.
@@ -85,4 +96,32 @@ pub fn find(state: State, key: RunKey) -> Run { error.found(state.runs.get(key))
 
 pub fn unsettled_count(state: State, key: RunKey) -> Int {
   state.entries.count_by(it => it.unsettled, key)
+}
+
+pub fn check_open(state: State, key: RunKey) {
+  if find(state, key).ending is not none {
+    fail error.conflict("The run is over.", code: "run_over")
+  }
+}
+
+// Replaces an open run's working rows with its final report.
+pub fn finish(edit state: State, key: RunKey, reason: Reason, now: Moment) {
+  check_open(state, key)
+  var run = find(state, key)
+  var tests = state.entries.all()
+    .under(key)
+    .values()
+    .map(entry => { Evidence { test: entry.test.name, attempts: entry.attempts } })
+
+  tests.sort_by(each => each.test[..])
+  final = report.compile(tests)
+  run.ending = Ending { at: now, reason, suite_passed: final.suite_passed }
+  state.runs.put(key, run)
+  state.reports.insert(key, final)
+  _ = state.entries.remove_range(:under(key))
+  _ = state.runners.remove_range(:under(key))
+}
+
+pub fn finish_if_settled(edit state: State, key: RunKey, now: Moment) {
+  if unsettled_count(state, key) == 0 { finish(edit state, key, :completed, now) }
 }

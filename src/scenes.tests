@@ -72,3 +72,6 @@ pub fn Started.send(
 pub fn names_in(reply: Reply, list: Str) -> List<Text> {
   List.filled_by(reply.int_at("{list}.size"), at => reply.text_at("{list}.{at}.test"))
 }
+
+pub fn Started.report(self) -> Reply { @key.get("{@path}/report") }
+pub fn Started.cancel(self) -> Reply { @key.post("{@path}/cancel", "") }

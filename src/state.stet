@@ -3,6 +3,7 @@ import server/saved_state { Tx }
 import server/store
 import ./dispatch { Runner, RunnerKey }
 import ./names { Label }
+import ./report { Report }
 import ./runs { Entry, EntryIndexes, EntryKey, Run, RunKey }
 
 pub data Project { name: Label, creator: Text }
@@ -32,6 +33,7 @@ pub type State {
   pub runs: store.Table<RunKey, Run> = store.Table(),
   pub entries: store.Table<EntryKey, Entry, store.InMemory, EntryIndexes> = store.Table(),
   pub runners: store.Table<RunnerKey, Runner> = store.Table(),
+  pub reports: store.Table<RunKey, Report, store.OnDisk> = store.Table(),
 }
 
 pub State is store.Tables
@@ -49,7 +51,7 @@ pub State is saved_state.Stored {
   // saved.
   fn rules(before: State, after: State, edit tx: Tx) {
     // A new table won't compile until it's listed here.
-    State { projects, roles, runs: _, entries: _, runners: _ } = after
+    State { projects, roles, runs, entries, runners: _, reports } = after
 
     is_fixed = projects.all_old_rows(before.projects, _ => false)
     tx.guard_rule("a project is never changed or removed", is_fixed)
@@ -69,5 +71,38 @@ pub State is saved_state.Stored {
       is_maintained,
       message: "A project has to keep at least one maintainer.",
     )
+
+    // Between them, the next four carry each test from its submission to the report.
+    begins_whole = runs.all_changes(before.runs, (key, old_run, run) => {
+      old_run is not none or entries.count_under(key) == run?.test_count
+    })
+
+    tx.guard_rule("a run begins with all of its tests", begins_whole)
+
+    tests_stay = entries.all_changes(before.entries, ((project, run, _), old_entry, entry) => {
+      match (old_entry, entry) {
+        (some(was), some(now)) => now.test == was.test
+        (none, _) => not before.runs.has((project, run))
+        (_, none) => runs.get((project, run))?.ending is not none
+      }
+    })
+
+    tx.guard_rule("an open run's list of tests never changes", tests_stay)
+
+    is_complete = runs.all_changes(before.runs, (key, old_run, run) => {
+      old_run?.ending is not none or run?.ending is none or lists_each_test_once(before, after, key)
+    })
+
+    tx.guard_rule("a run ends with a report that lists each test exactly once", is_complete)
+
+    is_final = reports.all_old_rows(before.reports, _ => false)
+    tx.guard_rule("a report never changes", is_final)
   }
+}
+
+fn lists_each_test_once(before: State, after: State, key: RunKey) -> Bool {
+  listed = (after.reports.get(key) else return false).names()
+  names = Set.of(listed)
+  submitted = before.entries.all().under(key).values()
+  names.size == listed.size == submitted.size and submitted.all(entry => names.has(entry.test.name))
 }

@@ -1,0 +1,69 @@
+// These tests break each rule in `State.rules` on purpose. The routes never do, so nothing else
+// would notice if a rule were weakened or removed.
+import ./plan { Test }
+import ./runs { Draft, entry_key }
+
+const open: RunKey = ("shop", "open")
+const ended: RunKey = ("shop", "ended")
+
+// Ann maintains the project "shop", where Bo is a developer. It has two runs of the tests a and b.
+fn sample() -> State {
+  var state = State {}
+  state.projects.put("shop", Project { name: "shop", creator: "ann" })
+  state.roles.put(("shop", "ann"), :maintainer)
+  state.roles.put(("shop", "bo"), :developer)
+  draft = Draft("b1", 1, [Test { name: "a", ms: 1 }, Test { name: "b", ms: 1 }])
+  for key in [open, ended] { runs.begin(edit state, key, draft, Moment.epoch()) }
+  runs.finish(edit state, ended, :canceled, Moment.epoch())
+  state
+}
+
+// The name or message of the first rule that this edit breaks, or "" if it's allowed.
+fn broken_by(user_id: Str, make_edit: fn(edit State)) -> Text {
+  before = sample()
+  var after = copy before, tx = saved_state.fake_tx(user_id, Moment.epoch())
+  make_edit(edit after)
+  saved_state.run_rules(before, after, edit tx)
+  tx.broken_rule.map(rule => "{rule.text()}") else ""
+}
+
+test "a project stays, and only its maintainers change its people" {
+  expect broken_by("ann", state => state.roles.put(("shop", "bo"), :maintainer)) == ""
+  expect broken_by("bo", state => state.roles.put(("shop", "bo"), :maintainer)).contains("only a")
+  expect broken_by("ann", state => state.roles.remove(("shop", "ann"))).contains("at least one")
+  expect broken_by("ann", state => state.projects.remove("shop")).contains("never changed")
+}
+
+test "a run can't gain, lose or rename a test" {
+  (first, third) = (entry_key(open, 0), entry_key(open, 2))
+  other = Entry { test: Test { name: "z", ms: 1 }, stage: :settled }
+  expect broken_by("ann", state => state.entries.remove(first)).contains("list of tests")
+  expect broken_by("ann", state => state.entries.put(first, other)).contains("list of tests")
+  expect broken_by("ann", state => state.entries.put(third, other)).contains("list of tests")
+  expect broken_by("ann", state => state.runs.put(("shop", "new"), runs.find(state, open)))
+    .contains("all of its tests")
+}
+
+fn finish_and_alter(edit state: State, alter: fn(edit Report)) {
+  runs.finish(edit state, open, :canceled, Moment.epoch())
+  _ = state.reports.update(open, alter)
+}
+
+test "a report can't leave out, repeat or swap a test" {
+  expect broken_by("ann", state => finish_and_alter(edit state, _ => {})) == ""
+  mistake = each("leave out", "repeat", "swap")
+  broken = broken_by("ann", state => finish_and_alter(edit state, report => {
+    line = copy report.not_run[0]
+    if mistake == "leave out" { report.not_run.truncate(1) }
+    if mistake == "repeat" { report.passed.push(line) }
+    if mistake == "swap" { report.not_run[0].test = "z" }
+  }))
+
+  expect broken.contains("exactly once")
+}
+
+test "a report is final" {
+  expect broken_by("ann", state => state.reports.put(ended, Report { suite_passed: true }))
+    .contains("a report never changes")
+  expect broken_by("ann", state => state.reports.remove(ended)).contains("a report never changes")
+}
