@@ -10,7 +10,10 @@ import ./state { State }
 
 const max_runners_per_run = 2_000
 
-pub type RunnerKey = (Text, Text, Text)  // the project, the run and the runner's name
+// How long after the first runner the others may take to turn up, before retries stop waiting.
+const arrival_time = 2m
+
+pub type RunnerKey = (Text, Text, RunnerName)  // the project, the run and the runner's name
 
 pub data Runner {
   running: Int? = none,  // the number of its test
@@ -26,7 +29,8 @@ fn Call.runner_key(self) -> RunnerKey { (@run.0, @run.1, @runner) }
 pub fn fetch(edit state: State, call: Call) -> List<Entry> {
   if runs.find(state, call.run).ending is not none { return [] }
   check_in(edit state, call)
-  numbers = next_planned(state, call.run)
+  var numbers = next_planned(state, call.run)
+  if numbers.is_empty() { numbers = retries_for(state, call) }
   for number in numbers {
     set_stage(edit state, call.run, number, :queued(call.runner))
   }
@@ -68,6 +72,11 @@ fn check_in(edit state: State, call: Call) {
   }
 
   state.runners.put(call.runner_key(), Runner {})
+  var run = runs.find(state, call.run)
+  if run.first_fetch_at is none {
+    run.first_fetch_at = call.now
+    state.runs.put(call.run, run)
+  }
 }
 
 // The numbers of the tests in the first bundle that nobody has fetched.
@@ -75,6 +84,25 @@ fn next_planned(state: State, run: RunKey) -> List<Int> {
   first = state.entries.all_by(it => it.planned).under(run).limit(1).values()
   [Entry { stage: :planned(bundle), .. }] = first else return []
   state.entries.all_with_key(it => it.planned, (run.0, run.1, bundle)).keys().map(key => key.2)
+}
+
+// A runner takes all the retries that it may, so that those which share a setup pay for it once.
+fn retries_for(state: State, call: Call) -> List<Int> {
+  if state.entries.count_by(it => it.retries, call.run) == 0 { return [] }
+  run = runs.find(state, call.run)
+  present = state.runners.all().under(call.run).keys().map(key => key.2)
+  more_expected = present.size < run.runners
+    and run.first_fetch_at is some(first)
+    and call.now < first + arrival_time
+
+  var numbers = List<Int>()
+  for row in state.entries.all_with_key(it => it.retries, call.run) {
+    if attempts.may_retry_on(row.value().attempts, call.runner, present, more_expected) {
+      numbers.push(row.key().2)
+    }
+  }
+
+  numbers
 }
 
 fn start_next(edit state: State, call: Call) {
@@ -91,7 +119,7 @@ fn start_next(edit state: State, call: Call) {
 fn end_attempt(edit state: State, run: RunKey, number: Int, attempt: Attempt) {
   var entry = entry_at(state, run, number)
   entry.attempts.push(attempt)
-  entry.stage = :settled
+  entry.stage = if attempts.needs_retry(entry.attempts) { :awaiting_retry } else { :settled }
   state.entries.put(entry_key(run, number), entry)
 }
 

@@ -6,7 +6,7 @@ import ./names { TestName }
 // All that's known of a test when its run ends.
 pub data Evidence { test: TestName, attempts: List<Attempt> }
 
-pub type Verdict = passed | failed | skipped | not_run
+pub type Verdict = passed | flaky | failed | skipped | not_run
 
 fn Evidence.has(self, outcome: Outcome) -> Bool {
   claim result == any attempt in @attempts { attempt.outcome == outcome }
@@ -15,7 +15,10 @@ fn Evidence.has(self, outcome: Outcome) -> Bool {
 }
 
 fn Evidence.verdict(self) -> Verdict {
-  if @has(:passed) { return :passed }
+  if @has(:passed) {
+    return if @has(:failed) { :flaky } else { :passed }
+  }
+
   if @has(:failed) { return :failed }
   if @has(:skipped) { :skipped } else { :not_run }
 }
@@ -27,6 +30,7 @@ pub data Line { test: TestName, attempts: List<Attempt> }
 pub data Report {
   suite_passed: Bool,
   failed: List<Line> = [],
+  flaky: List<Line> = [],
   not_run: List<Line> = [],
   skipped: List<Line> = [],
   passed: List<Line> = [],
@@ -38,6 +42,7 @@ spec fn count_in(lines: [Line], name: Text) -> Int { lines.count(line => line.te
 
 spec fn Report.mentions(self, name: Text) -> Int {
   count_in(@failed, name)
+    + count_in(@flaky, name)
     + count_in(@not_run, name)
     + count_in(@skipped, name)
     + count_in(@passed, name)
@@ -47,6 +52,12 @@ pub fn compile(tests: [Evidence]) -> Report {
   // No test is lost, repeated or made up.
   claim every name: Text {
     result.mentions(name) == tests.count(each => each.test == name)
+  }
+
+  claim every line in result.flaky {
+    any test in tests {
+      test.test == line.test and test.has(:passed) and test.has(:failed)
+    }
   }
 
   // A test that has only failed, or that never ran, is never overlooked.
@@ -61,6 +72,7 @@ pub fn compile(tests: [Evidence]) -> Report {
     line = Line { test: test.test, attempts: test.attempts }
     match test.verdict() {
       :failed => report.failed.push(line)
+      :flaky => report.flaky.push(line)
       :not_run => report.not_run.push(line)
       :skipped => report.skipped.push(line)
       :passed => report.passed.push(line)
@@ -72,9 +84,9 @@ pub fn compile(tests: [Evidence]) -> Report {
 
 // The name on each line, whichever list it's in.
 pub fn Report.names(self) -> List<TestName> {
-  Report { suite_passed: _, failed, not_run, skipped, passed } = self
+  Report { suite_passed: _, failed, flaky, not_run, skipped, passed } = self
   var names = List<TestName>()
-  for lines in [failed[..], not_run[..], skipped[..], passed[..]] {
+  for lines in [failed[..], flaky[..], not_run[..], skipped[..], passed[..]] {
     for line in lines { names.push(line.test) }
   }
 

@@ -1,5 +1,5 @@
 import tasks
-import server/scenarios
+import server/scenarios { move_clock }
 import ./main { with_server }
 import ./scenes { names_in, new_team }
 
@@ -36,5 +36,47 @@ test "runners that fetch at the same time get different bundles" {
     run = new_team("ann").submit(["a", "b", "c"], runners: 3)
     bundles = simulate(only: [], () => tasks.map_index(3, at => run.fetch("r{at}")))
     expect bundles.flat_map(bundle => names_in(bundle, "tests")).sorted() == ["a", "b", "c"]
+  })
+}
+
+test "a failure is retried on another runner, and the report tells flaky from failed" {
+  with_server(() => {
+    run = new_team("ann").submit(["broken", "shaky"], runners: 2)
+    expect names_in(run.fetch("r1"), "tests") == ["broken"]
+    expect names_in(run.fetch("r2"), "tests") == ["shaky"]
+    _ = run.send("r1", "broken", "failed")
+    expect run.fetch("r1").text_at("action") == "wait"
+    _ = run.send("r2", "shaky", "failed")
+
+    expect names_in(run.fetch("r1"), "tests") == ["shaky"]
+    expect names_in(run.fetch("r2"), "tests") == ["broken"]
+    _ = run.send("r1", "shaky", "passed", attempt: 2)
+    _ = run.send("r2", "broken", "failed", attempt: 2)
+    expect run.fetch("r2").text_at("action") == "wait"
+    expect run.fetch("r1").int_at("tests.0.attempt") == 3
+    _ = run.send("r1", "broken", "failed", attempt: 3)
+
+    report = run.report()
+    expect names_in(report, "failed") == ["broken"] and names_in(report, "flaky") == ["shaky"]
+    expect report.json_at("suite_passed") == "false"
+  })
+}
+
+test "a lone runner retries its own failure, once no other is expected" {
+  with_server(() => {
+    runners = each(1, 2)
+    run = new_team("ann").submit(["shaky"], runners)
+    _ = run.fetch("r1")
+    _ = run.send("r1", "shaky", "failed")
+    if runners == 2 {
+      move_clock(119s)
+      expect run.fetch("r1").text_at("action") == "wait"
+      move_clock(1s)
+    }
+
+    expect names_in(run.fetch("r1"), "tests") == ["shaky"]
+    _ = run.send("r1", "shaky", "passed", attempt: 2)
+    expect names_in(run.report(), "flaky") == ["shaky"]
+    expect run.report().json_at("suite_passed") == "true"
   })
 }

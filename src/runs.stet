@@ -22,6 +22,7 @@ pub data Run {
   runners: RunnerCount,
   test_count: Size,
   submitted_at: Moment,
+  first_fetch_at: Moment? = none,
   ending: Ending? = none,
 }
 
@@ -30,6 +31,7 @@ pub type Stage =
   | planned(bundle: Size)  // in a bundle that nobody has fetched
   | queued(RunnerName)     // in a runner's bundle, and not started
   | running(RunnerName)
+  | awaiting_retry
   | settled
 
 // A test in an open run. Each has a row of its own, so that saving a result doesn't rewrite the
@@ -44,6 +46,7 @@ pub fn Entry.turn(self) -> Turn { Turn { test: @test.name, attempt: @attempts.si
 pub data EntryIndexes {
   planned: store.Index<(Text, Text, Int)>,
   queued: store.Index<RunnerKey>,
+  retries: store.Index<RunKey>,
   unsettled: store.Index<RunKey>,
 }
 
@@ -54,6 +57,7 @@ pub EntryIndexes is store.Indexes<EntryKey, Entry> {
     match entry.stage {
       :planned(bundle) => @planned.add((project, run, bundle))
       :queued(runner) => @queued.add((project, run, runner))
+      :awaiting_retry => @retries.add((project, run))
       :running(_) | :settled => {}
     }
   }
