@@ -4,6 +4,7 @@
 // result. So the server always knows which of a bundle's tests haven't started.
 import error
 import ./attempts { Attempt }
+import ./history
 import ./names { RunnerName }
 import ./runs { Entry, RunKey, Stage, Turn, entry_key }
 import ./state { State }
@@ -48,6 +49,7 @@ pub fn record(edit state: State, call: Call, turn: Turn, attempt: Attempt) -> En
     number = runner.running else fail not_running()
     if entry_at(state, call.run, number).turn() != turn { fail not_running() }
     end_attempt(edit state, call.run, number, attempt)
+    history.record(edit state, call.run.0, turn.test, attempt)
     runner.last_reported = turn
     state.runners.put(call.runner_key(), runner)
     start_next(edit state, call)

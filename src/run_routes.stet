@@ -4,6 +4,7 @@ import json { Json }
 import server/http { Created, Reply, Request, Response, SignedIn }
 import server/verbs { Verbs }
 import ./access
+import ./history
 import ./paging { Listing, Wanted, listing }
 import ./report { Report }
 import ./runs { Draft, Ending, RunKey }
@@ -57,8 +58,12 @@ fn submit(
   submission: Submission,
 ) -> Response {
   // Planning takes a while, so it's done before the change, which other writers wait for.
-  _ = access.admit_reader(caller, project, :submit)
-  draft = request.compute(() => Draft(submission.build, submission.runners, submission.to_tests()))
+  viewer = access.admit_reader(caller, project, :submit)
+  draft = database.read(request, state => {
+    timings = history.timings(state, viewer.project, submission.tests.map(listed => listed.name))
+    Draft(submission.build, submission.runners, submission.to_tests(timings))
+  })
+
   database.write(request, caller, (state, tx) => {
     key = access.admit(state, tx.members, caller, project, :submit).key(tx.new_id())
     runs.begin(edit state, key, draft, tx.now)

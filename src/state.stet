@@ -2,7 +2,9 @@
 import server/saved_state { Tx }
 import server/store
 import ./dispatch { Runner, RunnerKey }
+import ./history { TestKey }
 import ./names { Label }
+import ./plan { Estimate }
 import ./report { Report }
 import ./runs { Entry, EntryIndexes, EntryKey, Run, RunKey }
 
@@ -34,6 +36,8 @@ pub type State {
   pub entries: store.Table<EntryKey, Entry, store.InMemory, EntryIndexes> = store.Table(),
   pub runners: store.Table<RunnerKey, Runner> = store.Table(),
   pub reports: store.Table<RunKey, Report, store.OnDisk> = store.Table(),
+
+  pub timings: store.Table<TestKey, Estimate, store.OnDisk> = store.Table(),
 }
 
 pub State is store.Tables
@@ -51,7 +55,7 @@ pub State is saved_state.Stored {
   // saved.
   fn rules(before: State, after: State, edit tx: Tx) {
     // A new table won't compile until it's listed here.
-    State { projects, roles, runs, entries, runners: _, reports } = after
+    State { projects, roles, runs, entries, runners: _, reports, timings: _ } = after
 
     is_fixed = projects.all_old_rows(before.projects, _ => false)
     tx.guard_rule("a project is never changed or removed", is_fixed)

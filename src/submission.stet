@@ -21,7 +21,8 @@ pub Submission is Json
 
 // Returns the tests in running order. It refuses a name that's listed twice, which a report
 // couldn't show exactly once.
-pub fn Submission.to_tests(self) -> List<Test> {
+pub fn Submission.to_tests(self, timings: Map<Text, Estimate>) -> List<Test> {
+  guess = guess_for_new_test(timings.values())
   var names = Set<Text>(), tests = List<Test>()
   for at, listed in @tests {
     if names.has(listed.name) {
@@ -38,8 +39,15 @@ pub fn Submission.to_tests(self) -> List<Test> {
     }
 
     names.add(listed.name)
-    tests.push(Test { name: listed.name, ms: first_guess, setup })
+    tests.push(Test { name: listed.name, ms: timings.get(listed.name) else guess, setup })
   }
 
   plan.running_order(tests)
+}
+
+// A test that has never run is taken to be like the suite's median one.
+fn guess_for_new_test(take known: List<Estimate>) -> Estimate {
+  if known.is_empty() { return first_guess }
+  known.sort()
+  known[known.size / 2]
 }
