@@ -49,7 +49,8 @@ pub fn record(edit state: State, call: Call, turn: Turn, attempt: Attempt) -> En
     number = runner.running else fail not_running()
     if entry_at(state, call.run, number).turn() != turn { fail not_running() }
     end_attempt(edit state, call.run, number, attempt)
-    history.record(edit state, call.run.0, turn.test, attempt)
+    build = runs.find(state, call.run).build
+    history.record(edit state, (call.run.0, build, turn.test), attempt, call.now)
     runner.last_reported = turn
     state.runners.put(call.runner_key(), runner)
     start_next(edit state, call)

@@ -1,14 +1,53 @@
 // What a project remembers about its tests from one run to the next.
-import ./attempts { Attempt }
-import ./names { TestName }
+import ./attempts { Attempt, Outcome }
+import ./names { Build, TestName }
 import ./plan { Estimate }
 import ./state { State }
 
 pub type TestKey = (Text, TestName)  // the project and the test
 
-pub fn record(edit state: State, project: Str, test: TestName, attempt: Attempt) {
-  key: TestKey = (project, test)
-  if revised(state.timings.get(key), attempt) is some(estimate) { state.timings.put(key, estimate) }
+pub type BuildKey = (Text, Build, TestName)  // the project, the build and the test
+
+// What a test has done on one build, in any of its runs.
+pub data Seen { passed: Bool = false, failed: Bool = false }
+
+// How many builds a test has been flaky on, and the latest of them.
+pub data Flakiness { builds: Int, last_build: Build, last_at: Moment }
+
+pub fn record(edit state: State, key: BuildKey, attempt: Attempt, now: Moment) {
+  (project, build, test) = key
+  if revised(state.timings.get((project, test)), attempt) is some(estimate) {
+    state.timings.put((project, test), estimate)
+  }
+
+  if add_outcome(edit state, key, attempt.outcome) {
+    builds = (state.flaky.get((project, test))?.builds else 0) + 1
+    state.flaky.put((project, test), Flakiness { builds, last_build: build, last_at: now })
+  }
+}
+
+spec fn has_passed(state: State, key: BuildKey) -> Bool { state.outcomes.row(key)?.passed == true }
+spec fn has_failed(state: State, key: BuildKey) -> Bool { state.outcomes.row(key)?.failed == true }
+
+// Returns true if this is the outcome that shows the test to be flaky on the build.
+fn add_outcome(edit state: State, key: BuildKey, outcome: Outcome) -> Bool {
+  // An outcome counts for its own test, build and project, and for no other.
+  claim state.outcomes.differs_only_at(old state.outcomes, key)
+  claim has_passed(state, key) == (has_passed(old state, key) or outcome is :passed)
+  claim has_failed(state, key) == (has_failed(old state, key) or outcome is :failed)
+  claim if result { has_passed(state, key) and has_failed(state, key) }
+
+  was = seen(state, key)
+  now = Seen { passed: was.passed or outcome is :passed, failed: was.failed or outcome is :failed }
+  if now == was { return false }
+  state.outcomes.put(key, now)
+  now.passed and now.failed
+}
+
+pub fn seen(state: State, key: BuildKey) -> Seen {
+  claim result.passed == has_passed(state, key) and result.failed == has_failed(state, key)
+
+  state.outcomes.get(key) else Seen {}
 }
 
 // Returns the new estimate, or none to leave it. A failure may stop early or hang until a timeout,

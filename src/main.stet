@@ -15,6 +15,7 @@ import ./keys
 import ./projects
 import ./run_routes
 import ./runner_routes
+import ./test_routes
 import ./state { database }
 
 fn add_routes(edit router: http.Router<Text>) {
@@ -23,6 +24,7 @@ fn add_routes(edit router: http.Router<Text>) {
   keys.add_routes(edit router)
   run_routes.add_routes(edit router)
   runner_routes.add_routes(edit router)
+  test_routes.add_routes(edit router)
   router.health("/healthz", () => true)
 }
 

@@ -1,10 +1,11 @@
 // Judges each of a run's tests, and the suite as a whole.
 import json { Json }
 import ./attempts { Attempt, Outcome }
+import ./history { Seen }
 import ./names { TestName }
 
-// All that's known of a test when its run ends.
-pub data Evidence { test: TestName, attempts: List<Attempt> }
+// All that's known of a test when its run ends. `on_build` includes the build's other runs.
+pub data Evidence { test: TestName, attempts: List<Attempt>, on_build: Seen }
 
 pub type Verdict = passed | flaky | failed | skipped | not_run
 
@@ -14,13 +15,15 @@ fn Evidence.has(self, outcome: Outcome) -> Bool {
   @attempts.any(attempt => attempt.outcome == outcome)
 }
 
+// Another run's results never stand in for running the test.
 fn Evidence.verdict(self) -> Verdict {
-  if @has(:passed) {
-    return if @has(:failed) { :flaky } else { :passed }
+  (passed, failed) = (@has(:passed), @has(:failed))
+  if not passed and not failed {
+    return if @has(:skipped) { :skipped } else { :not_run }
   }
 
-  if @has(:failed) { return :failed }
-  if @has(:skipped) { :skipped } else { :not_run }
+  if (passed or @on_build.passed) and (failed or @on_build.failed) { return :flaky }
+  if passed { :passed } else { :failed }
 }
 
 fn Evidence.fails_suite(self) -> Bool { @verdict() is :failed | :not_run }
@@ -37,6 +40,14 @@ pub data Report {
 }
 
 pub Report is Json
+
+spec fn Evidence.ever_passed(self) -> Bool { @has(:passed) or @on_build.passed }
+spec fn Evidence.ever_failed(self) -> Bool { @has(:failed) or @on_build.failed }
+
+// The test was run, and has passed on this build, or else it was skipped and never failed.
+spec fn Evidence.is_sound(self) -> Bool {
+  @has(:passed) or if @has(:failed) { @on_build.passed } else { @has(:skipped) }
+}
 
 spec fn count_in(lines: [Line], name: Text) -> Int { lines.count(line => line.test == name) }
 
@@ -56,16 +67,25 @@ pub fn compile(tests: [Evidence]) -> Report {
 
   claim every line in result.flaky {
     any test in tests {
-      test.test == line.test and test.has(:passed) and test.has(:failed)
+      test.test == line.test and test.ever_passed() and test.ever_failed()
     }
   }
 
-  // A test that has only failed, or that never ran, is never overlooked.
-  claim if result.suite_passed {
-    every test in tests {
-      test.has(:passed) or (test.has(:skipped) and not test.has(:failed))
+  claim every line in result.failed {
+    any test in tests {
+      test.test == line.test and test.has(:failed) and not test.ever_passed()
     }
   }
+
+  claim every line in result.passed {
+    any test in tests {
+      test.test == line.test and test.has(:passed) and not test.ever_failed()
+    }
+  }
+
+  // A test that has only failed, or that never ran, is never overlooked, and nothing else fails
+  // the suite.
+  claim result.suite_passed == every test in tests { test.is_sound() }
 
   var report = Report { suite_passed: not tests.any(test => test.fails_suite()) }
   for test in tests {

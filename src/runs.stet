@@ -3,6 +3,7 @@ import error
 import server/store
 import ./attempts { Attempt }
 import ./dispatch { RunnerKey }
+import ./history
 import ./names { Build, RunnerName, TestName }
 import ./plan { RunnerCount, Test }
 import ./report { Evidence }
@@ -112,10 +113,11 @@ pub fn check_open(state: State, key: RunKey) {
 pub fn finish(edit state: State, key: RunKey, reason: Reason, now: Moment) {
   check_open(state, key)
   var run = find(state, key)
-  var tests = state.entries.all()
-    .under(key)
-    .values()
-    .map(entry => { Evidence { test: entry.test.name, attempts: entry.attempts } })
+  var tests = List<Evidence>()
+  for entry in state.entries.all().under(key).values() {
+    on_build = history.seen(state, (key.0, run.build, entry.test.name))
+    tests.push(Evidence { test: entry.test.name, attempts: entry.attempts, on_build })
+  }
 
   tests.sort_by(each => each.test[..])
   final = report.compile(tests)

@@ -75,3 +75,13 @@ pub fn names_in(reply: Reply, list: Str) -> List<Text> {
 
 pub fn Started.report(self) -> Reply { @key.get("{@path}/report") }
 pub fn Started.cancel(self) -> Reply { @key.post("{@path}/cancel", "") }
+
+// Has one runner give the run's only test these outcomes in turn, and returns the report.
+pub fn Started.play(self, test: Str, outcomes: [Str]) -> Reply {
+  for at, outcome in outcomes {
+    _ = @fetch("r1")
+    expect @send("r1", test, outcome, attempt: at + 1).status() == 200
+  }
+
+  @report()
+}

@@ -2,7 +2,7 @@
 import server/saved_state { Tx }
 import server/store
 import ./dispatch { Runner, RunnerKey }
-import ./history { TestKey }
+import ./history { BuildKey, Flakiness, Seen, TestKey }
 import ./names { Label }
 import ./plan { Estimate }
 import ./report { Report }
@@ -38,6 +38,8 @@ pub type State {
   pub reports: store.Table<RunKey, Report, store.OnDisk> = store.Table(),
 
   pub timings: store.Table<TestKey, Estimate, store.OnDisk> = store.Table(),
+  pub outcomes: store.Table<BuildKey, Seen, store.OnDisk> = store.Table(),
+  pub flaky: store.Table<TestKey, Flakiness, store.OnDisk> = store.Table(),
 }
 
 pub State is store.Tables
@@ -55,7 +57,17 @@ pub State is saved_state.Stored {
   // saved.
   fn rules(before: State, after: State, edit tx: Tx) {
     // A new table won't compile until it's listed here.
-    State { projects, roles, runs, entries, runners: _, reports, timings: _ } = after
+    State {
+      projects,
+      roles,
+      runs,
+      entries,
+      runners: _,
+      reports,
+      timings: _,
+      outcomes: _,
+      flaky: _,
+    } = after
 
     is_fixed = projects.all_old_rows(before.projects, _ => false)
     tx.guard_rule("a project is never changed or removed", is_fixed)
