@@ -19,11 +19,14 @@ fn set_up_customer(name: Str) -> Customer {
   _ = run.send("{name}-runner", "{name} pays", "passed")
   _ = team.submit(["{name} pays"], build: "{name}-1").play("{name} pays", ["failed", "passed"])
   _ = team.submit(["{name} pays"], build: "{name}-2").cancel()
+  team.quarantine("{name} pays")
   Customer {
     people: [team.maintainer, developer, team.key],
     refused: [
       (developer, "PUT DELETE /projects/:project/members/*"),
       (developer, "/projects/:project/keys/*"),
+      (developer, "POST DELETE /projects/:project/quarantine"),
+      (team.key, "POST DELETE /projects/:project/quarantine"),
       (team.key, "/projects/:project/members/*"),
       (team.key, "/projects/:project/keys/*"),
     ],

@@ -5,7 +5,7 @@ import ./history { Seen }
 import ./names { TestName }
 
 // All that's known of a test when its run ends. `on_build` includes the build's other runs.
-pub data Evidence { test: TestName, attempts: List<Attempt>, on_build: Seen }
+pub data Evidence { test: TestName, attempts: List<Attempt>, on_build: Seen, quarantined: Bool }
 
 pub type Verdict = passed | flaky | failed | skipped | not_run
 
@@ -26,9 +26,9 @@ fn Evidence.verdict(self) -> Verdict {
   if passed { :passed } else { :failed }
 }
 
-fn Evidence.fails_suite(self) -> Bool { @verdict() is :failed | :not_run }
+fn Evidence.fails_suite(self) -> Bool { not @quarantined and @verdict() is :failed | :not_run }
 
-pub data Line { test: TestName, attempts: List<Attempt> }
+pub data Line { test: TestName, quarantined: Bool, attempts: List<Attempt> }
 
 pub data Report {
   suite_passed: Bool,
@@ -83,13 +83,12 @@ pub fn compile(tests: [Evidence]) -> Report {
     }
   }
 
-  // A test that has only failed, or that never ran, is never overlooked, and nothing else fails
-  // the suite.
-  claim result.suite_passed == every test in tests { test.is_sound() }
+  // A quarantined test never fails the suite. Any other does if it has only failed, or never ran.
+  claim result.suite_passed == every test in tests { test.quarantined or test.is_sound() }
 
   var report = Report { suite_passed: not tests.any(test => test.fails_suite()) }
   for test in tests {
-    line = Line { test: test.test, attempts: test.attempts }
+    line = Line { test: test.test, quarantined: test.quarantined, attempts: test.attempts }
     match test.verdict() {
       :failed => report.failed.push(line)
       :flaky => report.flaky.push(line)

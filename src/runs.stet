@@ -115,8 +115,7 @@ pub fn finish(edit state: State, key: RunKey, reason: Reason, now: Moment) {
   var run = find(state, key)
   var tests = List<Evidence>()
   for entry in state.entries.all().under(key).values() {
-    on_build = history.seen(state, (key.0, run.build, entry.test.name))
-    tests.push(Evidence { test: entry.test.name, attempts: entry.attempts, on_build })
+    tests.push(evidence_of(state, key.0, run.build, entry))
   }
 
   tests.sort_by(each => each.test[..])
@@ -126,6 +125,16 @@ pub fn finish(edit state: State, key: RunKey, reason: Reason, now: Moment) {
   state.reports.insert(key, final)
   _ = state.entries.remove_range(:under(key))
   _ = state.runners.remove_range(:under(key))
+}
+
+fn evidence_of(state: State, project: Str, build: Build, entry: Entry) -> Evidence {
+  name = entry.test.name
+  Evidence {
+    test: name,
+    attempts: entry.attempts,
+    on_build: history.seen(state, (project, build, name)),
+    quarantined: state.quarantine.has((project, name)),
+  }
 }
 
 pub fn finish_if_settled(edit state: State, key: RunKey, now: Moment) {

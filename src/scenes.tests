@@ -85,3 +85,8 @@ pub fn Started.play(self, test: Str, outcomes: [Str]) -> Reply {
 
   @report()
 }
+
+pub fn Team.quarantine(self, test: Str) {
+  body = json.object().put("test", test).finish()
+  expect @maintainer.post("{@path}/quarantine", body).status() == 204
+}

@@ -3,7 +3,7 @@ import server/saved_state { Tx }
 import server/store
 import ./dispatch { Runner, RunnerKey }
 import ./history { BuildKey, Flakiness, Seen, TestKey }
-import ./names { Label }
+import ./names { Label, Note }
 import ./plan { Estimate }
 import ./report { Report }
 import ./runs { Entry, EntryIndexes, EntryKey, Run, RunKey }
@@ -26,6 +26,8 @@ pub RoleIndexes is store.Indexes<(Text, Text), Role> {
   }
 }
 
+pub data Quarantined { reason: Note, since: Moment }
+
 pub type State {
   pub projects: store.Table<Text, Project, store.InMemory, ProjectIndexes> = store.Table(),
 
@@ -40,6 +42,7 @@ pub type State {
   pub timings: store.Table<TestKey, Estimate, store.OnDisk> = store.Table(),
   pub outcomes: store.Table<BuildKey, Seen, store.OnDisk> = store.Table(),
   pub flaky: store.Table<TestKey, Flakiness, store.OnDisk> = store.Table(),
+  pub quarantine: store.Table<TestKey, Quarantined> = store.Table(),
 }
 
 pub State is store.Tables
@@ -67,6 +70,7 @@ pub State is saved_state.Stored {
       timings: _,
       outcomes: _,
       flaky: _,
+      quarantine,
     } = after
 
     is_fixed = projects.all_old_rows(before.projects, _ => false)
@@ -87,6 +91,12 @@ pub State is saved_state.Stored {
       is_maintained,
       message: "A project has to keep at least one maintainer.",
     )
+
+    set_by_maintainer = quarantine.all_changes(before.quarantine, ((project, _), _, _) => {
+      before.is_maintainer(project, tx.user_id)
+    })
+
+    tx.guard_rule("only a maintainer changes the quarantine", set_by_maintainer)
 
     // Between them, the next four carry each test from its submission to the report.
     begins_whole = runs.all_changes(before.runs, (key, old_run, run) => {

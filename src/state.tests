@@ -67,3 +67,9 @@ test "a report is final" {
     .contains("a report never changes")
   expect broken_by("ann", state => state.reports.remove(ended)).contains("a report never changes")
 }
+
+test "only a maintainer can quarantine a test" {
+  row = Quarantined { reason: "", since: Moment.epoch() }
+  expect broken_by("ann", state => state.quarantine.put(("shop", "a"), row)) == ""
+  expect broken_by("bo", state => state.quarantine.put(("shop", "a"), row)).contains("quarantine")
+}

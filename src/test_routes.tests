@@ -43,3 +43,35 @@ test "an earlier pass doesn't stand in for running a test, and nor does a skip" 
     expect names_in(team.submit(["u"]).play("u", ["failed", "skipped"]), "failed") == ["u"]
   })
 }
+
+test "a quarantined test still runs, and doesn't fail the suite until it's released" {
+  with_server(() => {
+    team = new_team("ann")
+    team.quarantine("a/b c")
+    expect team.key.get("{team.path}/quarantine").text_at("items.0.test") == "a/b c"
+    run = team.submit(["a/b c"])
+    report = run.play("a/b c", always_fails)
+    expect report.json_at("suite_passed") == "true"
+    expect report.json_at("failed.0.quarantined") == "true"
+    expect report.int_at("failed.0.attempts.size") == 3
+
+    expect team.maintainer.delete("{team.path}/quarantine?test=a%2Fb%20c").status() == 204
+    expect run.report().body == report.body
+    expect team.submit(["a/b c"]).play("a/b c", always_fails).json_at("suite_passed") == "false"
+  })
+}
+
+test "a quarantine covers a run that's under way, but no other test or project" {
+  with_server(() => {
+    (team, other) = (new_team("ann"), new_team("bo"))
+    runs = [team.submit(["t"]), team.submit(["t", "u"]), other.submit(["t"])]
+    for run in runs {
+      _ = run.fetch("r1")
+      _ = run.send("r1", "t", "failed")
+    }
+
+    team.quarantine("t")
+    expect runs.map(run => run.cancel().json_at("ending.suite_passed"))
+      == ["true", "false", "false"]
+  })
+}
