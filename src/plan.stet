@@ -18,16 +18,16 @@ pub data Test { name: TestName, ms: Estimate, setup: Setup? = none }
 pub fn Test.setup_ms(self) -> Millis { @setup?.ms else 0 }
 pub fn Test.shares_setup(self, other: Test) -> Bool { @setup is not none and @setup == other.setup }
 
-// How long this takes when it follows `previous` on the same runner.
-pub fn Test.ms_after(self, previous: Test) -> Int {
-  if @shares_setup(previous) { @ms } else { @setup_ms() + @ms }
+// How long this takes on a runner whose last test had the setup `ready`.
+pub fn Test.ms_after(self, ready: Setup?) -> Int {
+  if @setup == ready { @ms } else { @setup_ms() + @ms }
 }
 
-// How long these take at the end of a bundle, when they follow `previous`.
-pub fn ms_after(previous: Test, tests: [Test]) -> Int {
+// How long these take in a row, on such a runner.
+pub fn total_ms(tests: [Test], ready: Setup?) -> Int {
   var total = 0
   for at, test in tests {
-    total += test.ms_after(if at == 0 { previous } else { tests[at - 1] })
+    total += test.ms_after(if at == 0 { ready } else { tests[at - 1].setup })
   }
 
   total
