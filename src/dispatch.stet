@@ -6,8 +6,10 @@ import error
 import ./attempts { Attempt }
 import ./history
 import ./names { RunnerName }
+import ./plan { Setup }
 import ./runs { Entry, RunKey, Stage, Turn, entry_key }
 import ./state { State }
+import ./takeover { Remainder }
 
 const max_runners_per_run = 2_000
 
@@ -16,10 +18,18 @@ const arrival_time = 2m
 
 pub type RunnerKey = (Text, Text, RunnerName)  // the project, the run and the runner's name
 
-pub data Runner {
-  running: Int? = none,  // the number of its test
-  last_reported: Turn? = none,
+// A runner's place in its bundle.
+pub data Work {
+  running: Int,     // the number of its test
+  due_at: Moment,   // when that should end
+  queued_ms: Size,  // how long the rest should take, so that finding the longest bundle is cheap
 }
+
+// A test that's overdue is expected to run over by as much again. If it counted as nearly done,
+// the tests behind one that hangs would never be worth moving.
+fn Work.running_ms(self, now: Moment) -> Size { (@due_at - now).ms().abs() }
+
+pub data Runner { work: Work? = none, last_reported: Turn? = none }
 
 // A runner that's making a request.
 pub data Call { run: RunKey, runner: RunnerName, now: Moment }
@@ -32,12 +42,14 @@ pub fn fetch(edit state: State, call: Call) -> List<Entry> {
   check_in(edit state, call)
   var numbers = next_planned(state, call.run)
   if numbers.is_empty() { numbers = retries_for(state, call) }
+  if numbers.is_empty() { numbers = take_tail(edit state, call) }
   for number in numbers {
     set_stage(edit state, call.run, number, :queued(call.runner))
   }
 
-  start_next(edit state, call)
-  numbers.map(number => entry_at(state, call.run, number))
+  bundle = numbers.map(number => entry_at(state, call.run, number))
+  start_next(edit state, call, none, plan.total_ms(bundle.map(entry => entry.test), none))
+  bundle
 }
 
 // Saves the result of the runner's test, and returns the one that it should run next. A result
@@ -46,17 +58,18 @@ pub fn record(edit state: State, call: Call, turn: Turn, attempt: Attempt) -> En
   runs.check_open(state, call.run)
   var runner = state.runners.get(call.runner_key()) else fail not_running()
   if runner.last_reported != some(turn) {
-    number = runner.running else fail not_running()
-    if entry_at(state, call.run, number).turn() != turn { fail not_running() }
-    end_attempt(edit state, call.run, number, attempt)
+    work = runner.work else fail not_running()
+    entry = entry_at(state, call.run, work.running)
+    if entry.turn() != turn { fail not_running() }
+    end_attempt(edit state, call.run, work.running, attempt)
     build = runs.find(state, call.run).build
     history.record(edit state, (call.run.0, build, turn.test), attempt, call.now)
     runner.last_reported = turn
     state.runners.put(call.runner_key(), runner)
-    start_next(edit state, call)
+    start_next(edit state, call, entry.test.setup, work.queued_ms)
   }
 
-  next = runner_at(state, call.runner_key()).running
+  next = runner_at(state, call.runner_key()).work?.running
   runs.finish_if_settled(edit state, call.run, call.now)
   entry_at(state, call.run, try next)
 }
@@ -67,7 +80,7 @@ fn not_running() -> error.Error {
 
 fn check_in(edit state: State, call: Call) {
   if state.runners.get(call.runner_key()) is some(runner) {
-    if runner.running is not none {
+    if runner.work is not none {
       fail error.conflict("This runner's bundle isn't finished.", code: "still_running")
     }
   } else if state.runners.count_under(call.run) >= max_runners_per_run {
@@ -108,12 +121,51 @@ fn retries_for(state: State, call: Call) -> List<Int> {
   numbers
 }
 
-fn start_next(edit state: State, call: Call) {
+// Takes the tail off the longest bundle that has one, if that's worth it, and returns its numbers.
+fn take_tail(edit state: State, call: Call) -> List<Int> {
+  (key, work) = longest_bundle(state, call) else return []
+  numbers = [work.running] + queued_numbers(state, key)
+  tests = numbers.map(number => entry_at(state, call.run, number).test)
+  remainder = Remainder { tests, running_ms: work.running_ms(call.now) }
+  cut = remainder.best_cut() else return []
+
+  var busy = runner_at(state, key)
+  busy.work = Work { ..work, queued_ms: plan.total_ms(tests[1..cut], tests[0].setup) }
+  state.runners.put(key, busy)
+  copy numbers[cut..]
+}
+
+fn longest_bundle(state: State, call: Call) -> (RunnerKey, Work)? {
+  var longest: (RunnerKey, Work)? = none, longest_ms = 0
+  for row in state.runners.all().under(call.run) {
+    work = row.value().work else continue
+    ms = work.running_ms(call.now) + work.queued_ms
+    if work.queued_ms > 0 and ms > longest_ms {
+      longest = (row.key(), work)
+      longest_ms = ms
+    }
+  }
+
+  longest
+}
+
+fn queued_numbers(state: State, runner: RunnerKey) -> List<Int> {
+  state.entries.all_with_key(it => it.queued, runner).keys().map(key => key.2)
+}
+
+// Starts the first of the runner's queued tests, which between them should take `queued_ms`.
+fn start_next(edit state: State, call: Call, ready: Setup?, queued_ms: Int) {
   var runner = runner_at(state, call.runner_key())
+  runner.work = none
   queued = state.entries.all_with_key(it => it.queued, call.runner_key()).limit(1).keys()
-  runner.running = queued.first()?.2
-  if runner.running is some(number) {
+  if queued.first() is some((_, _, number)) {
     set_stage(edit state, call.run, number, :running(call.runner))
+    ms = entry_at(state, call.run, number).test.ms_after(ready)
+    runner.work = Work {
+      running: number,
+      due_at: call.now + Duration.from_ms(ms),
+      queued_ms: queued_ms - ms,
+    }
   }
 
   state.runners.put(call.runner_key(), runner)

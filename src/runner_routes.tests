@@ -80,3 +80,44 @@ test "a lone runner retries its own failure, once no other is expected" {
     expect run.report().json_at("suite_passed") == "true"
   })
 }
+
+test "an idle runner takes over the unstarted tail of the longest bundle" {
+  with_server(() => {
+    run = new_team("ann").submit(["a", "b", "c", "d", "e", "f", "g", "h"], runners: 2)
+    expect names_in(run.fetch("r1"), "tests") == ["a", "c", "e", "g"]
+    expect names_in(run.fetch("r2"), "tests") == ["b", "d", "f", "h"]
+    _ = run.send("r1", "a", "passed")
+
+    expect names_in(run.fetch("r3"), "tests") == ["f", "h"]
+    expect run.send("r2", "b", "passed").text_at("next.test") == "d"
+    expect run.send("r2", "d", "passed").json_at("next") == "null"
+    expect run.send("r2", "f", "passed").status() == 409
+  })
+}
+
+test "a tail isn't taken until that saves more than its setup costs" {
+  with_server(() => {
+    run = new_team("ann").submit_body("""
+      \{"build":"b1","runners":1,"setups":\{"db":1500},
+       "tests":[\{"name":"a","setup":"db"},\{"name":"b","setup":"db"},\{"name":"c","setup":"db"}]}
+      """)
+
+    _ = run.fetch("r1")
+    move_clock(2_500ms)  // Now "a" is about to end, so a move would save only a second.
+    expect run.fetch("r2").text_at("action") == "wait"
+    move_clock(10s)  // It's stuck.
+    expect names_in(run.fetch("r2"), "tests") == ["b", "c"]
+  })
+}
+
+test "when a result races with a takeover, the next test goes to just one runner" {
+  with_server(() => {
+    run = new_team("ann").submit(["a", "b"])
+    _ = run.fetch("r1")
+    replies = simulate(only: [], () => tasks.map_index(2, at => {
+      if at == 0 { run.send("r1", "a", "passed") } else { run.fetch("r2") }
+    }))
+
+    expect replies.count(reply => reply.body.contains(`"test":"b"`)) == 1
+  })
+}

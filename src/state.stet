@@ -123,6 +123,15 @@ pub State is saved_state.Stored {
 
     is_final = reports.all_old_rows(before.reports, _ => false)
     tx.guard_rule("a report never changes", is_final)
+
+    started_stays = entries.all_changes(before.entries, (_, old_entry, entry) => {
+      match (old_entry, entry) {
+        (some(was), some(now)) if was.stage is :running(_) => now.attempts.size > was.attempts.size
+        else => true
+      }
+    })
+
+    tx.guard_rule("a started test stays with its runner until the attempt ends", started_stays)
   }
 }
 

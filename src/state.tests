@@ -73,3 +73,13 @@ test "only a maintainer can quarantine a test" {
   expect broken_by("ann", state => state.quarantine.put(("shop", "a"), row)) == ""
   expect broken_by("bo", state => state.quarantine.put(("shop", "a"), row)).contains("quarantine")
 }
+
+test "a test that has started can't be moved" {
+  key = entry_key(open, 0)
+  var before = sample(), tx = saved_state.fake_tx("ann", Moment.epoch())
+  _ = before.entries.update(key, entry => { entry.stage = :running("r1") })
+  var after = copy before
+  _ = after.entries.update(key, entry => { entry.stage = :queued("r2") })
+  saved_state.run_rules(before, after, edit tx)
+  expect tx.broken_rule is some(rule) and "{rule.text()}".contains("a started test")
+}
