@@ -4,16 +4,23 @@ import ./plan { Millis }
 
 const max_failures = 3
 
-pub type Outcome = passed | failed | skipped
+// Without this limit, a test that kills its runner would keep the run going.
+const max_losses = 3
+
+// `lost` means that the runner went away without giving a result, which isn't a failure.
+pub type Outcome = passed | failed | skipped | lost
+
 pub data Attempt { runner: RunnerName, outcome: Outcome, ms: Millis }
 
 pub fn needs_retry(attempts: [Attempt]) -> Bool {
-  // A test isn't given up on at its first failure, and isn't tried forever.
-  claim if attempts.size == 1 and attempts[0].outcome is :failed { result }
+  // A test isn't given up on at its first failure or loss, and isn't tried forever.
+  claim if attempts.size == 1 and attempts[0].outcome is :failed | :lost { result }
   claim if attempts.count(attempt => attempt.outcome is :failed) >= 3 { not result }
+  claim if attempts.count(attempt => attempt.outcome is :lost) >= 3 { not result }
 
-  attempts.last()?.outcome == :failed
+  attempts.last()?.outcome is some(:failed | :lost)
     and attempts.count(attempt => attempt.outcome is :failed) < max_failures
+    and attempts.count(attempt => attempt.outcome is :lost) < max_losses
 }
 
 // A retry goes to a runner that hasn't tried the test, or if they all have, to the one that tried
@@ -26,7 +33,7 @@ pub fn may_retry_on(
 ) -> Bool {
   claim if not attempts.any(attempt => attempt.runner == runner) { result }
 
-  // The runner that has just failed a test only gets it again if there's nobody else.
+  // The runner that has just failed or lost a test only gets it again if there's nobody else.
   claim if result and attempts.last() is some(last) and last.runner == runner {
     not more_expected and every other in present { other == runner }
   }

@@ -16,20 +16,24 @@ const max_runners_per_run = 2_000
 // How long after the first runner the others may take to turn up, before retries stop waiting.
 const arrival_time = 2m
 
+// How long a runner may be silent before its tests can be given to others.
+const lease = 2m
+
 pub type RunnerKey = (Text, Text, RunnerName)  // the project, the run and the runner's name
 
 // A runner's place in its bundle.
 pub data Work {
-  running: Int,     // the number of its test
-  due_at: Moment,   // when that should end
-  queued_ms: Size,  // how long the rest should take, so that finding the longest bundle is cheap
+  running: Int,  // the number of its test
+  started_at: Moment,
+  expected_ms: Size,  // with the test's setup, if the runner has to do that first
+  queued_ms: Size,    // how long the rest should take, so that finding the longest bundle is cheap
 }
 
 // A test that's overdue is expected to run over by as much again. If it counted as nearly done,
 // the tests behind one that hangs would never be worth moving.
-fn Work.running_ms(self, now: Moment) -> Size { (@due_at - now).ms().abs() }
+fn Work.running_ms(self, now: Moment) -> Size { (@expected_ms - (now - @started_at).ms()).abs() }
 
-pub data Runner { work: Work? = none, last_reported: Turn? = none }
+pub data Runner { heard_at: Moment, work: Work? = none, last_reported: Turn? = none }
 
 // A runner that's making a request.
 pub data Call { run: RunKey, runner: RunnerName, now: Moment }
@@ -39,9 +43,10 @@ fn Call.runner_key(self) -> RunnerKey { (@run.0, @run.1, @runner) }
 // Gives the runner a bundle, and starts its first test. It's empty if there's nothing to do now.
 pub fn fetch(edit state: State, call: Call) -> List<Entry> {
   if runs.find(state, call.run).ending is not none { return [] }
+  drop_lost_runners(edit state, call)
   check_in(edit state, call)
   var numbers = next_planned(state, call.run)
-  if numbers.is_empty() { numbers = retries_for(state, call) }
+  if numbers.is_empty() { numbers = waiting_for(state, call) }
   if numbers.is_empty() { numbers = take_tail(edit state, call) }
   for number in numbers {
     set_stage(edit state, call.run, number, :queued(call.runner))
@@ -49,6 +54,9 @@ pub fn fetch(edit state: State, call: Call) -> List<Entry> {
 
   bundle = numbers.map(number => entry_at(state, call.run, number))
   start_next(edit state, call, none, plan.total_ms(bundle.map(entry => entry.test), none))
+
+  // A lost attempt may have been the last one that the run was waiting for.
+  runs.finish_if_settled(edit state, call.run, call.now)
   bundle
 }
 
@@ -64,6 +72,7 @@ pub fn record(edit state: State, call: Call, turn: Turn, attempt: Attempt) -> En
     end_attempt(edit state, call.run, work.running, attempt)
     build = runs.find(state, call.run).build
     history.record(edit state, (call.run.0, build, turn.test), attempt, call.now)
+    runner.heard_at = call.now
     runner.last_reported = turn
     state.runners.put(call.runner_key(), runner)
     start_next(edit state, call, entry.test.setup, work.queued_ms)
@@ -74,20 +83,45 @@ pub fn record(edit state: State, call: Call, turn: Turn, attempt: Attempt) -> En
   entry_at(state, call.run, try next)
 }
 
+// Keeps a runner's bundle for it during a long test.
+pub fn keep_alive(edit state: State, call: Call) {
+  runs.check_open(state, call.run)
+  var runner = state.runners.get(call.runner_key()) else fail not_running()
+  if runner.work is none { fail not_running() }
+  runner.heard_at = call.now
+  state.runners.put(call.runner_key(), runner)
+}
+
 fn not_running() -> error.Error {
   error.conflict("That isn't what this runner was told to run.", code: "not_running")
 }
 
-fn check_in(edit state: State, call: Call) {
-  if state.runners.get(call.runner_key()) is some(runner) {
-    if runner.work is not none {
-      fail error.conflict("This runner's bundle isn't finished.", code: "still_running")
+// Takes back the bundles of silent runners. It takes the caller's too, since one that asks for a
+// bundle while it has one has restarted, perhaps because of the test that it was running.
+fn drop_lost_runners(edit state: State, call: Call) {
+  var lost = List<RunnerKey>()
+  for row in state.runners.all().under(call.run) {
+    key = row.key()
+    if key.2 == call.runner or call.now - row.value().heard_at > lease { lost.push(key) }
+  }
+
+  for key in lost {
+    if runner_at(state, key).work is some(work) {
+      ms = (call.now - work.started_at).ms().clamp(0, plan.longest_ms)  // The clock may have moved.
+      end_attempt(edit state, call.run, work.running, Attempt { runner: key.2, outcome: :lost, ms })
     }
-  } else if state.runners.count_under(call.run) >= max_runners_per_run {
+
+    for number in queued_numbers(state, key) { set_stage(edit state, call.run, number, :waiting) }
+    state.runners.remove(key)
+  }
+}
+
+fn check_in(edit state: State, call: Call) {
+  if state.runners.count_under(call.run) >= max_runners_per_run {
     fail error.conflict("The run has too many runners.", code: "too_many_runners")
   }
 
-  state.runners.put(call.runner_key(), Runner {})
+  state.runners.insert(call.runner_key(), Runner { heard_at: call.now })
   var run = runs.find(state, call.run)
   if run.first_fetch_at is none {
     run.first_fetch_at = call.now
@@ -102,9 +136,10 @@ fn next_planned(state: State, run: RunKey) -> List<Int> {
   state.entries.all_with_key(it => it.planned, (run.0, run.1, bundle)).keys().map(key => key.2)
 }
 
-// A runner takes all the retries that it may, so that those which share a setup pay for it once.
-fn retries_for(state: State, call: Call) -> List<Int> {
-  if state.entries.count_by(it => it.retries, call.run) == 0 { return [] }
+// A runner takes all the waiting tests that it may, so that those which share a setup pay for it
+// once.
+fn waiting_for(state: State, call: Call) -> List<Int> {
+  if state.entries.count_by(it => it.waiting, call.run) == 0 { return [] }
   run = runs.find(state, call.run)
   present = state.runners.all().under(call.run).keys().map(key => key.2)
   more_expected = present.size < run.runners
@@ -112,7 +147,7 @@ fn retries_for(state: State, call: Call) -> List<Int> {
     and call.now < first + arrival_time
 
   var numbers = List<Int>()
-  for row in state.entries.all_with_key(it => it.retries, call.run) {
+  for row in state.entries.all_with_key(it => it.waiting, call.run) {
     if attempts.may_retry_on(row.value().attempts, call.runner, present, more_expected) {
       numbers.push(row.key().2)
     }
@@ -163,7 +198,8 @@ fn start_next(edit state: State, call: Call, ready: Setup?, queued_ms: Int) {
     ms = entry_at(state, call.run, number).test.ms_after(ready)
     runner.work = Work {
       running: number,
-      due_at: call.now + Duration.from_ms(ms),
+      started_at: call.now,
+      expected_ms: ms,
       queued_ms: queued_ms - ms,
     }
   }
@@ -174,7 +210,7 @@ fn start_next(edit state: State, call: Call, ready: Setup?, queued_ms: Int) {
 fn end_attempt(edit state: State, run: RunKey, number: Int, attempt: Attempt) {
   var entry = entry_at(state, run, number)
   entry.attempts.push(attempt)
-  entry.stage = if attempts.needs_retry(entry.attempts) { :awaiting_retry } else { :settled }
+  entry.stage = if attempts.needs_retry(entry.attempts) { :waiting } else { :settled }
   state.entries.put(entry_key(run, number), entry)
 }
 

@@ -57,7 +57,7 @@ fn revised(earlier: Estimate?, attempt: Attempt) -> Estimate? {
   match (attempt.outcome, earlier) {
     (:passed, some(estimate)) => (estimate + measured) / 2
     (:passed | :failed, none) => measured
-    (:failed, some(_)) | (:skipped, _) => none
+    (:failed, some(_)) | (:skipped | :lost, _) => none
   }
 }
 

@@ -16,6 +16,7 @@ fn set_up_customer(name: Str) -> Customer {
     """)
 
   _ = run.fetch("{name}-runner")
+  _ = run.beat("{name}-runner")
   _ = run.send("{name}-runner", "{name} pays", "passed")
   _ = team.submit(["{name} pays"], build: "{name}-1").play("{name} pays", ["failed", "passed"])
   _ = team.submit(["{name} pays"], build: "{name}-2").cancel()

@@ -17,6 +17,7 @@ pub fn add_routes(edit router: http.Router<Text>) {
   router.with(options, group => {
     group.write("POST /projects/:project/runs/:run/bundles", fetch)
     group.write("POST /projects/:project/runs/:run/results", record)
+    group.write("POST /projects/:project/runs/:run/heartbeats", keep_alive)
   })
 }
 
@@ -67,11 +68,18 @@ fn fetch(
   })
 }
 
+// Only the server can say that an attempt was lost.
+table Reported | saved: Outcome {
+  passed       | :passed
+  failed       | :failed
+  skipped      | :skipped
+}
+
 data Result is Json {
   runner: RunnerName,
   test: TestName,
   attempt: Int,
-  outcome: Outcome,
+  outcome: Reported,
   ms: Millis,
 }
 
@@ -88,8 +96,22 @@ fn record(
   database.write(request, caller, (state, tx) => {
     call = admit(state, tx, caller, project, run, sent.runner)
     turn = Turn { test: sent.test, attempt: sent.attempt }
-    attempt = Attempt { runner: sent.runner, outcome: sent.outcome, ms: sent.ms }
+    attempt = Attempt { runner: sent.runner, outcome: sent.outcome.saved, ms: sent.ms }
     next = dispatch.record(edit state, call, turn, attempt)
     http.json_of(200, Next { next: next.map(TestView.of) })
+  })
+}
+
+fn keep_alive(
+  caller: SignedIn<Text>,
+  request: Request,
+  project: Str,
+  run: Str,
+  who: Caller,
+) -> Response {
+  database.write(request, caller, (state, tx) => {
+    call = admit(state, tx, caller, project, run, who.runner)
+    dispatch.keep_alive(edit state, call)
+    http.empty(204)
   })
 }

@@ -22,6 +22,7 @@ test "a result counts once, and only from the runner that was told to run the te
     _ = run.fetch("r1")
     expect run.send("r2", "a", "passed").status() == 409
     expect run.send("r1", "b", "passed").status() == 409
+    expect run.send("r1", "a", "lost").status() == 400
     expect run.send("r1", "a", "passed", attempt: 2).status() == 409
     for _ in 0..2 {
       expect run.send("r1", "a", "passed").text_at("next.test") == "b"
@@ -119,5 +120,55 @@ test "when a result races with a takeover, the next test goes to just one runner
     }))
 
     expect replies.count(reply => reply.body.contains(`"test":"b"`)) == 1
+  })
+}
+
+test "a silent runner's tests go to another, and losing one doesn't make it flaky" {
+  with_server(() => {
+    run = new_team("ann").submit(["a", "b"])
+    _ = run.fetch("r1")
+    move_clock(121s)
+    expect names_in(run.fetch("r2"), "tests") == ["a", "b"]
+    expect run.send("r1", "a", "failed").text_at("error") == "not_running"
+    expect run.beat("r1").text_at("error") == "not_running"
+    _ = run.send("r2", "a", "passed", attempt: 2)
+    _ = run.send("r2", "b", "passed")
+    expect names_in(run.report(), "passed") == ["a", "b"]
+    expect run.report().text_at("passed.0.attempts.0.outcome") == "lost"
+  })
+}
+
+test "heartbeats keep a long test with its runner" {
+  with_server(() => {
+    run = new_team("ann").submit(["a"])
+    _ = run.fetch("r1")
+    for _ in 0..3 {
+      move_clock(119s)
+      expect run.fetch("r2").text_at("action") == "wait"
+      expect run.beat("r1").status() == 204
+    }
+
+    expect run.send("r1", "a", "passed").status() == 200
+  })
+}
+
+test "a retry doesn't wait for a runner that has gone" {
+  with_server(() => {
+    run = new_team("ann").submit(["a"], runners: 2)
+    _ = run.fetch("r1")
+    _ = run.fetch("r2")
+    _ = run.send("r1", "a", "failed")
+    move_clock(121s)
+    expect names_in(run.fetch("r1"), "tests") == ["a"]
+  })
+}
+
+test "a test that keeps restarting its runner is given up on, and fails the suite" {
+  with_server(() => {
+    run = new_team("ann").submit(["a"])
+    for attempt in 1..=3 { expect run.fetch("r1").int_at("tests.0.attempt") == attempt }
+    expect run.fetch("r1").text_at("action") == "done"
+    expect names_in(run.report(), "not_run") == ["a"]
+    expect run.report().json_at("suite_passed") == "false"
   })
 }

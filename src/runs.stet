@@ -32,7 +32,7 @@ pub type Stage =
   | planned(bundle: Size)  // in a bundle that nobody has fetched
   | queued(RunnerName)     // in a runner's bundle, and not started
   | running(RunnerName)
-  | awaiting_retry
+  | waiting  // for a retry, or because its runner was lost
   | settled
 
 // A test in an open run. Each has a row of its own, so that saving a result doesn't rewrite the
@@ -47,7 +47,7 @@ pub fn Entry.turn(self) -> Turn { Turn { test: @test.name, attempt: @attempts.si
 pub data EntryIndexes {
   planned: store.Index<(Text, Text, Int)>,
   queued: store.Index<RunnerKey>,
-  retries: store.Index<RunKey>,
+  waiting: store.Index<RunKey>,
   unsettled: store.Index<RunKey>,
 }
 
@@ -58,7 +58,7 @@ pub EntryIndexes is store.Indexes<EntryKey, Entry> {
     match entry.stage {
       :planned(bundle) => @planned.add((project, run, bundle))
       :queued(runner) => @queued.add((project, run, runner))
-      :awaiting_retry => @retries.add((project, run))
+      :waiting => @waiting.add((project, run))
       :running(_) | :settled => {}
     }
   }

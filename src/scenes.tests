@@ -56,6 +56,10 @@ pub fn Started.fetch(self, runner: Str) -> Reply {
   @key.post("{@path}/bundles", json.object().put("runner", runner).finish())
 }
 
+pub fn Started.beat(self, runner: Str) -> Reply {
+  @key.post("{@path}/heartbeats", json.object().put("runner", runner).finish())
+}
+
 pub fn Started.send(
   self,
   runner: Str,
