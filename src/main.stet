@@ -11,6 +11,7 @@ import server/members
 import server/saved_state
 import server/saved_state_disk
 import ./accounts
+import ./expiry
 import ./keys
 import ./projects
 import ./run_routes
@@ -25,6 +26,7 @@ fn add_routes(edit router: http.Router<Text>) {
   run_routes.add_routes(edit router)
   runner_routes.add_routes(edit router)
   test_routes.add_routes(edit router)
+  expiry.add_job(edit router)
   router.health("/healthz", () => true)
 }
 

@@ -11,11 +11,13 @@ import ./state { State }
 
 const max_runs_per_project = 100_000
 const max_open_tests_per_project = 500_000
+const open_for = 24h
+pub const kept_for = 24h * 30
 
 pub type RunKey = (Text, Text)         // the project and the run
 pub type EntryKey = (Text, Text, Int)  // those, and the test's place in the running order
 
-pub type Reason = completed | canceled
+pub type Reason = completed | canceled | expired
 pub data Ending { at: Moment, reason: Reason, suite_passed: Bool }
 
 pub data Run {
@@ -25,6 +27,16 @@ pub data Run {
   submitted_at: Moment,
   first_fetch_at: Moment? = none,
   ending: Ending? = none,
+  due_at: Moment,  // when it expires, or once it has ended, when it's deleted
+}
+
+pub data RunIndexes { due: store.Due, build: store.Index<(Text, Build)> }
+
+pub RunIndexes is store.Indexes<RunKey, Run> {
+  fn add_keys(edit self, key: RunKey, run: Run) {
+    @due.add(run.due_at)
+    @build.add((key.0, run.build))
+  }
 }
 
 // Where a test is. It has one stage, so it can't be in two bundles.
@@ -89,6 +101,7 @@ pub fn begin(edit state: State, key: RunKey, draft: Draft, now: Moment) {
     runners: draft.runners,
     test_count: draft.tests.size,
     submitted_at: now,
+    due_at: now + open_for,
   })
 
   for number, test in draft.tests {
@@ -121,6 +134,7 @@ pub fn finish(edit state: State, key: RunKey, reason: Reason, now: Moment) {
   tests.sort_by(each => each.test[..])
   final = report.compile(tests)
   run.ending = Ending { at: now, reason, suite_passed: final.suite_passed }
+  run.due_at = now + kept_for
   state.runs.put(key, run)
   state.reports.insert(key, final)
   _ = state.entries.remove_range(:under(key))

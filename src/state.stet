@@ -6,7 +6,7 @@ import ./history { BuildKey, Flakiness, Seen, TestKey }
 import ./names { Label, Note }
 import ./plan { Estimate }
 import ./report { Report }
-import ./runs { Entry, EntryIndexes, EntryKey, Run, RunKey }
+import ./runs { Entry, EntryIndexes, EntryKey, Run, RunIndexes, RunKey, kept_for }
 
 pub data Project { name: Label, creator: Text }
 pub data ProjectIndexes { creator: store.Index<Text> }
@@ -34,7 +34,7 @@ pub type State {
   // By project and member.
   pub roles: store.Table<(Text, Text), Role, store.InMemory, RoleIndexes> = store.Table(),
 
-  pub runs: store.Table<RunKey, Run> = store.Table(),
+  pub runs: store.Table<RunKey, Run, store.InMemory, RunIndexes> = store.Table(),
   pub entries: store.Table<EntryKey, Entry, store.InMemory, EntryIndexes> = store.Table(),
   pub runners: store.Table<RunnerKey, Runner> = store.Table(),
   pub reports: store.Table<RunKey, Report, store.OnDisk> = store.Table(),
@@ -51,6 +51,10 @@ pub const database = saved_state.Database<State>.new()
 
 pub fn State.is_maintainer(self, project: Str, member: Str) -> Bool {
   @roles.get((project, member)) is some(:maintainer)
+}
+
+fn State.is_past_keeping(self, key: RunKey, now: Moment) -> Bool {
+  @runs.get(key)?.ending is some(ending) and now >= ending.at + kept_for
 }
 
 pub State is saved_state.Stored {
@@ -121,8 +125,11 @@ pub State is saved_state.Stored {
 
     tx.guard_rule("a run ends with a report that lists each test exactly once", is_complete)
 
-    is_final = reports.all_old_rows(before.reports, _ => false)
-    tx.guard_rule("a report never changes", is_final)
+    is_final = reports.all_changes(before.reports, (key, old_report, report) => {
+      old_report is none or (report is none and before.is_past_keeping(key, tx.now))
+    })
+
+    tx.guard_rule("a report never changes, and is kept for 30 days", is_final)
 
     started_stays = entries.all_changes(before.entries, (_, old_entry, entry) => {
       match (old_entry, entry) {
