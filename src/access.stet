@@ -2,7 +2,7 @@
 import error
 import server/api_keys
 import server/http { SignedIn }
-import server/members { Members }
+import server/saved_state { Tx }
 import ./state { State, database }
 
 // The options of a route that a project's key may call, as well as a person.
@@ -25,21 +25,37 @@ pub check Viewer { pub readonly project: Text }
 // The key of one of the project's rows.
 pub fn Viewer.key(self, id: Str) -> (Text, Text) { (@project, id) }
 
-// Call this inside a change. Someone outside the project gets 404, as if it didn't exist.
-pub fn admit(
+// Call this inside a change. It goes by `tx.user_id`, as the rules in state.stet do.
+pub fn admit(state: State, tx: Tx, caller: SignedIn<Text>, project: Str, action: Action) -> Viewer {
+  viewer_for(state, tx.user_id, api_keys.team_of(tx.members, caller), project, action)
+}
+
+// The same, for a route that only reads.
+pub fn admit_reader(caller: SignedIn<Text>, project: Str, action: Action = :see) -> Viewer {
+  key_project = api_keys.team_of(database.members(), caller)
+  viewer_for(database.state(), caller.id, key_project, project, action)
+}
+
+// Someone outside the project gets 404, as if it didn't exist. `key_project` is the project whose
+// key the caller signed in with, if they did.
+fn viewer_for(
   state: State,
-  accounts: Members,
-  caller: SignedIn<Text>,
+  user_id: Str,
+  key_project: Text?,
   project: Str,
   action: Action,
 ) -> Viewer {
   claim if succeeds { result.project == project }
-  claim if succeeds and action is :manage { state.is_maintainer(project, caller.id) }
+  claim if succeeds {
+    state.roles.has((project, user_id)) or (key_project is some(own) and own == project)
+  }
 
-  standing: Standing = match state.roles.get((project, caller.id)) {
+  claim if succeeds and action is :manage { state.is_maintainer(project, user_id) }
+
+  standing: Standing = match state.roles.get((project, user_id)) {
     some(:maintainer) => :maintainer
     some(:developer) => :developer
-    none if api_keys.team_of(accounts, caller) is some(team) and team == project => :key
+    none if key_project is some(own) and own == project => :key
     none => fail error.not_found()
   }
 
@@ -48,9 +64,4 @@ pub fn admit(
   }
 
   Viewer { project }
-}
-
-// The same, for a route that only reads.
-pub fn admit_reader(caller: SignedIn<Text>, project: Str, action: Action = :see) -> Viewer {
-  admit(database.state(), database.members(), caller, project, action)
 }

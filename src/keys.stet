@@ -30,7 +30,7 @@ fn create(caller: SignedIn<Text>, request: Request, project: Str, new: NewKey) -
     database,
     password_grace: 10m,
     (state, tx, key) => {
-      _ = access.admit(state, tx.members, caller, viewer.project, :manage)
+      _ = access.admit(state, tx, caller, viewer.project, :manage)
       http.json_of(201, KeyView.of(key))
     },
     rights: :team(viewer.project),
@@ -51,7 +51,7 @@ fn list(caller: SignedIn<Text>, project: Str) -> KeyList {
 
 fn revoke(caller: SignedIn<Text>, request: Request, project: Str, id: Str) -> Response {
   database.write(request, caller, (state, tx) => {
-    viewer = access.admit(state, tx.members, caller, project, :manage)
+    viewer = access.admit(state, tx, caller, project, :manage)
     api_keys.revoke(edit tx, :team(viewer.project), id)
     http.empty(204)
   })

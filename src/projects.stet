@@ -89,7 +89,7 @@ fn set_role(
   new: NewRole,
 ) -> Response {
   database.write(request, caller, (state, tx) => {
-    viewer = access.admit(state, tx.members, caller, project, :manage)
+    viewer = access.admit(state, tx, caller, project, :manage)
     member = error.found(tx.members.by_name(name))
     state.roles.put((viewer.project, member.id), new.role)
     if new.role is not :maintainer { keys.revoke_made_by(edit tx, viewer, member.id) }
@@ -99,7 +99,7 @@ fn set_role(
 
 fn remove_member(caller: SignedIn<Text>, request: Request, project: Str, name: Str) -> Response {
   database.write(request, caller, (state, tx) => {
-    viewer = access.admit(state, tx.members, caller, project, :manage)
+    viewer = access.admit(state, tx, caller, project, :manage)
     member = error.found(tx.members.by_name(name))
     if not state.roles.has((viewer.project, member.id)) { fail error.not_found() }
     state.roles.remove((viewer.project, member.id))

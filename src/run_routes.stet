@@ -65,7 +65,7 @@ fn submit(
   })
 
   database.write(request, caller, (state, tx) => {
-    key = access.admit(state, tx.members, caller, project, :submit).key(tx.new_id())
+    key = access.admit(state, tx, caller, project, :submit).key(tx.new_id())
     runs.begin(edit state, key, draft, tx.now)
     Created(view(state, key)).respond()
   })
@@ -93,7 +93,7 @@ fn list(
 // Ends the run now. Its report lists the tests that have no result as not run.
 fn cancel(caller: SignedIn<Text>, request: Request, project: Str, run: Str) -> Response {
   database.write(request, caller, (state, tx) => {
-    key = access.admit(state, tx.members, caller, project, :submit).key(run)
+    key = access.admit(state, tx, caller, project, :submit).key(run)
     tx.allow_when_full()
     runs.finish(edit state, key, :canceled, tx.now)
     http.json_of(200, view(state, key))

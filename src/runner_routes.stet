@@ -29,7 +29,7 @@ fn admit(
   run: Str,
   runner: RunnerName,
 ) -> Call {
-  key = access.admit(state, tx.members, caller, project, :run_tests).key(run)
+  key = access.admit(state, tx, caller, project, :run_tests).key(run)
   Call { run: key, runner, now: tx.now }
 }
 

@@ -3,7 +3,7 @@ import error
 import server/store
 import ./attempts { Attempt }
 import ./dispatch { RunnerKey }
-import ./history
+import ./history { Seen }
 import ./names { Build, RunnerName, TestName }
 import ./plan { RunnerCount, Test }
 import ./report { Evidence }
@@ -142,6 +142,11 @@ pub fn finish(edit state: State, key: RunKey, reason: Reason, now: Moment) {
 }
 
 fn evidence_of(state: State, project: Str, build: Build, entry: Entry) -> Evidence {
+  // A test is judged by its own attempts, its own build and its own project's quarantine.
+  claim result.test == entry.test.name and result.attempts == entry.attempts
+  claim result.on_build == (state.outcomes.row((project, build, result.test)) else Seen {})
+  claim result.quarantined == (state.quarantine.row((project, result.test)) is not none)
+
   name = entry.test.name
   Evidence {
     test: name,

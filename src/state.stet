@@ -78,13 +78,16 @@ pub State is saved_state.Stored {
     } = after
 
     is_fixed = projects.all_old_rows(before.projects, _ => false)
-    tx.guard_rule("a project is never changed or removed", is_fixed)
+    kept_is_fixed = tx.keeps_rule("a project is never changed or removed", is_fixed)
+    proved require kept_is_fixed
 
     by_maintainer = roles.all_changes(before.roles, ((project, _), _, _) => {
       before.is_maintainer(project, tx.user_id) or not before.projects.has(project)
     })
 
-    tx.guard_rule("only a maintainer changes who is in a project", by_maintainer)
+    kept_by_maintainer =
+      tx.keeps_rule("only a maintainer changes who is in a project", by_maintainer)
+    proved require kept_by_maintainer
 
     is_maintained = roles.all_changes(before.roles, ((project, _), _, _) => {
       roles.count_by(it => it.maintained, project) > 0
@@ -100,7 +103,9 @@ pub State is saved_state.Stored {
       before.is_maintainer(project, tx.user_id)
     })
 
-    tx.guard_rule("only a maintainer changes the quarantine", set_by_maintainer)
+    kept_set_by_maintainer =
+      tx.keeps_rule("only a maintainer changes the quarantine", set_by_maintainer)
+    proved require kept_set_by_maintainer
 
     // Between them, the next four carry each test from its submission to the report.
     begins_whole = runs.all_changes(before.runs, (key, old_run, run) => {

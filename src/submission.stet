@@ -22,6 +22,12 @@ pub Submission is Json
 // Returns the tests in running order. It refuses a name that's listed twice, which a report
 // couldn't show exactly once.
 pub fn Submission.to_tests(self, timings: Map<Text, Estimate>) -> List<Test> {
+  claim if succeeds {
+    every name: Text {
+      result.count(test => test.name == name) == @tests.count(listed => listed.name == name)
+    }
+  }
+
   guess = guess_for_new_test(timings.values())
   var names = Set<Text>(), tests = List<Test>()
   for at, listed in @tests {

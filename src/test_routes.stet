@@ -46,7 +46,7 @@ fn quarantine(
   new: NewQuarantine,
 ) -> Response {
   database.write(request, caller, (state, tx) => {
-    viewer = access.admit(state, tx.members, caller, project, :manage)
+    viewer = access.admit(state, tx, caller, project, :manage)
     since = state.quarantine.get((viewer.project, new.test))?.since else tx.now
     state.quarantine.put((viewer.project, new.test), Quarantined { reason: new.reason, since })
     if state.quarantine.count_under(viewer.project) > max_quarantined_per_project {
@@ -62,7 +62,7 @@ data Named is http.Query { test: TestName }
 
 fn release(caller: SignedIn<Text>, request: Request, project: Str, named: Named) -> Response {
   database.write(request, caller, (state, tx) => {
-    viewer = access.admit(state, tx.members, caller, project, :manage)
+    viewer = access.admit(state, tx, caller, project, :manage)
     if not state.quarantine.has((viewer.project, named.test)) { fail error.not_found() }
     state.quarantine.remove((viewer.project, named.test))
     http.empty(204)
