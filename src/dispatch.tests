@@ -165,3 +165,14 @@ test "a fetch that's repeated with its idempotency key doesn't lose the bundle" 
     expect run.send("r1", "a", "passed").status() == 200
   })
 }
+
+test "a full run refuses a new runner, but still serves those that it has" {
+  var world = World([Drawn { ms: 1, sharing: :nothing, quarantined: false }], 1)
+  world.take_step(:ask(:r1))
+  for at in 1..2_000 {
+    world.state.runners.put(("shop", "run", "idle {at}"), Runner { heard_at: world.now })
+  }
+
+  expect world.take_step(:ask(:r2)) fails error.Error { status: 409, .. }
+  world.take_step(:ask(:r1))
+}
