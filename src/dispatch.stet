@@ -45,9 +45,10 @@ pub fn fetch(edit state: State, call: Call) -> List<Entry> {
   if runs.find(state, call.run).ending is not none { return [] }
   drop_lost_runners(edit state, call)
   check_in(edit state, call)
+  company = company_for(state, call)
   var numbers = next_planned(state, call.run)
-  if numbers.is_empty() { numbers = waiting_for(state, call) }
-  if numbers.is_empty() { numbers = take_tail(edit state, call) }
+  if numbers.is_empty() { numbers = waiting_for(state, call, company) }
+  if numbers.is_empty() { numbers = take_tail(edit state, call, company) }
   for number in numbers {
     set_stage(edit state, call.run, number, :queued(call.runner))
   }
@@ -136,32 +137,49 @@ fn next_planned(state: State, run: RunKey) -> List<Int> {
   state.entries.all_with_key(it => it.planned, (run.0, run.1, bundle)).keys().map(key => key.2)
 }
 
-// A runner takes all the waiting tests that it may, so that those which share a setup pay for it
-// once.
-fn waiting_for(state: State, call: Call) -> List<Int> {
-  if state.entries.count_by(it => it.waiting, call.run) == 0 { return [] }
+// Who else could take a retry.
+data Company { present: List<RunnerName>, more_expected: Bool }
+
+fn company_for(state: State, call: Call) -> Company {
   run = runs.find(state, call.run)
   present = state.runners.all().under(call.run).keys().map(key => key.2)
   more_expected = present.size < run.runners
     and run.first_fetch_at is some(first)
     and call.now < first + arrival_time
 
+  Company { present, more_expected }
+}
+
+fn Company.allows(self, runner: RunnerName, entry: Entry) -> Bool {
+  attempts.may_retry_on(entry.attempts, runner, @present, @more_expected)
+}
+
+// A runner takes all the waiting tests that it may, so that those which share a setup pay for it
+// once.
+fn waiting_for(state: State, call: Call, company: Company) -> List<Int> {
   var numbers = List<Int>()
   for row in state.entries.all_with_key(it => it.waiting, call.run) {
-    if attempts.may_retry_on(row.value().attempts, call.runner, present, more_expected) {
-      numbers.push(row.key().2)
-    }
+    if company.allows(call.runner, row.value()) { numbers.push(row.key().2) }
   }
 
   numbers
 }
 
 // Takes the tail off the longest bundle that has one, if that's worth it, and returns its numbers.
-fn take_tail(edit state: State, call: Call) -> List<Int> {
+fn take_tail(edit state: State, call: Call, company: Company) -> List<Int> {
   (key, work) = longest_bundle(state, call) else return []
   numbers = [work.running] + queued_numbers(state, key)
-  tests = numbers.map(number => entry_at(state, call.run, number).test)
-  remainder = Remainder { tests, running_ms: work.running_ms(call.now) }
+  entries = numbers.map(number => entry_at(state, call.run, number))
+  tests = entries.map(entry => entry.test)
+
+  // The bundle may have retries of this runner's own failures, which have to stay where they are.
+  last_to_stay = entries.find_last_where(entry => not company.allows(call.runner, entry)) else 0
+  remainder = Remainder {
+    tests,
+    running_ms: work.running_ms(call.now),
+    first_movable: last_to_stay + 1,
+  }
+
   cut = remainder.best_cut() else return []
 
   var busy = runner_at(state, key)

@@ -73,6 +73,10 @@ fn World.take_step(edit self, step: Step) {
     :ask(name) => {
       call = @call(name)
       bundle = fetch(edit @state, call)
+      if @state.runners.size() > 1 {
+        expect bundle.all(entry => entry.attempts.last()?.runner != some(call.runner))
+      }
+
       @tell(name, bundle.first()?.turn())
     }
     :pass(name) => @send(name, :passed)

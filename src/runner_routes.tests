@@ -172,3 +172,14 @@ test "a test that keeps restarting its runner is given up on, and fails the suit
     expect run.report().json_at("suite_passed") == "false"
   })
 }
+
+test "a runner doesn't get its own failures back by taking over a tail" {
+  with_server(() => {
+    run = new_team("ann").submit(["a", "b"])
+    _ = run.fetch("r1")
+    for test in ["a", "b"] { _ = run.send("r1", test, "failed") }
+    expect names_in(run.fetch("r2"), "tests") == ["a", "b"]
+    expect run.fetch("r1").text_at("action") == "wait"
+    expect names_in(run.fetch("r3"), "tests") == ["b"]
+  })
+}

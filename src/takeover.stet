@@ -1,17 +1,22 @@
 // Decides how much of a busy runner's bundle an idle runner should take over.
 import ./plan { Test }
 
-// What's left of a bundle. Its first test is running, and should take `running_ms` more.
-pub data Remainder { tests: List<Test>, running_ms: Size }
+// What's left of a bundle. Its first test is running, and should take `running_ms` more. The idle
+// runner may only have the tests from `first_movable` on.
+pub data Remainder { tests: List<Test>, running_ms: Size, first_movable: Size = 1 }
 
 // Returns where the tail that should move begins, or none if no move is worth its setup.
 pub fn Remainder.best_cut(self) -> Size? {
   // The running test stays, and the move saves more time than the setup that it repeats.
   claim if result is some(cut) { 1 <= cut < @tests.size and @is_worth_it(cut) }
 
+  claim if result is some(cut) { cut >= @first_movable }
+
   // No such move is missed, and none would finish sooner.
   claim every other in 1..@tests.size {
-    if @is_worth_it(other) { result is some(cut) and @finish(cut) <= @finish(other) }
+    if other >= @first_movable and @is_worth_it(other) {
+      result is some(cut) and @finish(cut) <= @finish(other)
+    }
   }
 
   // Help never makes things slower.
@@ -28,13 +33,15 @@ pub fn Remainder.best_cut(self) -> Size? {
   for cut in 1..@tests.size {
     invariant kept == @time_until(cut)
     invariant if best is some(at) {
-      1 <= at < cut and @is_worth_it(at) and best_finish == @finish(at)
+      max(1, @first_movable) <= at < cut and @is_worth_it(at) and best_finish == @finish(at)
     } else {
       best_finish == whole
     }
 
     invariant every other in 1..cut {
-      if @is_worth_it(other) { best is not none and best_finish <= @finish(other) }
+      if other >= @first_movable and @is_worth_it(other) {
+        best is not none and best_finish <= @finish(other)
+      }
     }
 
     first = @tests[cut]
@@ -42,7 +49,7 @@ pub fn Remainder.best_cut(self) -> Size? {
     setup = first.ms_after(none) - step
     tail = whole - kept
     finish = max(kept, setup + tail)
-    if min(kept, tail) > setup and finish < best_finish {
+    if cut >= @first_movable and min(kept, tail) > setup and finish < best_finish {
       best = cut
       best_finish = finish
     }
