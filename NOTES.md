@@ -1,5 +1,12 @@
 # Notes
 
+## Open questions
+- **Should a flaky test fail the suite?** The spec doesn't say. Here it doesn't, even if it failed
+  every attempt in this run and only passed in another run of the same build. So a build's name has
+  to cover all that can change a result, such as the platform as well as the commit.
+- **When does a quarantine count?** Here, at the moment that a run ends. It covers runs that are
+  under way, but doesn't rewrite a final report.
+
 ## Rules that must always hold
 1. Every test that I submit is in the final report exactly once, and the report never changes.
 2. A test is called flaky only if it passed and failed on the same build.
@@ -8,3 +15,36 @@
 5. An idle runner only takes tests that haven't started, and only if that saves more time than the
    setup costs.
 6. Nobody outside my project can see or change it, and only its maintainers can quarantine a test.
+
+## Other rules
+- Names are compared byte for byte. A suite that's empty, repeats a name or uses a setup that it
+  doesn't list is refused.
+- A test's estimate moves halfway to the time of each pass. A failure's time is only used as a first
+  estimate. A new test is taken to be like the suite's median, or else to take a second. A setup's
+  time is whatever the submission says.
+- `runners` is how many bundles are planned, at most. More or fewer runners may come.
+- A runner gets a planned bundle if one is left, or else the tests that are waiting for a retry or
+  have lost their runner, or else a tail.
+- A tail comes from the bundle with the most time left, among those that have unstarted tests. The
+  time saved is how much sooner the two runners would finish if the setup were free. Only a setup
+  that both have to do counts as a cost. An overdue test is expected to run over by as much again.
+- A failed test is retried until it passes, is skipped or has failed three times. A retry waits for
+  a runner that hasn't tried it, or else for the one that tried it longest ago. Runners that were
+  planned for get two minutes from the first fetch to turn up. A tail is cut short to keep to this.
+- A runner that's been silent for over two minutes, even because the server was down, loses its
+  bundle when another asks for work. So does one that asks for a bundle while it has one. That
+  attempt is `lost`, which isn't a failure, and a test is given up on after three of those.
+- A very large bundle isn't kept for its idempotency key, so a repeat gets 409 `already_done`.
+- A test with no result is `not_run`, and fails the suite. One that has failed and never passed is
+  `failed`, even if the run ended before its retries.
+- A run that's still open after 24 hours ends as `expired`. A run is deleted 30 days after it ends,
+  and a build's record of passes and failures goes with its last run. Estimates and the list of
+  flaky tests are kept.
+- A maintainer can add any account by its name. A key ends when its maker stops being a maintainer,
+  and making one takes the password if the session is over ten minutes old. Accounts and projects
+  can't be deleted.
+- A suite may have 20,000 tests and 16 MiB, and plan for 1,000 runners, and a run may have 2,000 at
+  once. A test's name may have 500 bytes, a build's 200, a runner's 64 and other names 100. A time
+  may be up to 24 hours.
+- A project may have 100,000 runs, 500,000 tests in open runs, 20,000 quarantined tests and 100
+  keys. An account may create 100 projects.
