@@ -49,6 +49,32 @@ spec fn Evidence.is_sound(self) -> Bool {
   @has(:passed) or if @has(:failed) { @on_build.passed } else { @has(:skipped) }
 }
 
+// Which list a test belongs in. A lost attempt isn't a result.
+spec fn Evidence.deserves(self, verdict: Verdict) -> Bool {
+  was_run = @has(:passed) or @has(:failed)
+  match verdict {
+    :passed => @has(:passed) and not @ever_failed()
+    :flaky => was_run and @ever_passed() and @ever_failed()
+    :failed => @has(:failed) and not @ever_passed()
+    :skipped => not was_run and @has(:skipped)
+    :not_run => not was_run and not @has(:skipped)
+  }
+}
+
+spec fn Evidence.line(self) -> Line {
+  Line { test: @test, quarantined: @quarantined, attempts: @attempts }
+}
+
+spec fn Report.list(self, verdict: Verdict) -> [Line] {
+  match verdict {
+    :passed => @passed
+    :flaky => @flaky
+    :failed => @failed
+    :skipped => @skipped
+    :not_run => @not_run
+  }
+}
+
 spec fn count_in(lines: [Line], name: Text) -> Int { lines.count(line => line.test == name) }
 
 spec fn Report.mentions(self, name: Text) -> Int {
@@ -65,21 +91,22 @@ pub fn compile(tests: [Evidence]) -> Report {
     result.mentions(name) == tests.count(each => each.test == name)
   }
 
+  // Each line is some test's own, and is in the list that the test deserves.
+  claim every verdict: Verdict {
+    every line in result.list(verdict) {
+      any test in tests { line == test.line() and test.deserves(verdict) }
+    }
+  }
+
+  claim every test in tests {
+    every verdict: Verdict {
+      if test.deserves(verdict) { result.list(verdict).has(test.line()) }
+    }
+  }
+
   claim every line in result.flaky {
     any test in tests {
       test.test == line.test and test.ever_passed() and test.ever_failed()
-    }
-  }
-
-  claim every line in result.failed {
-    any test in tests {
-      test.test == line.test and test.has(:failed) and not test.ever_passed()
-    }
-  }
-
-  claim every line in result.passed {
-    any test in tests {
-      test.test == line.test and test.has(:passed) and not test.ever_failed()
     }
   }
 
