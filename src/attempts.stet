@@ -12,13 +12,30 @@ pub type Outcome = passed | failed | skipped | lost
 
 pub data Attempt { runner: RunnerName, outcome: Outcome, ms: Millis }
 
-pub fn needs_retry(attempts: [Attempt]) -> Bool {
-  // A test isn't given up on at its first failure or loss, and isn't tried forever.
-  claim if attempts.size == 1 and attempts[0].outcome is :failed | :lost { result }
-  claim if attempts.count(attempt => attempt.outcome is :failed) >= 3 { not result }
-  claim if attempts.count(attempt => attempt.outcome is :lost) >= 3 { not result }
+// A test is done with once it has passed, been skipped, failed three times or been lost three
+// times.
+pub spec fn are_final(attempts: [Attempt]) -> Bool {
+  attempts.any(attempt => attempt.outcome is :passed | :skipped)
+    or attempts.count(attempt => attempt.outcome is :failed) >= 3
+    or attempts.count(attempt => attempt.outcome is :lost) >= 3
+}
 
-  attempts.last()?.outcome is some(:failed | :lost)
+pub fn needs_retry(attempts: [Attempt]) -> Bool {
+  claim result == (attempts.size > 0 and not are_final(attempts))
+
+  // A retry can't spoil a pass, two bad tries don't condemn a test, and it isn't tried forever.
+  claim if result {
+    every attempt in attempts { attempt.outcome is not :passed }
+  }
+
+  claim if 1 <= attempts.size <= 2 and attempts.all(each => each.outcome is :failed | :lost) {
+    result
+  }
+
+  claim if result { attempts.size < 5 }
+
+  not attempts.is_empty()
+    and attempts.all(attempt => attempt.outcome is :failed | :lost)
     and attempts.count(attempt => attempt.outcome is :failed) < max_failures
     and attempts.count(attempt => attempt.outcome is :lost) < max_losses
 }
@@ -33,6 +50,14 @@ pub fn may_retry_on(
 ) -> Bool {
   claim if not attempts.any(attempt => attempt.runner == runner) { result }
 
+  // One that has tried it only gets it again when each of the others has tried it since.
+  claim if last_attempt_on(attempts, runner) is some(own) {
+    result
+      == (not more_expected and every other in present {
+        any at in own..attempts.size { attempts[at].runner == other }
+      })
+  }
+
   // The runner that has just failed or lost a test only gets it again if there's nobody else.
   claim if result and attempts.last() is some(last) and last.runner == runner {
     not more_expected and every other in present { other == runner }
@@ -44,5 +69,10 @@ pub fn may_retry_on(
 }
 
 fn last_attempt_on(attempts: [Attempt], runner: RunnerName) -> Size? {
+  claim if result is some(at) { at < attempts.size and attempts[at].runner == runner }
+  claim every at, attempt in attempts {
+    if attempt.runner == runner { result is some(last) and at <= last }
+  }
+
   attempts.find_last_where(attempt => attempt.runner == runner)
 }

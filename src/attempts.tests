@@ -16,3 +16,17 @@ test "a third runner is preferred to the two that have failed a test" {
   expect may_retry_on(made, "ann", ["ann", "bo"], more_expected: false)
   expect not may_retry_on(made, "ann", ["ann", "bo", "cy"], more_expected: false)
 }
+
+fn retries_after(outcomes: [Outcome]) -> Bool {
+  needs_retry(outcomes.map(outcome => Attempt { runner: "ann", outcome, ms: 1 }))
+}
+
+test retries_after {
+  [:failed, :failed]                      => true
+  [:failed, :lost, :lost, :failed]        => true
+  [:failed, :lost, :failed, :failed]      => false
+  [:lost, :failed, :lost, :failed, :lost] => false
+  [:failed, :passed]                      => false
+  [:failed, :skipped]                     => false
+  [:passed, :failed]                      => false
+}
