@@ -7,7 +7,7 @@ import ./attempts { Attempt }
 import ./history
 import ./names { RunnerName }
 import ./plan { Setup }
-import ./runs { Entry, RunKey, Stage, Turn, entry_key }
+import ./runs { Entry, EntryKey, RunKey, Stage, Turn, entry_key }
 import ./state { State }
 import ./takeover { Remainder }
 
@@ -45,16 +45,7 @@ pub fn fetch(edit state: State, call: Call) -> List<Entry> {
   if runs.find(state, call.run).ending is not none { return [] }
   drop_lost_runners(edit state, call)
   check_in(edit state, call)
-  company = company_for(state, call)
-  var numbers = next_planned(state, call.run)
-  if numbers.is_empty() { numbers = waiting_for(state, call, company) }
-  if numbers.is_empty() { numbers = take_tail(edit state, call, company) }
-  for number in numbers {
-    set_stage(edit state, call.run, number, :queued(call.runner))
-  }
-
-  bundle = numbers.map(number => entry_at(state, call.run, number))
-  start_next(edit state, call, none, plan.total_ms(bundle.map(entry => entry.test), none))
+  bundle = hand_out(edit state, call)
 
   // A lost attempt may have been the last one that the run was waiting for.
   runs.finish_if_settled(edit state, call.run, call.now)
@@ -100,6 +91,8 @@ fn not_running() -> error.Error {
 // Takes back the bundles of silent runners. It takes the caller's too, since one that asks for a
 // bundle while it has one has restarted, perhaps because of the test that it was running.
 fn drop_lost_runners(edit state: State, call: Call) {
+  claim if (old state).is_valid() { state.is_valid() and only_loses(old state, state) }
+
   var lost = List<RunnerKey>()
   for row in state.runners.all().under(call.run) {
     key = row.key()
@@ -107,13 +100,46 @@ fn drop_lost_runners(edit state: State, call: Call) {
   }
 
   for key in lost {
-    if runner_at(state, key).work is some(work) {
-      ms = (call.now - work.started_at).ms().clamp(0, plan.longest_ms)  // The clock may have moved.
-      end_attempt(edit state, call.run, work.running, Attempt { runner: key.2, outcome: :lost, ms })
-    }
+    invariant if (old state).is_valid() { state.is_valid() and only_loses(old state, state) }
 
-    for number in queued_numbers(state, key) { set_stage(edit state, call.run, number, :waiting) }
-    state.runners.remove(key)
+    drop_runner(edit state, key, call.now)
+  }
+}
+
+fn drop_runner(edit state: State, key: RunnerKey, now: Moment) {
+  claim if (old state).is_valid() { state.is_valid() and only_loses(old state, state) }
+
+  run: RunKey = (key.0, key.1)
+  if runner_at(state, key).work is some(work) {
+    ms = (now - work.started_at).ms().clamp(0, plan.longest_ms)  // The clock may have moved.
+    end_attempt(edit state, run, work.running, Attempt { runner: key.2, outcome: :lost, ms })
+  }
+
+  set_stages(edit state, run, queued_numbers(state, key), :waiting)
+  state.runners.remove(key)
+}
+
+// Each test is as it was, or is waiting in place of being queued, or has lost its attempt.
+spec fn only_loses(before: State, after: State) -> Bool {
+  every key: EntryKey {
+    match (before.entries.row(key), after.entries.row(key)) {
+      (some(was), some(now)) => now == was
+        or (now.stage is :waiting and now.is_or_moves(was))
+        or (now.stage is :waiting | :settled
+          and now.adds_attempt_to(was)
+          and now.attempts[was.attempts.size].outcome is :lost)
+      (was, now) => was is none and now is none
+    }
+  }
+}
+
+// Nothing has changed about the tests, but the stages of some that hadn't started.
+spec fn only_moves(before: State, after: State) -> Bool {
+  every key: EntryKey {
+    match (before.entries.row(key), after.entries.row(key)) {
+      (some(was), some(now)) => now.is_or_moves(was)
+      (was, now) => was is none and now is none
+    }
   }
 }
 
@@ -130,8 +156,29 @@ fn check_in(edit state: State, call: Call) {
   }
 }
 
+// Gives a runner that has just checked in its bundle, and starts the first test.
+fn hand_out(edit state: State, call: Call) -> List<Entry> {
+  claim only_moves(old state, state)
+  claim if (old state).is_valid() { state.is_valid() }
+
+  company = company_for(state, call)
+  var numbers = next_planned(state, call.run)
+  if numbers.is_empty() { numbers = waiting_for(state, call, company) }
+  if numbers.is_empty() { numbers = take_tail(edit state, call, company) }
+  set_stages(edit state, call.run, numbers, :queued(call.runner))
+  bundle = numbers.map(number => entry_at(state, call.run, number))
+  start_next(edit state, call, none, plan.total_ms(bundle.map(entry => entry.test), none))
+  bundle
+}
+
+spec fn stage_of(state: State, run: RunKey, number: Int) -> Stage? {
+  state.entries.row((run.0, run.1, number))?.stage
+}
+
 // The numbers of the tests in the first bundle that nobody has fetched.
 fn next_planned(state: State, run: RunKey) -> List<Int> {
+  claim every number in result { stage_of(state, run, number) is some(:planned(_)) }
+
   first = state.entries.all_by(it => it.planned).under(run).limit(1).values()
   [Entry { stage: :planned(bundle), .. }] = first else return []
   state.entries.all_with_key(it => it.planned, (run.0, run.1, bundle)).keys().map(key => key.2)
@@ -157,6 +204,8 @@ fn Company.allows(self, runner: RunnerName, entry: Entry) -> Bool {
 // A runner takes all the waiting tests that it may, so that those which share a setup pay for it
 // once.
 fn waiting_for(state: State, call: Call, company: Company) -> List<Int> {
+  claim every number in result { stage_of(state, call.run, number) is some(:waiting) }
+
   var numbers = List<Int>()
   for row in state.entries.all_with_key(it => it.waiting, call.run) {
     if company.allows(call.runner, row.value()) { numbers.push(row.key().2) }
@@ -167,6 +216,9 @@ fn waiting_for(state: State, call: Call, company: Company) -> List<Int> {
 
 // Takes the tail off the longest bundle that has one, if that's worth it, and returns its numbers.
 fn take_tail(edit state: State, call: Call, company: Company) -> List<Int> {
+  claim every number in result { stage_of(state, call.run, number) is some(:queued(_)) }
+  claim if (old state).is_valid() { state.is_valid() }
+
   (key, work) = longest_bundle(state, call) else return []
   numbers = [work.running] + queued_numbers(state, key)
   entries = numbers.map(number => entry_at(state, call.run, number))
@@ -189,6 +241,10 @@ fn take_tail(edit state: State, call: Call, company: Company) -> List<Int> {
 }
 
 fn longest_bundle(state: State, call: Call) -> (RunnerKey, Work)? {
+  claim if result is some((key, work)) {
+    (key.0, key.1) == call.run and state.runners.row(key)?.work == some(work)
+  }
+
   var longest: (RunnerKey, Work)? = none, longest_ms = 0
   for row in state.runners.all().under(call.run) {
     work = row.value().work else continue
@@ -203,11 +259,19 @@ fn longest_bundle(state: State, call: Call) -> (RunnerKey, Work)? {
 }
 
 fn queued_numbers(state: State, runner: RunnerKey) -> List<Int> {
+  claim every number: Int {
+    result.has(number) == (stage_of(state, (runner.0, runner.1), number) == some(:queued(runner.2)))
+  }
+
   state.entries.all_with_key(it => it.queued, runner).keys().map(key => key.2)
 }
 
 // Starts the first of the runner's queued tests, which between them should take `queued_ms`.
 fn start_next(edit state: State, call: Call, ready: Setup?, queued_ms: Int) {
+  claim only_moves(old state, state)
+  claim if (old state).runners_hold_their_tests() { state.runners_hold_their_tests() }
+  claim if (old state).stages_fit_attempts() { state.stages_fit_attempts() }
+
   var runner = runner_at(state, call.runner_key())
   runner.work = none
   queued = state.entries.all_with_key(it => it.queued, call.runner_key()).limit(1).keys()
@@ -230,6 +294,19 @@ fn end_attempt(edit state: State, run: RunKey, number: Int, attempt: Attempt) {
   entry.attempts.push(attempt)
   entry.stage = if attempts.needs_retry(entry.attempts) { :waiting } else { :settled }
   state.entries.put(entry_key(run, number), entry)
+}
+
+fn set_stages(edit state: State, run: RunKey, numbers: [Int], stage: Stage) {
+  claim every key: EntryKey {
+    was = (old state).entries.row(key)
+    if (key.0, key.1) == run and numbers.has(key.2) {
+      was is some(entry) and state.entries.row(key) == some(Entry { ..entry, stage })
+    } else {
+      state.entries.row(key) == was
+    }
+  }
+
+  for number in numbers { set_stage(edit state, run, number, stage) }
 }
 
 fn set_stage(edit state: State, run: RunKey, number: Int, stage: Stage) {

@@ -56,6 +56,22 @@ pub data Turn { test: TestName, attempt: Int }
 
 pub fn Entry.turn(self) -> Turn { Turn { test: @test.name, attempt: @attempts.size + 1 } }
 
+pub spec fn Entry.is_unstarted(self) -> Bool { @stage is :planned(_) | :queued(_) | :waiting }
+
+// This is `was`, with one more attempt by the runner that was running it.
+pub spec fn Entry.adds_attempt_to(self, was: Entry) -> Bool {
+  size = was.attempts.size
+  @test == was.test
+    and @attempts.size == size + 1
+    and @attempts[..size] == was.attempts[..]
+    and was.stage == :running(@attempts[size].runner)
+}
+
+// This is `was`, or else `was` hadn't started, and only its stage differs.
+pub spec fn Entry.is_or_moves(self, was: Entry) -> Bool {
+  @test == was.test and @attempts == was.attempts and (@stage == was.stage or was.is_unstarted())
+}
+
 pub data EntryIndexes {
   planned: store.Index<(Text, Text, Int)>,
   queued: store.Index<RunnerKey>,

@@ -1,6 +1,7 @@
 // The stored data, and the rules that every change to it has to follow.
 import server/saved_state { Tx }
 import server/store
+import ./attempts { Attempt }
 import ./dispatch { Runner, RunnerKey }
 import ./history { BuildKey, Flakiness, Seen, TestKey }
 import ./names { Label, Note }
@@ -144,6 +145,30 @@ pub State is saved_state.Stored {
     })
 
     tx.guard_rule("a started test stays with its runner until the attempt ends", started_stays)
+
+    only_runner_adds = entries.all_changes(before.entries, (_, old_entry, entry) => {
+      match (old_entry, entry) {
+        (some(was), some(now)) => carries_on(was, now.attempts)
+        (none, some(now)) => now.attempts.is_empty()
+        (_, none) => true
+      }
+    })
+
+    tx.guard_rule("a test keeps its attempts, and only its runner adds one", only_runner_adds)
+
+    retried_as_due = entries.all_changes(before.entries, (_, _, entry) => {
+      entry is not some(now) or (now.stage is :settled) == is_done_with(now)
+    })
+
+    tx.guard_rule("a test is settled just when it needs no more attempts", retried_as_due)
+
+    if not tx.skips_proof {
+      proved require if before.is_valid() { after.is_valid() }
+      proved require if before.is_valid() { tests_stay }
+      proved require if before.is_valid() { started_stays }
+      proved require if before.is_valid() { only_runner_adds }
+      proved require if before.is_valid() { retried_as_due }
+    }
   }
 }
 
@@ -153,3 +178,39 @@ fn lists_each_test_once(before: State, after: State, key: RunKey) -> Bool {
   submitted = before.entries.all().under(key).values()
   names.size == listed.size == submitted.size and submitted.all(entry => names.has(entry.test.name))
 }
+
+// Whether `attempts` are the entry's own, with at most one more from the runner that's running it.
+fn carries_on(entry: Entry, attempts: [Attempt]) -> Bool {
+  size = entry.attempts.size
+  attempts == entry.attempts[..]
+    or (attempts.size == size + 1
+      and attempts[..size] == entry.attempts[..]
+      and entry.stage == :running(attempts[size].runner))
+}
+
+fn is_done_with(entry: Entry) -> Bool {
+  claim result == attempts.are_final(entry.attempts)
+
+  not entry.attempts.is_empty() and not attempts.needs_retry(entry.attempts)
+}
+
+// What every change keeps true, and the proofs of the rules rely on.
+pub spec fn State.is_valid(self) -> Bool { @runners_hold_their_tests() and @stages_fit_attempts() }
+
+pub spec fn State.runners_hold_their_tests(self) -> Bool {
+  every key: RunnerKey {
+    if @runners.row(key)?.work is some(work) {
+      @entries.row((key.0, key.1, work.running)) is some(entry) and entry.stage == :running(key.2)
+    }
+  }
+}
+
+pub spec fn State.stages_fit_attempts(self) -> Bool {
+  every key: EntryKey {
+    if @entries.row(key) is some(entry) {
+      (entry.stage is :settled) == attempts.are_final(entry.attempts)
+    }
+  }
+}
+
+pub proof fn new_state_is_valid() { claim State {}.is_valid() }

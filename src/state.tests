@@ -1,7 +1,9 @@
 // These tests break each rule in `State.rules` on purpose. The routes never do, so nothing else
 // would notice if a rule were weakened or removed.
+import ./attempts { Outcome }
+import ./dispatch { Call }
 import ./plan { Test }
-import ./runs { Draft, entry_key }
+import ./runs { Draft, Stage, Turn, entry_key }
 
 const open: RunKey = ("shop", "open")
 const ended: RunKey = ("shop", "ended")
@@ -20,7 +22,10 @@ fn sample() -> State {
 
 // The name or message of the first rule that this edit breaks, or "" if it's allowed.
 fn broken_by(user_id: Str, make_edit: fn(edit State)) -> Text {
-  before = sample()
+  broken_from(sample(), user_id, make_edit)
+}
+
+fn broken_from(before: State, user_id: Str, make_edit: fn(edit State)) -> Text {
   var after = copy before, tx = saved_state.fake_tx(user_id, Moment.epoch())
   make_edit(edit after)
   saved_state.run_rules(before, after, edit tx)
@@ -82,4 +87,44 @@ test "a test that has started can't be moved" {
   _ = after.entries.update(key, entry => { entry.stage = :queued("r2") })
   saved_state.run_rules(before, after, edit tx)
   expect tx.broken_rule is some(rule) and "{rule.text()}".contains("a started test")
+}
+
+const r1 = Call { run: open, runner: "r1", now: Moment.epoch() }
+
+fn by_r1(outcome: Outcome) -> Attempt { Attempt { runner: "r1", outcome, ms: 1 } }
+
+// In the open run, r1 has failed a, which is waiting for its retry, and is now running b.
+fn under_way() -> State {
+  var state = sample()
+  _ = dispatch.fetch(edit state, r1)
+  _ = dispatch.record(edit state, r1, Turn { test: "a", attempt: 1 }, by_r1(:failed))
+  state
+}
+
+fn broken_by_setting(number: Int, stage: Stage, made: [Attempt]) -> Text {
+  broken_from(under_way(), "ann", state => {
+    _ = state.entries.update(entry_key(open, number), entry => {
+      entry.stage = stage
+      entry.attempts = copy made
+    })
+  })
+}
+
+test "an attempt can't be dropped, altered, or added by anyone but the test's runner" {
+  (a, b) = (0, 1)
+  expect broken_by_setting(b, :settled, [by_r1(:passed)]) == ""
+  for broken in [
+    broken_by_setting(a, :waiting, []),
+    broken_by_setting(a, :settled, [by_r1(:passed)]),
+    broken_by_setting(a, :settled, [by_r1(:failed), by_r1(:passed)]),
+    broken_by_setting(b, :settled, [by_r1(:failed), by_r1(:passed)]),
+    broken_by_setting(b, :settled, [Attempt { ..by_r1(:passed), runner: "r2" }]),
+  ] {
+    expect broken.contains("keeps its attempts")
+  }
+}
+
+test "a test can't be given up on early, or retried after a pass" {
+  expect broken_by_setting(0, :settled, [by_r1(:failed)]).contains("no more attempts")
+  expect broken_by_setting(1, :waiting, [by_r1(:passed)]).contains("no more attempts")
 }
