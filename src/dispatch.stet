@@ -42,19 +42,28 @@ fn Call.runner_key(self) -> RunnerKey { (@run.0, @run.1, @runner) }
 
 // Gives the runner a bundle, and starts its first test. It's empty if there's nothing to do now.
 pub fn fetch(edit state: State, call: Call) -> List<Entry> {
+  claim if succeeds and (old state).is_valid() {
+    state.is_valid() and state.advances(old state) and state.ends_runs_truly(old state)
+  }
+
   if runs.find(state, call.run).ending is not none { return [] }
   drop_lost_runners(edit state, call)
   check_in(edit state, call)
   bundle = hand_out(edit state, call)
 
   // A lost attempt may have been the last one that the run was waiting for.
-  runs.finish_if_settled(edit state, call.run, call.now)
+  runs.finish_if_settled(edit state, call.run, call.now, proof_only(old state))
   bundle
 }
 
 // Saves the result of the runner's test, and returns the one that it should run next. A result
 // that's sent twice in a row only counts once.
 pub fn record(edit state: State, call: Call, turn: Turn, attempt: Attempt) -> Entry? {
+  require attempt.runner == call.runner
+  claim if succeeds and (old state).is_valid() {
+    state.is_valid() and state.advances(old state) and state.ends_runs_truly(old state)
+  }
+
   runs.check_open(state, call.run)
   var runner = state.runners.get(call.runner_key()) else fail not_running()
   if runner.last_reported != some(turn) {
@@ -71,7 +80,7 @@ pub fn record(edit state: State, call: Call, turn: Turn, attempt: Attempt) -> En
   }
 
   next = runner_at(state, call.runner_key()).work?.running
-  runs.finish_if_settled(edit state, call.run, call.now)
+  runs.finish_if_settled(edit state, call.run, call.now, proof_only(old state))
   entry_at(state, call.run, try next)
 }
 

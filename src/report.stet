@@ -50,7 +50,7 @@ spec fn Evidence.is_sound(self) -> Bool {
 }
 
 // Which list a test belongs in. A lost attempt isn't a result.
-spec fn Evidence.deserves(self, verdict: Verdict) -> Bool {
+pub spec fn Evidence.deserves(self, verdict: Verdict) -> Bool {
   was_run = @has(:passed) or @has(:failed)
   match verdict {
     :passed => @has(:passed) and not @ever_failed()
@@ -61,11 +61,11 @@ spec fn Evidence.deserves(self, verdict: Verdict) -> Bool {
   }
 }
 
-spec fn Evidence.line(self) -> Line {
+pub spec fn Evidence.line(self) -> Line {
   Line { test: @test, quarantined: @quarantined, attempts: @attempts }
 }
 
-spec fn Report.list(self, verdict: Verdict) -> [Line] {
+pub spec fn Report.list(self, verdict: Verdict) -> [Line] {
   match verdict {
     :passed => @passed
     :flaky => @flaky
@@ -73,6 +73,10 @@ spec fn Report.list(self, verdict: Verdict) -> [Line] {
     :skipped => @skipped
     :not_run => @not_run
   }
+}
+
+pub spec fn Report.blames_only_quarantined(self) -> Bool {
+  (every line in @failed { line.quarantined }) and (every line in @not_run { line.quarantined })
 }
 
 spec fn count_in(lines: [Line], name: Text) -> Int { lines.count(line => line.test == name) }
@@ -112,6 +116,7 @@ pub fn compile(tests: [Evidence]) -> Report {
 
   // A quarantined test never fails the suite. Any other does if it has only failed, or never ran.
   claim result.suite_passed == every test in tests { test.quarantined or test.is_sound() }
+  claim result.suite_passed == result.blames_only_quarantined()
 
   var report = Report { suite_passed: not tests.any(test => test.fails_suite()) }
   for test in tests {

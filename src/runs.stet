@@ -3,11 +3,11 @@ import error
 import server/store
 import ./attempts { Attempt }
 import ./dispatch { RunnerKey }
-import ./history { Seen }
+import ./history
 import ./names { Build, RunnerName, TestName }
 import ./plan { RunnerCount, Test }
 import ./report { Evidence }
-import ./state { State }
+import ./state { State, reports_on_earlier }
 
 const max_runs_per_project = 100_000
 const max_open_tests_per_project = 500_000
@@ -140,14 +140,22 @@ pub fn check_open(state: State, key: RunKey) {
 
 // Replaces an open run's working rows with its final report.
 pub fn finish(edit state: State, key: RunKey, reason: Reason, now: Moment) {
-  check_open(state, key)
-  var run = find(state, key)
-  var tests = List<Evidence>()
-  for entry in state.entries.all().under(key).values() {
-    tests.push(evidence_of(state, key.0, run.build, entry))
+  claim succeeds == ((old state).runs.row(key) is some(was) and was.ending is none)
+  claim if succeeds {
+    state.judges_rightly(key) and state.reports_on(old state, key, 0)
   }
 
-  tests.sort_by(each => each.test[..])
+  claim state.runs.differs_only_at(old state.runs, key)
+  claim every other: EntryKey {
+    is_removed = succeeds and (other.0, other.1) == key
+    state.entries.row(other) == if is_removed { none } else { (old state).entries.row(other) }
+  }
+
+  claim if (old state).is_valid() { state.is_valid() }
+
+  check_open(state, key)
+  var run = find(state, key)
+  tests = all_evidence(state, key, run.build)
   final = report.compile(tests)
   run.ending = Ending { at: now, reason, suite_passed: final.suite_passed }
   run.due_at = now + kept_for
@@ -157,11 +165,39 @@ pub fn finish(edit state: State, key: RunKey, reason: Reason, now: Moment) {
   _ = state.runners.remove_range(:under(key))
 }
 
+// What's known of each of the run's tests, in the order of their names.
+fn all_evidence(state: State, key: RunKey, build: Build) -> List<Evidence> {
+  claim every test in result {
+    any number: Int {
+      state.entries.row((key.0, key.1, number)) is some(entry)
+        and test == state.evidence(key.0, build, entry.test.name, entry.attempts)
+    }
+  }
+
+  claim every number: Int {
+    if state.entries.row((key.0, key.1, number)) is some(entry) {
+      result.has(state.evidence(key.0, build, entry.test.name, entry.attempts))
+    }
+  }
+
+  rows = state.entries.all().under(key).to_list()
+  prove every row in rows { state.entries.row((key.0, key.1, row.0.2)) == some(row.1) }
+  var tests = List<Evidence>()
+  for at, (_, entry) in rows {
+    invariant tests.size == at
+    invariant every i in 0..at {
+      tests[i] == state.evidence(key.0, build, rows[i].1.test.name, rows[i].1.attempts)
+    }
+
+    tests.push(evidence_of(state, key.0, build, entry))
+  }
+
+  tests.sort_by(each => each.test[..])
+  tests
+}
+
 fn evidence_of(state: State, project: Str, build: Build, entry: Entry) -> Evidence {
-  // A test is judged by its own attempts, its own build and its own project's quarantine.
-  claim result.test == entry.test.name and result.attempts == entry.attempts
-  claim result.on_build == (state.outcomes.row((project, build, result.test)) else Seen {})
-  claim result.quarantined == (state.quarantine.row((project, result.test)) is not none)
+  claim result == state.evidence(project, build, entry.test.name, entry.attempts)
 
   name = entry.test.name
   Evidence {
@@ -172,6 +208,18 @@ fn evidence_of(state: State, project: Str, build: Build, entry: Entry) -> Eviden
   }
 }
 
-pub fn finish_if_settled(edit state: State, key: RunKey, now: Moment) {
-  if unsettled_count(state, key) == 0 { finish(edit state, key, :completed, now) }
+// Call this last in a change, which began with the state `before`.
+pub fn finish_if_settled(edit state: State, key: RunKey, now: Moment, before: ProofOnly<State>) {
+  claim if succeeds and (old state).advances(before) and (old state).ends_no_run(before) {
+    state.advances(before) and state.ends_runs_truly(before)
+  }
+
+  claim if (old state).is_valid() { state.is_valid() }
+
+  if unsettled_count(state, key) > 0 { return }
+  spec middle = state
+  finish(edit state, key, :completed, now)
+  prove if middle.advances(before) { state.reports_on(before, key, 1) } by {
+    reports_on_earlier(before, middle, state, key)
+  }
 }

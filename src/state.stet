@@ -1,12 +1,14 @@
 // The stored data, and the rules that every change to it has to follow.
+part facts
+
 import server/saved_state { Tx }
 import server/store
 import ./attempts { Attempt }
 import ./dispatch { Runner, RunnerKey }
 import ./history { BuildKey, Flakiness, Seen, TestKey }
-import ./names { Label, Note }
+import ./names { Build, Label, Note, TestName }
 import ./plan { Estimate }
-import ./report { Report }
+import ./report { Evidence, Line, Report, Verdict }
 import ./runs { Entry, EntryIndexes, EntryKey, Run, RunIndexes, RunKey, kept_for }
 
 pub data Project { name: Label, creator: Text }
@@ -131,11 +133,39 @@ pub State is saved_state.Stored {
 
     tx.guard_rule("a run ends with a report that lists each test exactly once", is_complete)
 
+    run_stays = runs.all_changes(before.runs, (key, old_run, run) => {
+      match (old_run, run) {
+        (some(was), some(now)) =>
+          now.build == was.build and (was.ending is none or now.ending == was.ending)
+        (none, some(now)) => now.ending is none
+        (_, none) => old_run?.ending is not none and not reports.has(key)
+      }
+    })
+
+    kept_run_stays = tx.keeps_rule(
+      "a run keeps its build and its ending, and only goes with its report",
+      run_stays,
+    )
+    proved require kept_run_stays
+
+    ends_as_reported = reports.all_changes(before.reports, (key, _, report) => {
+      match report {
+        some(final) => before.runs.has(key)
+          and before.runs.get(key)?.ending is none
+          and runs.get(key)?.ending?.suite_passed == final.suite_passed
+        none => not runs.has(key)
+      }
+    })
+
     is_final = reports.all_changes(before.reports, (key, old_report, report) => {
       old_report is none or (report is none and before.is_past_keeping(key, tx.now))
     })
 
     tx.guard_rule("a report never changes, and is kept for 30 days", is_final)
+
+    kept_ends_as_reported =
+      tx.keeps_rule("a run's report is saved as it ends, and agrees with it", ends_as_reported)
+    proved require kept_ends_as_reported
 
     started_stays = entries.all_changes(before.entries, (_, old_entry, entry) => {
       match (old_entry, entry) {
@@ -168,6 +198,9 @@ pub State is saved_state.Stored {
       proved require if before.is_valid() { started_stays }
       proved require if before.is_valid() { only_runner_adds }
       proved require if before.is_valid() { retried_as_due }
+
+      // This is proved but not checked, which would read each test's record from the disk again.
+      proved require if before.is_valid() { after.ends_runs_truly(before) }
     }
   }
 }
@@ -193,24 +226,3 @@ fn is_done_with(entry: Entry) -> Bool {
 
   not entry.attempts.is_empty() and not attempts.needs_retry(entry.attempts)
 }
-
-// What every change keeps true, and the proofs of the rules rely on.
-pub spec fn State.is_valid(self) -> Bool { @runners_hold_their_tests() and @stages_fit_attempts() }
-
-pub spec fn State.runners_hold_their_tests(self) -> Bool {
-  every key: RunnerKey {
-    if @runners.row(key)?.work is some(work) {
-      @entries.row((key.0, key.1, work.running)) is some(entry) and entry.stage == :running(key.2)
-    }
-  }
-}
-
-pub spec fn State.stages_fit_attempts(self) -> Bool {
-  every key: EntryKey {
-    if @entries.row(key) is some(entry) {
-      (entry.stage is :settled) == attempts.are_final(entry.attempts)
-    }
-  }
-}
-
-pub proof fn new_state_is_valid() { claim State {}.is_valid() }

@@ -3,7 +3,7 @@
 import ./attempts { Outcome }
 import ./dispatch { Call }
 import ./plan { Test }
-import ./runs { Draft, Stage, Turn, entry_key }
+import ./runs { Draft, Ending, Stage, Turn, entry_key }
 
 const open: RunKey = ("shop", "open")
 const ended: RunKey = ("shop", "ended")
@@ -71,6 +71,33 @@ test "a report is final" {
   expect broken_by("ann", state => state.reports.put(ended, Report { suite_passed: true }))
     .contains("a report never changes")
   expect broken_by("ann", state => state.reports.remove(ended)).contains("a report never changes")
+}
+
+fn broken_by_editing(key: RunKey, alter: fn(edit Run)) -> Text {
+  broken_by("ann", state => { _ = state.runs.update(key, alter) })
+}
+
+test "a run keeps its build and its ending, and isn't deleted while it's open" {
+  passing = Ending { at: Moment.epoch(), reason: :canceled, suite_passed: true }
+  for broken in [
+    broken_by_editing(open, run => { run.build = "b2" }),
+    broken_by_editing(ended, run => { run.ending = none }),
+    broken_by_editing(ended, run => { run.ending = passing }),
+    broken_by("ann", state => state.runs.remove(open)),
+    broken_by("ann", state => state.runs.remove(ended)),
+  ] {
+    expect broken.contains("keeps its build and its ending")
+  }
+}
+
+test "a report can't come early, or disagree with its run's ending" {
+  early = broken_by("ann", state => state.reports.put(open, Report { suite_passed: true }))
+  expect early.contains("saved as it ends")
+  differs = broken_by("ann", state => {
+    finish_and_alter(edit state, report => { report.suite_passed = true })
+  })
+
+  expect differs.contains("agrees with it")
 }
 
 test "only a maintainer can quarantine a test" {

@@ -1,0 +1,112 @@
+// Facts about the stored data that are only used in proofs.
+part of state
+
+// What every change keeps true, and the proofs of the rules rely on.
+pub spec fn State.is_valid(self) -> Bool { @runners_hold_their_tests() and @stages_fit_attempts() }
+
+pub spec fn State.runners_hold_their_tests(self) -> Bool {
+  every key: RunnerKey {
+    if @runners.row(key)?.work is some(work) {
+      @entries.row((key.0, key.1, work.running)) is some(entry) and entry.stage == :running(key.2)
+    }
+  }
+}
+
+pub spec fn State.stages_fit_attempts(self) -> Bool {
+  every key: EntryKey {
+    if @entries.row(key) is some(entry) {
+      (entry.stage is :settled) == attempts.are_final(entry.attempts)
+    }
+  }
+}
+
+pub proof fn new_state_is_valid() { claim State {}.is_valid() }
+
+// A test is judged by its own attempts, its own build and its own project's quarantine.
+pub spec fn State.evidence(
+  self,
+  project: Str,
+  build: Build,
+  test: TestName,
+  made: List<Attempt>,
+) -> Evidence {
+  Evidence {
+    test,
+    attempts: made,
+    on_build: @outcomes.row((project, build, test)) else Seen {},
+    quarantined: @quarantine.row((project, test)) is not none,
+  }
+}
+
+// Each line of the run's report has the mark and is in the list that the stored rows call for, and
+// the suite has passed unless a test that isn't quarantined has failed or wasn't run.
+pub spec fn State.judges_rightly(self, key: RunKey) -> Bool {
+  run = @runs.row(key) else return false
+  report = @reports.row(key) else return false
+  run.ending?.suite_passed == report.suite_passed
+    and report.suite_passed == report.blames_only_quarantined()
+    and every verdict: Verdict {
+      every line in report.list(verdict) {
+        test = @evidence(key.0, run.build, line.test, line.attempts)
+        line.quarantined == test.quarantined and test.deserves(verdict)
+      }
+    }
+}
+
+// The lines of the run's report are the tests that it had in `before`, each with its own attempts
+// and at most `extra` more.
+pub spec fn State.reports_on(self, before: State, key: RunKey, extra: Int) -> Bool {
+  report = @reports.row(key) else return false
+  (every verdict: Verdict {
+    every line in report.list(verdict) {
+      any number: Int {
+        before.entries.row((key.0, key.1, number)) is some(entry) and is_line_of(line, entry, extra)
+      }
+    }
+  })
+    and (every number: Int {
+      if before.entries.row((key.0, key.1, number)) is some(entry) {
+        any verdict: Verdict {
+          any line in report.list(verdict) { is_line_of(line, entry, extra) }
+        }
+      }
+    })
+}
+
+spec fn is_line_of(line: Line, entry: Entry, extra: Int) -> Bool {
+  line.test == entry.test.name
+    and (line.attempts == entry.attempts or (extra == 1 and carries_on(entry, line.attempts)))
+}
+
+// Each run that has ended since `before` has the report that its tests and the quarantine call for.
+// The change that ends a run may also end the attempts that were under way.
+pub spec fn State.ends_runs_truly(self, before: State) -> Bool {
+  every key: RunKey {
+    if before.runs.row(key)?.ending is none and @runs.row(key)?.ending is not none {
+      @judges_rightly(key) and @reports_on(before, key, 1)
+    }
+  }
+}
+
+pub spec fn State.ends_no_run(self, before: State) -> Bool {
+  every key: RunKey { @runs.row(key)?.ending == before.runs.row(key)?.ending }
+}
+
+// Since `before`, each test has stayed as it was, moved before it started or ended an attempt. None
+// is new, and only those of a run that has ended are gone.
+pub spec fn State.advances(self, before: State) -> Bool {
+  every key: EntryKey {
+    match (before.entries.row(key), @entries.row(key)) {
+      (some(was), some(now)) => now.is_or_moves(was) or now.adds_attempt_to(was)
+      (some(_), none) => @runs.row((key.0, key.1))?.ending is not none
+      (none, now) => now is none
+    }
+  }
+}
+
+// A report on an open run's tests is also one on those that they advanced from.
+pub proof fn reports_on_earlier(before: State, middle: State, after: State, key: RunKey) {
+  require middle.advances(before), middle.runs.row(key)?.ending is none
+  require after.reports_on(middle, key, 0)
+  claim after.reports_on(before, key, 1)
+}
