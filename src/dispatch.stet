@@ -64,6 +64,21 @@ pub fn record(edit state: State, call: Call, turn: Turn, attempt: Attempt) -> En
     state.is_valid() and state.advances(old state) and state.ends_runs_truly(old state)
   }
 
+  // A new result is saved as an attempt at the runner's own test, and under its own run's build.
+  // A repeat saves nothing.
+  claim if succeeds and (old state).is_valid() {
+    (old state).runners.row(call.runner_key()) is some(sender)
+      and (old state).runs.row(call.run) is some(run)
+      and if sender.last_reported == some(turn) {
+        identical(state.outcomes, old state.outcomes)
+      } else {
+        sender.work is some(work)
+          and (old state).entries.row(entry_key(call.run, work.running))?.test.name == turn.test
+          and state.gains(old state, entry_key(call.run, work.running), attempt.outcome)
+          and history.records(old state, state, (call.run.0, run.build, turn.test), attempt.outcome)
+      }
+  }
+
   runs.check_open(state, call.run)
   var runner = state.runners.get(call.runner_key()) else fail not_running()
   if runner.last_reported != some(turn) {

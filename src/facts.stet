@@ -110,3 +110,42 @@ pub proof fn reports_on_earlier(before: State, middle: State, after: State, key:
   require after.reports_on(middle, key, 0)
   claim after.reports_on(before, key, 1)
 }
+
+// Since `before`, the test at `key` has had an attempt with that outcome. If that ended its run,
+// the attempt is only found in the report.
+pub spec fn State.gains(self, before: State, key: EntryKey, outcome: Outcome) -> Bool {
+  was = before.entries.row(key) else return false
+  match @entries.row(key) {
+    some(now) => adds_outcome(was, now.attempts, outcome)
+    none => @reports.row((key.0, key.1)) is some(report) and any verdict: Verdict {
+      any line in report.list(verdict) {
+        line.test == was.test.name and adds_outcome(was, line.attempts, outcome)
+      }
+    }
+  }
+}
+
+spec fn adds_outcome(entry: Entry, made: [Attempt], outcome: Outcome) -> Bool {
+  made.get(entry.attempts.size)?.outcome == outcome
+}
+
+// Since `before`, that test has had an attempt with that outcome, in one of that build's runs.
+spec fn State.has_result(self, before: State, key: BuildKey, outcome: Outcome) -> Bool {
+  any place: EntryKey {
+    place.0 == key.0
+      and before.runs.row((place.0, place.1))?.build == key.1
+      and before.entries.row(place)?.test.name == key.2
+      and @gains(before, place, outcome)
+  }
+}
+
+// A build's record of a test only changes by gaining a pass or a failure that has just happened.
+spec fn State.only_records_results(self, before: State) -> Bool {
+  every key: BuildKey {
+    if @outcomes.row(key) is some(now) {
+      was = before.outcomes.row(key) else Seen {}
+      (now.passed == was.passed or (now.passed and @has_result(before, key, :passed)))
+        and (now.failed == was.failed or (now.failed and @has_result(before, key, :failed)))
+    }
+  }
+}

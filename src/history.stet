@@ -15,6 +15,8 @@ pub data Seen { passed: Bool = false, failed: Bool = false }
 pub data Flakiness { builds: Int, last_build: Build, last_at: Moment }
 
 pub fn record(edit state: State, key: BuildKey, attempt: Attempt, now: Moment) {
+  claim records(old state, state, key, attempt.outcome)
+
   (project, build, test) = key
   if revised(state.timings.get((project, test)), attempt) is some(estimate) {
     state.timings.put((project, test), estimate)
@@ -29,12 +31,16 @@ pub fn record(edit state: State, key: BuildKey, attempt: Attempt, now: Moment) {
 spec fn has_passed(state: State, key: BuildKey) -> Bool { state.outcomes.row(key)?.passed == true }
 spec fn has_failed(state: State, key: BuildKey) -> Bool { state.outcomes.row(key)?.failed == true }
 
+// The outcome has been added to the record of that test, build and project, and to no other.
+pub spec fn records(before: State, after: State, key: BuildKey, outcome: Outcome) -> Bool {
+  after.outcomes.differs_only_at(before.outcomes, key)
+    and has_passed(after, key) == (has_passed(before, key) or outcome is :passed)
+    and has_failed(after, key) == (has_failed(before, key) or outcome is :failed)
+}
+
 // Returns true if this is the outcome that shows the test to be flaky on the build.
 fn add_outcome(edit state: State, key: BuildKey, outcome: Outcome) -> Bool {
-  // An outcome counts for its own test, build and project, and for no other.
-  claim state.outcomes.differs_only_at(old state.outcomes, key)
-  claim has_passed(state, key) == (has_passed(old state, key) or outcome is :passed)
-  claim has_failed(state, key) == (has_failed(old state, key) or outcome is :failed)
+  claim records(old state, state, key, outcome)
   claim if result { has_passed(state, key) and has_failed(state, key) }
 
   was = seen(state, key)

@@ -3,7 +3,7 @@ part facts
 
 import server/saved_state { Tx }
 import server/store
-import ./attempts { Attempt }
+import ./attempts { Attempt, Outcome }
 import ./dispatch { Runner, RunnerKey }
 import ./history { BuildKey, Flakiness, Seen, TestKey }
 import ./names { Build, Label, Note, TestName }
@@ -75,8 +75,8 @@ pub State is saved_state.Stored {
       runners: _,
       reports,
       timings: _,
-      outcomes: _,
-      flaky: _,
+      outcomes,
+      flaky,
       quarantine,
     } = after
 
@@ -192,6 +192,34 @@ pub State is saved_state.Stored {
 
     tx.guard_rule("a test is settled just when it needs no more attempts", retried_as_due)
 
+    record_stays = outcomes.all_changes(before.outcomes, ((project, build, _), _, seen) => {
+      seen is not none or is_down_to_an_ended_run(before, project, build)
+    })
+
+    kept_record_stays = tx.keeps_rule("a build's record only goes with its last run", record_stays)
+    proved require kept_record_stays
+
+    only_flaky_listed = flaky.all_changes(before.flaky, ((project, test), old_row, row) => {
+      row is some(now)
+        and now.builds - 1 == (old_row?.builds else 0)
+        and shows_both(outcomes.get((project, now.last_build, test)))
+        and not shows_both(before.outcomes.get((project, now.last_build, test)))
+    })
+
+    kept_only_flaky_listed = tx.keeps_rule(
+      "the flaky list only counts a build on which the test has just passed and failed",
+      only_flaky_listed,
+    )
+    proved require kept_only_flaky_listed
+
+    all_flaky_listed = outcomes.all_changes(before.outcomes, ((project, build, test), was, now) => {
+      shows_both(was) or not shows_both(now) or flaky.get((project, test))?.last_build == build
+    })
+
+    kept_all_flaky_listed =
+      tx.keeps_rule("a test that passes and fails on a build is listed as flaky", all_flaky_listed)
+    proved require kept_all_flaky_listed
+
     if not tx.skips_proof {
       proved require if before.is_valid() { after.is_valid() }
       proved require if before.is_valid() { tests_stay }
@@ -199,7 +227,8 @@ pub State is saved_state.Stored {
       proved require if before.is_valid() { only_runner_adds }
       proved require if before.is_valid() { retried_as_due }
 
-      // This is proved but not checked, which would read each test's record from the disk again.
+      // These two are proved but not checked, which would read a whole suite's rows again.
+      proved require if before.is_valid() { after.only_records_results(before) }
       proved require if before.is_valid() { after.ends_runs_truly(before) }
     }
   }
@@ -225,4 +254,14 @@ fn is_done_with(entry: Entry) -> Bool {
   claim result == attempts.are_final(entry.attempts)
 
   not entry.attempts.is_empty() and not attempts.needs_retry(entry.attempts)
+}
+
+fn shows_both(record: Seen?) -> Bool { record is some(seen) and seen.passed and seen.failed }
+
+fn is_down_to_an_ended_run(state: State, project: Str, build: Build) -> Bool {
+  state.runs.count_by(it => it.build, (project, build)) <= 1
+    and state.runs
+      .all_with_key(it => it.build, (project, build))
+      .values()
+      .all(run => run.ending is not none)
 }

@@ -155,3 +155,45 @@ test "a test can't be given up on early, or retried after a pass" {
   expect broken_by_setting(0, :settled, [by_r1(:failed)]).contains("no more attempts")
   expect broken_by_setting(1, :waiting, [by_r1(:passed)]).contains("no more attempts")
 }
+
+const a_on_b1: BuildKey = ("shop", "b1", "a")
+
+fn broken_by_listing(seen: Seen, listed: Flakiness?) -> Text {
+  broken_from(under_way(), "ann", state => {
+    state.outcomes.put(a_on_b1, seen)
+    if listed is some(row) { state.flaky.put(("shop", "a"), row) }
+  })
+}
+
+test "the flaky list gains a build just when a test has both passed and failed on it" {
+  both = Seen { passed: true, failed: true }
+  listed = Flakiness { builds: 1, last_build: "b1", last_at: Moment.epoch() }
+  expect broken_by_listing(both, listed) == ""
+  expect broken_by_listing(both, none).contains("is listed as flaky")
+  for broken in [
+    broken_by_listing(Seen { failed: true }, listed),
+    broken_by_listing(both, Flakiness { ..listed, last_build: "b2" }),
+    broken_by_listing(both, Flakiness { ..listed, builds: 2 }),
+  ] {
+    expect broken.contains("only counts a build")
+  }
+}
+
+test "a test stays on the flaky list, and one build isn't counted twice" {
+  var before = under_way()
+  history.record(edit before, a_on_b1, by_r1(:passed), Moment.epoch())
+  expect broken_from(before, "ann", state => state.flaky.remove(("shop", "a")))
+    .contains("only counts a build")
+  expect broken_from(before, "ann", state => {
+    _ = state.flaky.update(("shop", "a"), row => { row.builds = 2 })
+  }).contains("only counts a build")
+}
+
+test "a build's record stays while it has an open run, or more than one" {
+  var before = under_way()
+  situation = each("only an open run", "two ended runs")
+  if situation == "only an open run" { before.runs.remove(ended) }
+  if situation == "two ended runs" { runs.finish(edit before, open, :canceled, Moment.epoch()) }
+  expect broken_from(before, "ann", state => state.outcomes.remove(a_on_b1))
+    .contains("only goes with its last run")
+}
