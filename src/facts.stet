@@ -16,6 +16,7 @@ pub spec fn State.stages_fit_attempts(self) -> Bool {
   every key: EntryKey {
     if @entries.row(key) is some(entry) {
       (entry.stage is :settled) == attempts.are_final(entry.attempts)
+        and (entry.stage is not :planned(_) or entry.attempts.is_empty())
     }
   }
 }
