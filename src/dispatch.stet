@@ -2,6 +2,8 @@
 //
 // A runner starts only the test that it was last told to, and gets the next in the reply to its
 // result. So the server always knows which of a bundle's tests haven't started.
+part bundles
+
 import error
 import ./attempts { Attempt }
 import ./history
@@ -12,9 +14,6 @@ import ./state { State }
 import ./takeover { Remainder }
 
 const max_runners_per_run = 2_000
-
-// How long after the first runner the others may take to turn up, before retries stop waiting.
-const arrival_time = 2m
 
 // How long a runner may be silent before its tests can be given to others.
 const lease = 2m
@@ -184,219 +183,6 @@ fn check_in(edit state: State, call: Call) {
     run.first_fetch_at = call.now
     state.runs.put(call.run, run)
   }
-}
-
-// Gives a runner that has just checked in its bundle, and starts the first test.
-fn hand_out(edit state: State, call: Call, company: Company) -> List<Entry> {
-  claim only_moves(old state, state)
-  claim if (old state).is_valid() { state.is_valid() }
-
-  // Nothing leaves another runner's bundle but the best tail.
-  claim every key: EntryKey {
-    if (old state).entries.row(key)?.stage is some(:queued(busy))
-        and busy != call.runner
-        and state.entries.row(key)?.stage != some(:queued(busy)) {
-      best_tail(old state, call, company) is some(tail)
-        and tail.from == (key.0, key.1, busy)
-        and tail.numbers.has(key.2)
-    }
-  }
-
-  // If there's no other work, then all of that tail becomes the caller's.
-  claim if next_planned(old state, call.run).is_empty()
-      and waiting_for(old state, call, company).is_empty()
-      and best_tail(old state, call, company) is some(tail) {
-    every number in tail.numbers {
-      stage_of(state, call.run, number) is some(:queued(holder) | :running(holder))
-        and holder == call.runner
-    }
-  }
-
-  // Whatever kind of bundle it is, it keeps to the rule for retries.
-  claim if (old state).is_valid() {
-    every entry in result {
-      attempts.may_retry_on(entry.attempts, call.runner, company.present, company.more_expected)
-    }
-  }
-
-  var numbers = next_planned(state, call.run)
-  if numbers.is_empty() { numbers = waiting_for(state, call, company) }
-  if numbers.is_empty() and best_tail(state, call, company) is some(tail) {
-    _ = state.runners.update(tail.from, busy => { busy.work = tail.work_left })
-    numbers = tail.numbers
-  }
-
-  set_stages(edit state, call.run, numbers, :queued(call.runner))
-  bundle = numbers.map(number => entry_at(state, call.run, number))
-  start_next(edit state, call, none, plan.total_ms(bundle.map(entry => entry.test), none))
-  bundle
-}
-
-spec fn stage_of(state: State, run: RunKey, number: Int) -> Stage? {
-  state.entries.row((run.0, run.1, number))?.stage
-}
-
-// The numbers of the tests in the first bundle that nobody has fetched.
-fn next_planned(state: State, run: RunKey) -> List<Int> {
-  claim every number in result { stage_of(state, run, number) is some(:planned(_)) }
-
-  first = state.entries.all_by(it => it.planned).under(run).limit(1).values()
-  [Entry { stage: :planned(bundle), .. }] = first else return []
-  state.entries.all_with_key(it => it.planned, (run.0, run.1, bundle)).keys().map(key => key.2)
-}
-
-// Who else could take a retry.
-data Company { present: List<RunnerName>, more_expected: Bool }
-
-fn company_for(state: State, call: Call) -> Company {
-  run = runs.find(state, call.run)
-  present = state.runners.all().under(call.run).keys().map(key => key.2)
-  more_expected = present.size < run.runners
-    and run.first_fetch_at is some(first)
-    and call.now < first + arrival_time
-
-  Company { present, more_expected }
-}
-
-fn Company.allows(self, runner: RunnerName, entry: Entry) -> Bool {
-  attempts.may_retry_on(entry.attempts, runner, @present, @more_expected)
-}
-
-spec fn may_have(state: State, call: Call, company: Company, number: Int) -> Bool {
-  state.entries.row((call.run.0, call.run.1, number)) is some(entry)
-    and attempts.may_retry_on(entry.attempts, call.runner, company.present, company.more_expected)
-}
-
-// A runner takes all the waiting tests that it may, so that those which share a setup pay for it
-// once.
-fn waiting_for(state: State, call: Call, company: Company) -> List<Int> {
-  claim every number in result { stage_of(state, call.run, number) is some(:waiting) }
-  claim every number in result { may_have(state, call, company, number) }
-
-  var numbers = List<Int>()
-  for row in state.entries.all_with_key(it => it.waiting, call.run) {
-    if company.allows(call.runner, row.value()) { numbers.push(row.key().2) }
-  }
-
-  numbers
-}
-
-// The tests to take from a busy runner, and what that leaves it with.
-data Tail { from: RunnerKey, numbers: List<Int>, work_left: Work }
-
-// The tail of the longest bundle that has one, if it's worth moving to the caller.
-fn best_tail(state: State, call: Call, company: Company) -> Tail? {
-  claim match longest_bundle(state, call) {
-    some((key, work)) => {
-      numbers = [work.running] + queued_numbers(state, key)
-      match remainder_of(state, call, company, work, numbers).best_cut() {
-        some(cut) => result is some(tail) and tail.from == key and tail.numbers == numbers[cut..]
-        none => result is none
-      }
-    }
-    none => result is none
-  }
-
-  claim if result is some(tail) {
-    (tail.from.0, tail.from.1) == call.run
-      and state.runners.row(tail.from)?.work?.running == tail.work_left.running
-      and every number in tail.numbers {
-        stage_of(state, call.run, number) == some(:queued(tail.from.2))
-          and may_have(state, call, company, number)
-      }
-  }
-
-  (key, work) = try longest_bundle(state, call)
-  numbers = [work.running] + queued_numbers(state, key)
-  remainder = remainder_of(state, call, company, work, numbers)
-  cut = try remainder.best_cut()
-  queued_ms = plan.total_ms(remainder.tests[1..cut], remainder.tests[0].setup)
-  Tail { from: key, numbers: copy numbers[cut..], work_left: Work { ..work, queued_ms } }
-}
-
-// What's left of a busy runner's bundle, whose tests have these numbers.
-fn remainder_of(
-  state: State,
-  call: Call,
-  company: Company,
-  work: Work,
-  numbers: [Int],
-) -> Remainder {
-  claim result.running_ms == work.running_ms(call.now) and result.tests.size == numbers.size
-  claim every at, number in numbers {
-    state.entries.row((call.run.0, call.run.1, number))?.test == result.tests[at]
-  }
-
-  // The bundle may have retries of this runner's own failures, which have to stay where they are.
-  // Nothing else limits the cut.
-  claim every at in result.first_movable..numbers.size {
-    may_have(state, call, company, numbers[at])
-  }
-
-  claim result.first_movable == 1
-    or (numbers.get(result.first_movable - 1) is some(number)
-      and not may_have(state, call, company, number))
-
-  entries = numbers.map(number => entry_at(state, call.run, number))
-  last_to_stay = entries.find_last_where(entry => not company.allows(call.runner, entry)) else 0
-  Remainder {
-    tests: entries.map(entry => entry.test),
-    running_ms: work.running_ms(call.now),
-    first_movable: last_to_stay + 1,
-  }
-}
-
-fn longest_bundle(state: State, call: Call) -> (RunnerKey, Work)? {
-  claim if result is some((key, work)) {
-    (key.0, key.1) == call.run and state.runners.row(key)?.work == some(work) and work.queued_ms > 0
-  }
-
-  // No bundle of this run that has unstarted tests has more time left.
-  claim every name: RunnerName {
-    if state.runners.row((call.run.0, call.run.1, name))?.work is some(other)
-        and other.queued_ms > 0 {
-      result is some((_, work))
-        and other.running_ms(call.now) + other.queued_ms
-          <= work.running_ms(call.now) + work.queued_ms
-    }
-  }
-
-  var longest: (RunnerKey, Work)? = none, longest_ms = 0
-  for row in state.runners.all().under(call.run) {
-    invariant if longest is some((_, work)) {
-      longest_ms == work.running_ms(call.now) + work.queued_ms
-    } else {
-      longest_ms == 0
-    }
-
-    invariant every key: RunnerKey {
-      if (key.0, key.1) == call.run
-          and _rest.rows_left().get(key) is none
-          and state.runners.row(key)?.work is some(other)
-          and other.queued_ms > 0 {
-        other.running_ms(call.now) + other.queued_ms <= longest_ms
-      }
-    }
-
-    work = row.value().work else continue
-    ms = work.running_ms(call.now) + work.queued_ms
-    if work.queued_ms > 0 and ms > longest_ms {
-      longest = (row.key(), work)
-      longest_ms = ms
-    }
-  }
-
-  longest
-}
-
-fn queued_numbers(state: State, runner: RunnerKey) -> List<Int> {
-  claim every number: Int {
-    result.has(number) == (stage_of(state, (runner.0, runner.1), number) == some(:queued(runner.2)))
-  }
-
-  claim every at in 1..result.size { result[at - 1] < result[at] }
-
-  state.entries.all_with_key(it => it.queued, runner).keys().map(key => key.2)
 }
 
 // Starts the first of the runner's queued tests, which between them should take `queued_ms`.
