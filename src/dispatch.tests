@@ -1,10 +1,12 @@
-// These play whole runs, and compare the report with what the runners themselves saw happen.
+// These play whole runs, and compare each report with what the runners themselves saw happen.
 import tasks
+import server/saved_state
 import server/scenarios
 import ./attempts { Outcome }
 import ./main { with_server }
-import ./names { TestName }
+import ./names { Build, TestName }
 import ./plan { Test }
+import ./report { Line, Report, Verdict }
 import ./runs { Draft }
 import ./scenes { Started, names_in, new_team }
 import ./state { Quarantined }
@@ -14,20 +16,55 @@ type Ms = Int where 1 <= it <= 100_000
 type Sharing = nothing | cheap | costly
 type Few = Int where 1 <= it <= 3
 data Drawn { ms: Ms, sharing: Sharing, quarantined: Bool }
-type Step = ask(Name) | pass(Name) | fail_test(Name) | beat(Name) | pause(Ms)
 
-const key: RunKey = ("shop", "run")
+// Three runs of one suite are open at once.
+table Which | build: Build {
+  first     | "b1"
+  twin      | "b1"
+  other     | "b2"
+}
 
+fn Which.key(self) -> RunKey { ("shop", @name) }
+
+table Ends | outcome: Outcome {
+  passing  | :passed
+  failing  | :failed
+  skipping | :skipped
+}
+
+// Each step is about the run that was last switched to.
+type Step =
+  | ask(Name)
+  | pass(Name)
+  | fail_test(Name)
+  | skip(Name)
+  | send_again(Name, Ends)
+  | beat(Name)
+  | pause(Ms)
+  | flip_quarantine(Few)
+  | switch_to(Which)
+  | cancel
+
+// A result that the server took.
+data Accepted { run: Which, turn: Turn, attempt: Attempt }
+
+// All but `state` is what the runners and the maintainer know for themselves.
 type World {
   state: State = State {},
   now: Moment = Moment.epoch(),
-  told: Map<Name, Turn> = Map(),  // what each runner believes that it's running
-  handed_out: Set<Turn> = Set(),
-  accepted: List<(TestName, Outcome)> = [],
+  current: Which = :first,
+  names: List<TestName> = [],
+  quarantined: Set<TestName> = Set(),
+  told: Map<(Which, Name), Turn> = Map(),  // what each runner believes that it's running
+  last_sent: Map<(Which, Name), Turn> = Map(),
+  handed_out: Set<(Which, Turn)> = Set(),
+  accepted: List<Accepted> = [],
+  reports: Map<Which, Report> = Map(),  // as each was when its run ended
 }
 
 fn World.new(drawn: [Drawn], runners: Few) -> World {
   var world = World {}, tests = List<Test>()
+  world.state.roles.put(("shop", "ann"), :maintainer)
   for at, each in drawn {
     setup = match each.sharing {
       :nothing => none
@@ -36,44 +73,93 @@ fn World.new(drawn: [Drawn], runners: Few) -> World {
     }
 
     tests.push(Test { name: "t{at}", ms: each.ms, setup })
-    if each.quarantined {
-      world.state.quarantine.put(("shop", "t{at}"), Quarantined { reason: "", since: world.now })
-    }
+    world.names.push("t{at}")
+    if each.quarantined { world.flip_quarantine("t{at}") }
   }
 
-  runs.begin(edit world.state, key, Draft("b1", runners, plan.running_order(tests)), world.now)
+  for run in Which.all {
+    draft = Draft(run.build, runners, plan.running_order(tests))
+    runs.begin(edit world.state, run.key(), draft, world.now)
+  }
+
   world
 }
 
-fn World.call(self, name: Name) -> Call { Call { run: key, runner: name.name, now: @now } }
+fn World.call(self, name: Name) -> Call {
+  Call { run: @current.key(), runner: name.name, now: @now }
+}
+
+fn World.is_over(self) -> Bool { @reports.has(@current) }
+
+fn World.flip_quarantine(edit self, test: TestName) {
+  if @quarantined.has(test) {
+    _ = @quarantined.swap_remove(test)
+    @state.quarantine.remove(("shop", test))
+  } else {
+    @quarantined.add(test)
+    @state.quarantine.put(("shop", test), Quarantined { reason: "", since: @now })
+  }
+}
+
+// The results that the current run has taken for a test.
+fn World.results(self, test: TestName) -> List<Accepted> {
+  @accepted.filter(each => each.run == @current and each.turn.test == test)
+}
+
+fn World.times_started(self, test: TestName) -> Int {
+  @handed_out.count(((run, turn)) => run == @current and turn.test == test)
+}
+
+// An attempt that was started and has no result counts as lost.
+fn World.is_done_with(self, test: TestName) -> Bool {
+  results = @results(test)
+  failures = results.count(each => each.attempt.outcome is :failed)
+  results.size > failures or failures == 3 or @times_started(test) - results.size == 3
+}
 
 fn World.tell(edit self, name: Name, turn: Turn?) {
-  _ = @told.swap_remove(name)
+  _ = @told.swap_remove((@current, name))
   given = turn else return
-  expect not @handed_out.has(given)  // No attempt is started twice.
-  @handed_out.add(given)
-  @told[name] = given
+  expect given.attempt == @times_started(given.test) + 1  // No attempt is started twice.
+  expect not @is_done_with(given.test)
+  @handed_out.add((@current, given))
+  @told[(@current, name)] = given
 }
 
 fn World.send(edit self, name: Name, outcome: Outcome) {
-  turn = copy (@told.get(name) else return)
+  turn = copy (@told.get((@current, name)) else return)
   call = @call(name)
   attempt = Attempt { runner: name.name, outcome, ms: 1 }
+  @last_sent[(@current, name)] = turn
   next = record(edit @state, call, turn, attempt) catch e {
     expect e.status == 409
     return @tell(name, none)
   }
 
-  @accepted.push((turn.test, outcome))
+  @accepted.push(Accepted { run: @current, turn, attempt })
   @tell(name, next?.turn())
 }
 
+// A repeat gets the same reply or a refusal, and saves nothing even if its outcome differs.
+fn World.send_again(edit self, name: Name, outcome: Outcome) {
+  turn = copy (@last_sent.get((@current, name)) else return)
+  call = @call(name)
+  next = record(edit @state, call, turn, Attempt { runner: name.name, outcome, ms: 1 }) catch e {
+    expect e.status == 409
+    return
+  }
+
+  expect next?.turn() == @told.get((@current, name))
+}
+
 fn World.take_step(edit self, step: Step) {
+  before = copy @state
+  key = @current.key()
   match step {
     :ask(name) => {
       call = @call(name)
       bundle = fetch(edit @state, call)
-      if @state.runners.size() > 1 {
+      if @state.runners.count_under(key) > 1 {
         expect bundle.all(entry => entry.attempts.last()?.runner != some(call.runner))
       }
 
@@ -81,15 +167,37 @@ fn World.take_step(edit self, step: Step) {
     }
     :pass(name) => @send(name, :passed)
     :fail_test(name) => @send(name, :failed)
+    :skip(name) => @send(name, :skipped)
+    :send_again(name, ends) => @send_again(name, ends.outcome)
     :beat(name) => {
       call = @call(name)
       keep_alive(edit @state, call) catch e { expect e.status == 409 }
     }
     :pause(ms) => @now += Duration.from_ms(ms)
+    :flip_quarantine(number) => @flip_quarantine("t{number - 1}")
+    :switch_to(run) => @current = run
+    :cancel => runs.finish(edit @state, key, :canceled, @now) catch e {
+      expect e.status == 409 and @is_over()
+    }
   }
 
-  // Each runner's saved total is the time that its queued tests should take.
+  // No stored rule refuses a fair change.
+  var tx = saved_state.fake_tx("ann", @now)
+  saved_state.run_rules(before, @state, edit tx)
+  expect tx.broken_rule is none
+
+  if not @is_over() and @state.reports.get(@current.key()) is some(report) {
+    @check_report(report, was_canceled: step is :cancel)
+    @reports[@current] = report
+  }
+
+  @check_queued_times()
+}
+
+// Each runner's saved total is the time that its queued tests should take.
+fn World.check_queued_times(self) {
   for row in @state.runners.all() {
+    key: RunKey = (row.key().0, row.key().1)
     queued = queued_numbers(@state, row.key()).map(number => entry_at(@state, key, number).test)
     if row.value().work is some(work) {
       running = entry_at(@state, key, work.running)
@@ -103,40 +211,91 @@ fn World.take_step(edit self, step: Step) {
   }
 }
 
-test "whatever runners do, one survivor can finish the run, and the report is true" (
+fn World.is_flaky_on(self, build: Build, test: TestName) -> Bool {
+  [Outcome.passed, :failed].all(outcome => @accepted.any(each => {
+    each.run.build == build and each.turn.test == test and each.attempt.outcome == outcome
+  }))
+}
+
+fn World.verdict(self, test: TestName) -> Verdict {
+  outcomes = @results(test).map(each => each.attempt.outcome)
+  if outcomes.is_empty() { return :not_run }
+  if outcomes == [:skipped] { return :skipped }
+  if @is_flaky_on(@current.build, test) { return :flaky }
+  if outcomes == [:passed] { :passed } else { :failed }
+}
+
+fn lines_in(report: Report, verdict: Verdict) -> [Line] {
+  match verdict {
+    :passed => report.passed
+    :flaky => report.flaky
+    :failed => report.failed
+    :skipped => report.skipped
+    :not_run => report.not_run
+  }
+}
+
+// The current run has just ended with this report.
+fn World.check_report(self, report: Report, was_canceled: Bool) {
+  for verdict in Verdict.all {
+    lines = lines_in(report, verdict)
+    expect lines.map(line => line.test) == @names.filter(test => @verdict(test) == verdict)
+    for line in lines {
+      expect line.quarantined == @quarantined.has(line.test)
+      results = @results(line.test)
+      expect line.attempts.count(attempt => attempt.outcome is not :lost) == results.size
+      expect results.all(each => line.attempts[each.turn.attempt - 1] == each.attempt)
+      if was_canceled { continue }
+
+      // Even a quarantined test is run for as long as any other.
+      expect @is_done_with(line.test) and line.attempts.size == @times_started(line.test)
+    }
+  }
+
+  should_pass =
+    @names.all(test => @quarantined.has(test) or @verdict(test) is :passed | :flaky | :skipped)
+  expect report.suite_passed == should_pass
+  expect runs.find(@state, @current.key()).ending?.suite_passed == should_pass
+}
+
+// Has r1 alone finish each run that's still open, and checks what the project is left with.
+fn World.play_out(edit self, endings: [Ends; 3]) {
+  for run in Which.all {
+    @current = run
+
+    // Each test has up to five attempts, and the survivor may wait for others to come or to lapse.
+    for _ in 0..5 * @names.size + 4 {
+      if @is_over() { break }
+      if not @told.has((run, :r1)) { @take_step(:ask(:r1)) }
+      if not @told.has((run, :r1)) { @now += 1m }
+      @take_step(match endings[Int(run)] {
+        :passing => :pass(:r1)
+        :failing => :fail_test(:r1)
+        :skipping => :skip(:r1)
+      })
+    }
+
+    expect @is_over()
+  }
+
+  for run, report in @reports { expect @state.reports.get(run.key()) == some(report) }
+  for test in @names {
+    builds = ["b1", "b2"].count(build => @is_flaky_on(build, test))
+    expect (@state.flaky.get(("shop", test))?.builds else 0) == builds
+  }
+}
+
+test "whatever happens, one survivor can finish each run, and its report is true" (
   first: Drawn,
   more: List<Drawn>,
   runners: Few,
   steps: List<Step>,
-  ends_well: Bool,
+  endings: [Ends; 3],
 ) {
-  drawn = [first] + more.first_items(7)
-  var world = World(drawn, runners)
+  set_time_limit(120s)
+  var world = World([first] + more.first_items(7), runners)
   for step in steps { world.take_step(step) }
-
-  // Each test has up to five attempts, and the survivor may wait for others to come or to lapse.
-  for _ in 0..5 * drawn.size + 4 {
-    if not world.told.has(:r1) { world.take_step(:ask(:r1)) }
-    if not world.told.has(:r1) { world.now += 1m }
-    world.take_step(if ends_well { :pass(:r1) } else { :fail_test(:r1) })
-  }
-
-  report = world.state.reports.get(key) else panic("the run didn't end")
-  expect report.names().size == drawn.size
-  var should_pass = true
-  for at, each in drawn {
-    name: TestName = "t{at}"
-    passed = world.accepted.has((name, :passed))
-    failed = world.accepted.has((name, :failed))
-    expect report.passed.any(line => line.test == name) == (passed and not failed)
-    expect report.flaky.any(line => line.test == name) == (passed and failed)
-    expect report.failed.any(line => line.test == name) == (failed and not passed)
-    expect report.not_run.any(line => line.test == name) == (not passed and not failed)
-    expect world.handed_out.has(Turn { test: name, attempt: 1 })
-    if not passed and not each.quarantined { should_pass = false }
-  }
-
-  expect report.suite_passed == should_pass
+  world.play_out(endings)
 }
 
 test "whatever fails on the server, a result that's sent again counts once" with scenarios {
@@ -174,7 +333,7 @@ test "a full run refuses a new runner, but still serves those that it has" {
   var world = World([Drawn { ms: 1, sharing: :nothing, quarantined: false }], 1)
   world.take_step(:ask(:r1))
   for at in 1..2_000 {
-    world.state.runners.put(("shop", "run", "idle {at}"), Runner { heard_at: world.now })
+    world.state.runners.put(("shop", "first", "idle {at}"), Runner { heard_at: world.now })
   }
 
   expect world.take_step(:ask(:r2)) fails error.Error { status: 409, .. }
