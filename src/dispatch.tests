@@ -258,8 +258,9 @@ fn World.check_report(self, report: Report, was_canceled: Bool) {
   expect runs.find(@state, @current.key()).ending?.suite_passed == should_pass
 }
 
-// Has r1 alone finish each run that's still open, and checks what the project is left with.
-fn World.play_out(edit self, endings: [Ends; 3]) {
+// Has r1 alone finish each run that's still open, and checks what the project is left with. It may
+// send each result a second time, with the outcome `repeats`.
+fn World.play_out(edit self, endings: [Ends; 3], repeats: Ends?) {
   for run in Which.all {
     @current = run
 
@@ -273,6 +274,8 @@ fn World.play_out(edit self, endings: [Ends; 3]) {
         :failing => :fail_test(:r1)
         :skipping => :skip(:r1)
       })
+
+      if repeats is some(ends) { @take_step(:send_again(:r1, ends)) }
     }
 
     expect @is_over()
@@ -291,11 +294,12 @@ test "whatever happens, one survivor can finish each run, and its report is true
   runners: Few,
   steps: List<Step>,
   endings: [Ends; 3],
+  repeats: Ends?,
 ) {
   set_time_limit(120s)
   var world = World([first] + more.first_items(7), runners)
   for step in steps { world.take_step(step) }
-  world.play_out(endings)
+  world.play_out(endings, repeats)
 }
 
 test "whatever fails on the server, a result that's sent again counts once" with scenarios {
