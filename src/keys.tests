@@ -47,3 +47,23 @@ test "an old session needs the password to make a key" {
     expect team.maintainer.post(keys, `{"label":"ci","password":"ann password"}`).status() == 201
   })
 }
+
+test "a project can have 100 keys, whoever makes them, and revoking one makes room" {
+  with_server(() => {
+    team = new_team("ann")
+    (bo, keys) = (team.add("bo", "maintainer"), "{team.path}/keys")
+    for _ in 1..100 {
+      expect team.maintainer.post(keys, `{"label":"ci"}`).status() == 201
+    }
+
+    expect bo.post(keys, `{"label":"ci"}`).text_at("error") == "too_many_keys"
+
+    // An outsider can't tell that it's full, and has room of their own.
+    other = new_team("cy")
+    expect other.maintainer.post(keys, `{"label":"ci"}`).status() == 404
+
+    expect bo.delete("{keys}/{bo.get(keys).text_at("items.0.id")}").status() == 204
+    expect bo.post(keys, `{"label":"ci"}`).status() == 201
+    expect bo.get(keys).int_at("items.size") == 100
+  })
+}

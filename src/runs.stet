@@ -104,6 +104,11 @@ pub fn Draft.new(build: Build, runners: RunnerCount, take tests: List<Test>) -> 
 }
 
 pub fn begin(edit state: State, key: RunKey, draft: Draft, now: Moment) {
+  // A suite is refused just when it would take its own project over a limit.
+  claim succeeds
+    == ((old state).runs.count_in(:under(key.0)) < 100_000
+      and (old state).entries.count_in(:under(key.0)) + draft.tests.size <= 500_000)
+
   if state.runs.count_under(key.0) >= max_runs_per_project {
     fail error.conflict("The project has too many runs.", code: "too_many_runs")
   }

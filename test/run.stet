@@ -1,17 +1,14 @@
 // Plays the largest suite that's allowed through the built server, on real sockets and files.
-// PROGRAM is the server's path, and URL is its address.
 import exec
 import json { Json }
-import settings
 import tasks
 import unix
 import web
+import ./built { Made, server_url, sign_up, start }
 
 const test_count = 20_000
 const runner_count = 100
 
-data Joined is Json { token: Text }
-data Made is Json { id: Text }
 data MadeKey is Json { key: Text }
 data Listed is Json { name: Text, setup: Text }
 data Turn is Json { test: Text, attempt: Int }
@@ -25,15 +22,6 @@ data Report is Json {
   passed: List<Line>,
   flaky: List<Line>,
   failed: List<Line>,
-}
-
-// Starts the server, and waits until it says that it's ready.
-fn start() -> exec.Child {
-  program = settings.program("PROGRAM") else panic("PROGRAM isn't set")
-  options = exec.Start { output: :pipe, error: :discard, overrides: exec.any_environment() }
-  :started(server) = exec.start(program, options) else panic("the server didn't start")
-  if Exec.stream(server, :output)?.next() is none { panic("the server didn't start") }
-  server
 }
 
 // Each name has the full 500 bytes, and says how its test behaves.
@@ -68,13 +56,10 @@ fn work(api: web.Client, project: Str, run: Str, runner: Str) {
 }
 
 fn main() {
-  url = settings.url("URL") else panic("URL isn't set")
-  var api = web.Client { site: web.site(url), timeout: 60s }, server = start()
-  token = api.post_json<Joined>("/join", `{"name":"ann","password":"a long password"}`).token
-  api.auth = web.bearer_from_secret(token, url)
+  var server = start(), api = sign_up()
   project = api.post_json<Made>("/projects", `{"name":"shop"}`).id
   key = api.post_json<MadeKey>("/projects/{project}/keys", `{"label":"ci"}`).key
-  api.auth = web.bearer_from_secret(key, url)
+  api.auth = web.bearer_from_secret(key, server_url())
 
   tests = largest_suite()
   setups = Map.of(tests, test => (copy test.setup, 2_000))

@@ -1,0 +1,29 @@
+// Helpers for the scripts that run the built server. PROGRAM is its path, and URL is its address.
+import exec
+import json { Json }
+import settings
+import web
+
+data Joined is Json { token: Text }
+pub data Made { id: Text }
+pub Made is Json
+
+// Starts the server, and waits until it says that it's ready.
+pub fn start() -> exec.Child {
+  program = settings.program("PROGRAM") else panic("PROGRAM isn't set")
+  options = exec.Start { output: :pipe, error: :discard, overrides: exec.any_environment() }
+  :started(server) = exec.start(program, options) else panic("the server didn't start")
+  if Exec.stream(server, :output)?.next() is none { panic("the server didn't start") }
+  server
+}
+
+pub fn server_url() -> Url { settings.url("URL") else panic("URL isn't set") }
+
+// Returns a client that's signed in to a new account.
+pub fn sign_up() -> web.Client {
+  url = server_url()
+  var api = web.Client { site: web.site(url), timeout: 60s }
+  token = api.post_json<Joined>("/join", `{"name":"ann","password":"a long password"}`).token
+  api.auth = web.bearer_from_secret(token, url)
+  api
+}
