@@ -1,8 +1,9 @@
 // Tests of the whole server, which find each route by themselves.
 import server/access_test { Customer }
 import server/request_search
-import server/scenarios
-import ./scenes { log_in, new_team }
+import server/scenarios { anonymous }
+import server/two_worlds
+import ./scenes { log_in, new_team, sign_up }
 
 pub fn with_server(scene: fn()) { scenarios.run(main, scene) }
 
@@ -50,4 +51,23 @@ test "each route keeps customers apart" with scenarios {
 test "no sequence of requests breaks a rule" (seed: request_search.Seed) with scenarios {
   set_time_limit(5m)
   request_search.run(with_server, seed, set_up_customer)
+}
+
+// Bo's suite has the same build, test and runner as Ann's, so any row that they shared would show.
+test "an outsider can't tell who is in another project, or what it has run" with scenarios {
+  set_time_limit(5m)
+  two_worlds.run(with_server, worlds => {
+    (ann, bo) = (new_team("ann"), new_team("bo"))
+    _ = sign_up("cy")  // It's no secret that an account exists.
+    outsiders = [copy bo.maintainer, copy bo.key, anonymous()]
+    _ = worlds.secretly(owner: ann.maintainer, outsiders, () => {
+      expect ann.maintainer.put("{ann.path}/members/cy", `{"role":"developer"}`).status() == 204
+      ann.quarantine("t")
+      _ = ann.submit(["t"]).play("t", ["failed", "passed"])
+      ann.submit(["t"]).fetch("r1")
+    })
+
+    _ = bo.submit(["t"]).play("t", ["failed", "failed", "failed"])
+    for outsider in outsiders { _ = outsider.delete("{ann.path}/members/cy") }
+  })
 }
