@@ -52,6 +52,13 @@ fn viewer_for(
 
   claim if succeeds and action is :manage { state.is_maintainer(project, user_id) }
 
+  // Nobody is refused what's theirs to do, and only a key runs tests.
+  claim succeeds == match state.roles.row((project, user_id)) {
+    some(:maintainer) => action is not :run_tests
+    some(:developer) => action is :see | :submit
+    none => key_project is some(own) and own == project and action is not :manage
+  }
+
   standing: Standing = match state.roles.get((project, user_id)) {
     some(:maintainer) => :maintainer
     some(:developer) => :developer
@@ -64,4 +71,31 @@ fn viewer_for(
   }
 
   Viewer { project }
+}
+
+// An outsider's refusal is the same whatever is stored, so it can't even show that the project
+// exists. Nothing calls this. It's here to be proved.
+pub fn outsider_learns_nothing(
+  state: State,
+  other_state: State,
+  user_id: Str,
+  key_project: Text?,
+  project: Str,
+  action: Action,
+) -> ProofOnly<Bool> fails nothing {
+  claim result
+
+  is_inside = state.roles.has((project, user_id))
+    or other_state.roles.has((project, user_id))
+    or (key_project is some(own) and own == project)
+  if is_inside { return proof_only(true) }
+
+  refusal = refusal_of(() => viewer_for(state, user_id, key_project, project, action))
+  other = refusal_of(() => viewer_for(other_state, user_id, key_project, project, action))
+  proof_only(refusal is not none and identical(refusal, other))
+}
+
+fn refusal_of(ask: fn() -> Viewer fails error.Error) -> error.Error? {
+  _ = ask() catch refusal { return refusal }
+  none
 }
