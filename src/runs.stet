@@ -99,6 +99,8 @@ pub data Draft { build: Build, runners: RunnerCount, tests: List<Test>, bundles:
   where tests.size == bundles.size
 
 pub fn Draft.new(build: Build, runners: RunnerCount, take tests: List<Test>) -> Draft {
+  claim result.build == build and result.runners == runners and result.tests == old tests
+
   bundles = plan.deal(tests, runners)
   Draft { build, runners, tests, bundles }
 }
@@ -108,6 +110,20 @@ pub fn begin(edit state: State, key: RunKey, draft: Draft, now: Moment) {
   claim succeeds
     == ((old state).runs.count_in(:under(key.0)) < 100_000
       and (old state).entries.count_in(:under(key.0)) + draft.tests.size <= 500_000)
+
+  // The run is saved under the draft's build, with each of its tests yet to be tried.
+  claim if succeeds {
+    state.runs.row(key)?.build == draft.build and every number, test in draft.tests {
+      state.entries.row(entry_key(key, number))
+        == some(Entry { test, stage: :planned(draft.bundles[number]) })
+    }
+  }
+
+  // No other test is added or changed.
+  claim every other: EntryKey {
+    ((other.0, other.1) == key and 0 <= other.2 < draft.tests.size)
+      or state.entries.row(other) == (old state).entries.row(other)
+  }
 
   if state.runs.count_under(key.0) >= max_runs_per_project {
     fail error.conflict("The project has too many runs.", code: "too_many_runs")

@@ -28,9 +28,30 @@ pub fn Submission.to_tests(self, timings: Map<Text, Estimate>) -> List<Test> {
     }
   }
 
+  // A suite is refused just when it repeats a name, or uses a setup that it doesn't list.
+  claim succeeds == every at, listed in @tests {
+    (every earlier in 0..at { @tests[earlier].name != listed.name })
+      and (listed.setup is not some(name) or @setups.has(name))
+  }
+
+  // Each test has the setup that it was listed with, and its own past duration if it has one.
+  claim if succeeds {
+    every test in result {
+      (any listed in @tests {
+        listed.name == test.name and listed.setup == test.setup?.name
+      })
+        and (test.setup is not some(setup) or @setups.get(setup.name) == setup.ms)
+        and (timings.get(test.name) is not some(ms) or test.ms == ms)
+    }
+  }
+
   guess = guess_for_new_test(timings.values())
   var names = Set<Text>(), tests = List<Test>()
   for at, listed in @tests {
+    invariant every name: Text {
+      names.has(name) == any earlier in 0..at { @tests[earlier].name == name }
+    }
+
     if names.has(listed.name) {
       fail error.bad_request("tests[{at}] has the name of an earlier test.", code: "duplicate_test")
     }
