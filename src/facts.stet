@@ -79,12 +79,27 @@ spec fn is_line_of(line: Line, entry: Entry, extra: Int) -> Bool {
     and (line.attempts == entry.attempts or (extra == 1 and carries_on(entry, line.attempts)))
 }
 
+// Unless the run was canceled or expired, each of its tests has had all the attempts that it's due,
+// even if it's quarantined.
+pub spec fn State.skimps_on_no_test(self, key: RunKey) -> Bool {
+  report = @reports.row(key) else return false
+  @runs.row(key)?.ending?.reason != :completed or every verdict: Verdict {
+    every line in report.list(verdict) { attempts.are_final(line.attempts) }
+  }
+}
+
+pub proof fn settled_tests_are_final(before: State, after: State, key: RunKey) {
+  require before.stages_fit_attempts(), runs.is_all_settled(before, key)
+  require after.reports_on(before, key, 0)
+  claim after.skimps_on_no_test(key)
+}
+
 // Each run that has ended since `before` has the report that its tests and the quarantine call for.
 // The change that ends a run may also end the attempts that were under way.
 pub spec fn State.ends_runs_truly(self, before: State) -> Bool {
   every key: RunKey {
     if before.runs.row(key)?.ending is none and @runs.row(key)?.ending is not none {
-      @judges_rightly(key) and @reports_on(before, key, 1)
+      @judges_rightly(key) and @reports_on(before, key, 1) and @skimps_on_no_test(key)
     }
   }
 }

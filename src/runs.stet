@@ -7,7 +7,7 @@ import ./history
 import ./names { Build, RunnerName, TestName }
 import ./plan { RunnerCount, Test }
 import ./report { Evidence }
-import ./state { State, reports_on_earlier }
+import ./state { State, reports_on_earlier, settled_tests_are_final }
 
 const max_runs_per_project = 100_000
 const max_open_tests_per_project = 500_000
@@ -149,7 +149,17 @@ pub fn begin(edit state: State, key: RunKey, draft: Draft, now: Moment) {
 
 pub fn find(state: State, key: RunKey) -> Run { error.found(state.runs.get(key)) }
 
+pub spec fn is_all_settled(state: State, key: RunKey) -> Bool {
+  every other: EntryKey {
+    if (other.0, other.1) == key and state.entries.row(other) is some(entry) {
+      entry.stage is :settled
+    }
+  }
+}
+
 pub fn unsettled_count(state: State, key: RunKey) -> Int {
+  claim result >= 0 and (result == 0) == is_all_settled(state, key)
+
   state.entries.count_by(it => it.unsettled, key)
 }
 
@@ -166,6 +176,7 @@ pub fn finish(edit state: State, key: RunKey, reason: Reason, now: Moment) {
     state.judges_rightly(key) and state.reports_on(old state, key, 0)
   }
 
+  claim if succeeds { state.runs.row(key)?.ending?.reason == reason }
   claim state.runs.differs_only_at(old state.runs, key)
   claim every other: EntryKey {
     is_removed = succeeds and (other.0, other.1) == key
@@ -232,7 +243,12 @@ fn evidence_of(state: State, project: Str, build: Build, entry: Entry) -> Eviden
 // Call this last in a change, which began with the state `before`.
 pub fn finish_if_settled(edit state: State, key: RunKey, now: Moment, before: ProofOnly<State>) {
   claim if succeeds and (old state).advances(before) and (old state).ends_no_run(before) {
-    state.advances(before) and state.ends_runs_truly(before)
+    state.advances(before) and if (old state).is_valid() { state.ends_runs_truly(before) }
+  }
+
+  // The run ends as soon as each of its tests is settled, and no sooner.
+  claim if succeeds and (old state).runs.row(key)?.ending is none {
+    (state.runs.row(key)?.ending is not none) == is_all_settled(old state, key)
   }
 
   claim if (old state).is_valid() { state.is_valid() }
@@ -242,5 +258,9 @@ pub fn finish_if_settled(edit state: State, key: RunKey, now: Moment, before: Pr
   finish(edit state, key, :completed, now)
   prove if middle.advances(before) { state.reports_on(before, key, 1) } by {
     reports_on_earlier(before, middle, state, key)
+  }
+
+  prove if middle.is_valid() { state.skimps_on_no_test(key) } by {
+    settled_tests_are_final(middle, state, key)
   }
 }
