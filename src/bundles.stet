@@ -6,6 +6,7 @@ const arrival_time = 2m
 
 // Gives a runner that has just checked in its bundle, and starts the first test.
 fn hand_out(edit state: State, call: Call, company: Company) -> List<Entry> {
+  claim state.differs_only_in(old state, call.run.0)
   claim only_moves(old state, state)
   claim if (old state).is_valid() { state.is_valid() }
 

@@ -46,6 +46,7 @@ fn Call.runner_key(self) -> RunnerKey { (@run.0, @run.1, @runner) }
 
 // Gives the runner a bundle, and starts its first test. It's empty if there's nothing to do now.
 pub fn fetch(edit state: State, call: Call) -> List<Entry> {
+  claim state.differs_only_in(old state, call.run.0)
   claim if succeeds and (old state).is_valid() {
     state.is_valid() and state.advances(old state) and state.ends_runs_truly(old state)
   }
@@ -65,6 +66,7 @@ pub fn fetch(edit state: State, call: Call) -> List<Entry> {
 // that's sent twice in a row only counts once.
 pub fn record(edit state: State, call: Call, turn: Turn, attempt: Attempt) -> Entry? {
   require attempt.runner == call.runner
+  claim state.differs_only_in(old state, call.run.0)
   claim if succeeds and (old state).is_valid() {
     state.is_valid() and state.advances(old state) and state.ends_runs_truly(old state)
   }
@@ -106,6 +108,8 @@ pub fn record(edit state: State, call: Call, turn: Turn, attempt: Attempt) -> En
 
 // Keeps a runner's bundle for it during a long test.
 pub fn keep_alive(edit state: State, call: Call) {
+  claim state.differs_only_in(old state, call.run.0)
+
   runs.check_open(state, call.run)
   var runner = state.runners.get(call.runner_key()) else fail not_running()
   if runner.work is none { fail not_running() }
@@ -120,6 +124,7 @@ fn not_running() -> error.Error {
 // Takes back the bundles of silent runners. It takes the caller's too, since one that asks for a
 // bundle while it has one has restarted, perhaps because of the test that it was running.
 fn drop_lost_runners(edit state: State, call: Call) {
+  claim state.differs_only_in(old state, call.run.0)
   claim if (old state).is_valid() { state.is_valid() and only_loses(old state, state) }
 
   var lost = List<RunnerKey>()
@@ -129,6 +134,7 @@ fn drop_lost_runners(edit state: State, call: Call) {
   }
 
   for key in lost {
+    invariant state.differs_only_in(old state, call.run.0)
     invariant if (old state).is_valid() { state.is_valid() and only_loses(old state, state) }
 
     drop_runner(edit state, key, call.now)
@@ -136,6 +142,7 @@ fn drop_lost_runners(edit state: State, call: Call) {
 }
 
 fn drop_runner(edit state: State, key: RunnerKey, now: Moment) {
+  claim state.differs_only_in(old state, key.0)
   claim if (old state).is_valid() { state.is_valid() and only_loses(old state, state) }
 
   run: RunKey = (key.0, key.1)
@@ -173,6 +180,8 @@ spec fn only_moves(before: State, after: State) -> Bool {
 }
 
 fn check_in(edit state: State, call: Call) {
+  claim state.differs_only_in(old state, call.run.0)
+
   if state.runners.count_under(call.run) >= max_runners_per_run {
     fail error.conflict("The run has too many runners.", code: "too_many_runners")
   }

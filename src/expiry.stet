@@ -18,6 +18,8 @@ pub fn add_job(edit router: http.Router<Text>) {
 
 // A build's outcomes go with its last run. There may be many, so that can take several steps.
 fn step(edit state: State, key: RunKey, now: Moment, max_outcomes: Int) {
+  claim state.differs_only_in(old state, key.0)
+
   var run = state.runs.get(key) else panic("a run that's due is there")
   if run.ending is none { return runs.finish(edit state, key, :expired, now) }
 

@@ -165,3 +165,33 @@ spec fn State.only_records_results(self, before: State) -> Bool {
     }
   }
 }
+
+// Since `before`, no other project's runs or history have changed.
+pub spec fn State.differs_only_in(self, before: State, project: Str) -> Bool {
+  every other: Text {
+    other == project or (@has_same_runs(before, other) and @has_same_history(before, other))
+  }
+}
+
+spec fn State.has_same_runs(self, before: State, project: Text) -> Bool {
+  every run: Text {
+    @runs.row((project, run)) == before.runs.row((project, run))
+      and @reports.row((project, run)) == before.reports.row((project, run))
+      and (every number: Int {
+        @entries.row((project, run, number)) == before.entries.row((project, run, number))
+      })
+      and (every name: RunnerName {
+        @runners.row((project, run, name)) == before.runners.row((project, run, name))
+      })
+  }
+}
+
+spec fn State.has_same_history(self, before: State, project: Text) -> Bool {
+  every test: TestName {
+    @timings.row((project, test)) == before.timings.row((project, test))
+      and @flaky.row((project, test)) == before.flaky.row((project, test))
+      and every build: Build {
+        @outcomes.row((project, build, test)) == before.outcomes.row((project, build, test))
+      }
+  }
+}

@@ -106,6 +106,8 @@ pub fn Draft.new(build: Build, runners: RunnerCount, take tests: List<Test>) -> 
 }
 
 pub fn begin(edit state: State, key: RunKey, draft: Draft, now: Moment) {
+  claim state.differs_only_in(old state, key.0)
+
   // A suite is refused just when it would take its own project over a limit.
   claim succeeds
     == ((old state).runs.count_in(:under(key.0)) < 100_000
@@ -171,6 +173,7 @@ pub fn check_open(state: State, key: RunKey) {
 
 // Replaces an open run's working rows with its final report.
 pub fn finish(edit state: State, key: RunKey, reason: Reason, now: Moment) {
+  claim state.differs_only_in(old state, key.0)
   claim succeeds == ((old state).runs.row(key) is some(was) and was.ending is none)
   claim if succeeds {
     state.judges_rightly(key) and state.reports_on(old state, key, 0)
@@ -242,6 +245,7 @@ fn evidence_of(state: State, project: Str, build: Build, entry: Entry) -> Eviden
 
 // Call this last in a change, which began with the state `before`.
 pub fn finish_if_settled(edit state: State, key: RunKey, now: Moment, before: ProofOnly<State>) {
+  claim state.differs_only_in(old state, key.0)
   claim if succeeds and (old state).advances(before) and (old state).ends_no_run(before) {
     state.advances(before) and if (old state).is_valid() { state.ends_runs_truly(before) }
   }

@@ -6,7 +6,7 @@ import server/store
 import ./attempts { Attempt, Outcome }
 import ./dispatch { Runner, RunnerKey }
 import ./history { BuildKey, Flakiness, Seen, TestKey }
-import ./names { Build, Label, Note, TestName }
+import ./names { Build, Label, Note, RunnerName, TestName }
 import ./plan { Estimate }
 import ./report { Evidence, Line, Report, Verdict }
 import ./runs { Entry, EntryIndexes, EntryKey, Run, RunIndexes, RunKey, kept_for }
