@@ -41,6 +41,35 @@ test "a suite that can't be run as it's written is refused" {
   })
 }
 
+test "a name, a time or a count of runners may reach its limit, but not pass it" {
+  with_server(() => {
+    team = new_team("ann")
+    for (extra, status) in [(0, 201), (1, 400)] {
+      for body in [
+        suite(["x".repeat(500 + extra)]),
+        suite(["a"], build: "x".repeat(200 + extra)),
+        suite(["a"], runners: 1_000 + extra),
+        with_setup("x".repeat(100 + extra), 1),
+        with_setup("db", 86_400_000 + extra),
+      ] {
+        expect team.key.post("{team.path}/runs", body).status() == status
+      }
+    }
+
+    (run, runner) = (team.submit(["a"]), "x".repeat(64))
+    expect run.fetch("{runner}x").status() == 400
+    expect run.fetch(runner).status() == 200
+    expect run.send(runner, "a", "passed", ms: 86_400_001).status() == 400
+    expect run.send(runner, "a", "passed", ms: 86_400_000).status() == 200
+  })
+}
+
+fn with_setup(name: Str, ms: Int) -> Text {
+  """
+    \{"build":"b1","runners":1,"setups":\{"{name}":{ms}},"tests":[\{"name":"a","setup":"{name}"}]}
+    """
+}
+
 test "the last result ends the run, and the report lists every test" {
   with_server(() => {
     run = new_team("ann").submit(["b", "a", "c"])

@@ -145,6 +145,7 @@ test "heartbeats keep a long test with its runner" {
     for _ in 0..3 {
       move_clock(119s)
       expect run.fetch("r2").text_at("action") == "wait"
+      expect run.beat("r2").text_at("error") == "not_running"
       expect run.beat("r1").status() == 204
     }
 

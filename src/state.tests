@@ -67,6 +67,15 @@ test "a report can't leave out, repeat or swap a test" {
   expect broken.contains("exactly once")
 }
 
+test "a run can't end without a report" {
+  broken = broken_by("ann", state => {
+    runs.finish(edit state, open, :canceled, Moment.epoch())
+    state.reports.remove(open)
+  })
+
+  expect broken.contains("ends with a report")
+}
+
 test "a report is final" {
   expect broken_by("ann", state => state.reports.put(ended, Report { suite_passed: true }))
     .contains("a report never changes")

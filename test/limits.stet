@@ -70,6 +70,13 @@ fn fill_open_tests(api: web.Client) {
   check("a run's end makes room", refusal(api, "POST", path, suite(19_990)) == "")
 }
 
+fn overfill_suite(api: web.Client) {
+  project = new_project(api)
+  request = web.Request { method: "POST", body: :json(suite(20_001)) }
+  reply = api.send("/projects/{project}/runs", request)
+  check("a suite has at most 20,000 tests", reply is :response(sent) and sent.status == 400)
+}
+
 fn fill_runs(api: web.Client) {
   (project, other) = (new_project(api), new_project(api))
   path: Url = "/projects/{project}/runs"
@@ -86,6 +93,7 @@ fn main() {
   server = start()
   api = sign_up()
   fill_quarantine(api)
+  overfill_suite(api)
   fill_runs(api)
   fill_open_tests(api)
   _ = exec.stop(server, :kill, 0s)
