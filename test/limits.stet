@@ -71,10 +71,16 @@ fn fill_open_tests(api: web.Client) {
 }
 
 fn overfill_suite(api: web.Client) {
-  project = new_project(api)
-  request = web.Request { method: "POST", body: :json(suite(20_001)) }
-  reply = api.send("/projects/{project}/runs", request)
-  check("a suite has at most 20,000 tests", reply is :response(sent) and sent.status == 400)
+  path: Url = "/projects/{new_project(api)}/runs"
+  check("a suite has at most 20,000 tests", status_of(api, path, suite(20_001)) == 400)
+  check("a body may have 16 MiB", status_of(api, path, suite(1).pad_end(16 << 20)) == 201)
+  check("and no more", status_of(api, path, suite(1).pad_end((16 << 20) + 1)) == 413)
+}
+
+fn status_of(api: web.Client, path: Url, body: Str) -> Int {
+  request = web.Request { method: "POST", body: :json(body) }
+  :response(reply) = api.send(path, request) else panic("the server didn't reply")
+  reply.status
 }
 
 fn fill_runs(api: web.Client) {
