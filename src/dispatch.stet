@@ -181,6 +181,7 @@ spec fn only_moves(before: State, after: State) -> Bool {
 
 fn check_in(edit state: State, call: Call) {
   claim state.differs_only_in(old state, call.run.0)
+  claim state.ends_no_run(old state) and if (old state).is_valid() { state.is_valid() }
 
   if state.runners.count_under(call.run) >= max_runners_per_run {
     fail error.conflict("The run has too many runners.", code: "too_many_runners")
