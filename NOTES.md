@@ -38,8 +38,8 @@
 - A test with no result is `not_run`, and fails the suite. One that has failed and never passed is
   `failed`, even if the run ended before its retries.
 - A run that's still open after 24 hours ends as `expired`. A run is deleted 30 days after it ends,
-  and a build's record of passes and failures goes with its last run. Estimates and the list of
-  flaky tests are kept.
+  and a build's record of passes and failures goes with its last run, so a later run of that build
+  starts afresh. Estimates and the list of flaky tests are kept.
 - A maintainer can add any account by its name. A key ends when its maker stops being a maintainer,
   and making one takes the password if the session is over ten minutes old. Accounts and projects
   can't be deleted.

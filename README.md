@@ -69,31 +69,71 @@ has a `next` takes `?from=NEXT&limit=N`. An error is `{"error": code, "message":
 | `GET /healthz` | anyone | Whether the server is ready |
 
 ## What's proved, checked and tested
-**Proved**, for calls that return, and taking the store's word for its tables:
-- Putting a submission in running order, and sorting a run's tests into the report's lists, each
-  keep every test exactly once.
-- A test is listed as flaky only if its attempts and its build's record show both a pass and a
-  failure. Saving an outcome changes the record of that one test, build and project. That a result
-  is saved under its own run's build is only tested.
-- Given what's known of each test, the suite passes exactly when each one is quarantined, or ran and
-  has passed on this build, or was skipped without failing.
-- By the estimates, a bundle's cut leaves the running test in place and saves more than the setup
-  that it repeats, and no other allowed cut finishes sooner. Finding the longest bundle is only
-  tested.
-- The rule for retries refuses the runner that last failed a test while another is present or
-  expected. That every bundle follows it, and keeping track of who is present, are only tested.
-- No route lets anyone but a maintainer change an existing project's people or quarantine.
+### Proved
+The proofs cover calls that return, and take the store's word for its tables. "Always" means by
+every route and job, including any that's added later. Some of those proofs assume that the rows
+are consistent (`State.is_valid`), which is proved of an empty store and kept by every change.
 
-**Checked on every change**, which isn't saved if it fails: a run begins with all of its tests and
-keeps them, it ends with a report that names each exactly once, a report never changes, a started
-test isn't moved, and a project keeps a maintainer.
+**Each test is reported once**
+- A suite is accepted just when its names differ, its setups are listed and its project has room,
+  once it has been read within the size limits. It's saved with each of its tests once, and no
+  others.
+- An open run always keeps its tests and their attempts, and an attempt is only added in the name of
+  the runner that was running the test. A new result is saved as such an attempt, and a repeat of a
+  runner's last one adds nothing to the build's record.
+- A saved report always has a line for each of the run's tests and for no other, with that test's
+  attempts. Sorting tests into its lists repeats none. That the saved one repeats none is checked.
 
-**Only tested:** how well bundles are balanced, learning durations, lost runners, that runs finish
-and expire, that projects can't see each other, and crashes and races. test/run.stet plays the
-largest suite through the built server. Submitting or ending one that large holds up other writes
-for about 0.4 seconds.
+**Verdicts**
+- Each line is always in the one list that its attempts and its build's record call for. So a test
+  is only `flaky` if it has both passed and failed on that build, and one that passed or failed in
+  this run is never `skipped` or `not_run`.
+- Saving a result adds its pass or failure to the record of its own run's build. A record always
+  gains only what the test has just done in one of that build's runs, and is only deleted once the
+  build is down to one run, which has ended.
+- The flaky list always counts a build just when its record first shows both.
+- A line's quarantine mark is always the project's at the moment that the run ends. `suite_passed`,
+  in the report and in the `ending`, is true exactly when each `failed` or `not_run` line has that
+  mark.
+
+**Retries**
+- A test is always due another attempt until it has passed, been skipped, failed three times or been
+  lost three times, and never after that. A run only ends as `completed` once each test has got that
+  far, even a quarantined one.
+- No bundle gives a runner a test that it has tried, until each other runner that's present has
+  tried it since and no more are expected. Working out who is present or expected is only tested.
+
+**Takeovers**
+- A started test always stays with its runner until the attempt ends.
+- Unless a runner is lost, all that's taken from its bundle is the best tail of the run's longest
+  bundle, and a runner with no other work gets all of that tail. By the estimates, the cut saves
+  more than the setup that it repeats, and no other allowed cut finishes sooner. "Longest" goes by
+  each runner's saved total for its queued tests, and keeping that total right is only tested.
+
+**Projects**
+- It's always a maintainer who changes an existing project's people or quarantine.
+- The access check lets each role and key do just the actions that are its own, and an outsider's
+  refusal is the same whatever is stored. Beginning, working on, ending or deleting a run changes no
+  other project's runs or history. That each route makes the check, for the right caller and action,
+  is only tested.
+
+### Checked on every change
+A change isn't saved unless a run begins with as many tests as it says and ends with a report that
+names each exactly once, a report stays as it is for 30 days, and a project keeps a maintainer.
+
+### Only tested
+- That each route passes on what was sent, and replies with what was saved.
+- How well bundles are balanced, learning durations, when a runner counts as lost, that a rightful
+  result is accepted, that runs finish and expire, and crashes and races.
+- That no reply to an outsider depends on another project. Timing isn't compared.
+- Whole runs, against what their runners saw. src/dispatch.tests draws results, skips, repeats,
+  silences, cancels and changes of quarantine, over three runs of two builds.
+- The other limits. test/limits.stet fills a project to its large ones, and test/run.stet plays the
+  largest suite through the built server. Submitting or ending one that large holds up other writes
+  for about 0.4 seconds.
 
 ## Where things are
 In src/, the decisions are pure functions in plan, takeover, attempts and report. runs, dispatch,
-history and expiry apply them to the stored rows, whose rules are in state. access says who may do
-what, submission reads a suite, and accounts, projects, keys and the *_routes files have the routes.
+bundles, history and expiry apply them to the stored rows, whose rules are in state, with the terms
+for their proofs in facts. access says who may do what, submission reads a suite, and accounts,
+projects, keys and the *_routes files have the routes.
