@@ -201,6 +201,12 @@ fn start_next(edit state: State, call: Call, ready: Setup?, queued_ms: Int) {
   claim if (old state).runners_hold_their_tests() { state.runners_hold_their_tests() }
   claim if (old state).stages_fit_attempts() { state.stages_fit_attempts() }
 
+  // Only a test from the runner's own queue is touched.
+  claim every key: EntryKey {
+    was = (old state).entries.row(key)
+    state.entries.row(key) == was or was?.stage == some(:queued(call.runner))
+  }
+
   var runner = runner_at(state, call.runner_key())
   runner.work = none
   queued = state.entries.all_with_key(it => it.queued, call.runner_key()).limit(1).keys()
