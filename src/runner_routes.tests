@@ -1,7 +1,7 @@
 import tasks
 import server/scenarios { move_clock }
 import ./main { with_server }
-import ./scenes { names_in, new_team }
+import ./scenes { Started, names_in, new_team }
 
 with scenarios
 
@@ -182,5 +182,27 @@ test "a runner doesn't get its own failures back by taking over a tail" {
     expect names_in(run.fetch("r2"), "tests") == ["a", "b"]
     expect run.fetch("r1").text_at("action") == "wait"
     expect names_in(run.fetch("r3"), "tests") == ["b"]
+  })
+}
+
+test "a runner that has just repeated a request isn't taken for silent" {
+  with_server(() => {
+    run = new_team("ann").submit(["a", "b"])
+    keyed = Started { ..run, key: run.key.with_header("idempotency-key", "k") }
+    repeated = each("result", "keyed result", "keyed heartbeat", "keyed fetch")
+    if repeated != "keyed fetch" { _ = run.fetch("r1") }
+    for _ in 0..2 {
+      _ = match repeated {
+        "result" => run.send("r1", "a", "passed")
+        "keyed result" => keyed.send("r1", "a", "passed")
+        "keyed heartbeat" => keyed.beat("r1")
+        else => keyed.fetch("r1")
+      }
+
+      move_clock(100s)
+    }
+
+    _ = run.fetch("r2")
+    expect run.beat("r1").status() == 204
   })
 }
