@@ -44,9 +44,16 @@ pub data Call { run: RunKey, runner: RunnerName, now: Moment }
 
 fn Call.runner_key(self) -> RunnerKey { (@run.0, @run.1, @runner) }
 
+// The runner's lease starts afresh at this call, unless the run is over.
+spec fn Call.is_heard_in(self, state: State) -> Bool {
+  state.runs.row(@run)?.ending is not none
+    or state.runners.row(@runner_key())?.heard_at == some(@now)
+}
+
 // Gives the runner a bundle, and starts its first test. It's empty if there's nothing to do now.
 pub fn fetch(edit state: State, call: Call) -> List<Entry> {
   claim state.differs_only_in(old state, call.run.0)
+  claim if succeeds { call.is_heard_in(state) }
   claim if succeeds and (old state).is_valid() {
     state.is_valid() and state.advances(old state) and state.ends_runs_truly(old state)
   }
@@ -67,6 +74,7 @@ pub fn fetch(edit state: State, call: Call) -> List<Entry> {
 pub fn record(edit state: State, call: Call, turn: Turn, attempt: Attempt) -> Entry? {
   require attempt.runner == call.runner
   claim state.differs_only_in(old state, call.run.0)
+  claim if succeeds { call.is_heard_in(state) }
   claim if succeeds and (old state).is_valid() {
     state.is_valid() and state.advances(old state) and state.ends_runs_truly(old state)
   }
@@ -109,6 +117,7 @@ pub fn record(edit state: State, call: Call, turn: Turn, attempt: Attempt) -> En
 // Keeps a runner's bundle for it during a long test.
 pub fn keep_alive(edit state: State, call: Call) {
   claim state.differs_only_in(old state, call.run.0)
+  claim if succeeds { call.is_heard_in(state) }
 
   runs.check_open(state, call.run)
   var runner = state.runners.get(call.runner_key()) else fail not_running()

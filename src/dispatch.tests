@@ -57,6 +57,7 @@ type World {
   quarantined: Set<TestName> = Set(),
   told: Map<(Which, Name), Turn> = Map(),  // what each runner believes that it's running
   last_sent: Map<(Which, Name), Turn> = Map(),
+  answered_at: Map<(Which, Name), Moment> = Map(),  // for each runner that hasn't lapsed
   handed_out: Set<(Which, Turn)> = Set(),
   accepted: List<Accepted> = [],
   reports: Map<Which, Report> = Map(),  // as each was when its run ended
@@ -117,6 +118,13 @@ fn World.is_done_with(self, test: TestName) -> Bool {
   results.size > failures or failures == 3 or @times_started(test) - results.size == 3
 }
 
+// A runner keeps its test until the run ends, or another asks after it's been silent for too long.
+fn World.holds_a_test(self, name: Name) -> Bool {
+  not @is_over() and @told.has((@current, name)) and @answered_at.has((@current, name))
+}
+
+fn World.note_answer(edit self, name: Name) { @answered_at[(@current, name)] = @now }
+
 fn World.tell(edit self, name: Name, turn: Turn?) {
   _ = @told.swap_remove((@current, name))
   given = turn else return
@@ -132,10 +140,12 @@ fn World.send(edit self, name: Name, outcome: Outcome) {
   attempt = Attempt { runner: name.name, outcome, ms: 1 }
   @last_sent[(@current, name)] = turn
   next = record(edit @state, call, turn, attempt) catch e {
-    expect e.status == 409
+    expect e.status == 409 and not @holds_a_test(name)
     return @tell(name, none)
   }
 
+  expect @holds_a_test(name)
+  @note_answer(name)
   @accepted.push(Accepted { run: @current, turn, attempt })
   @tell(name, next?.turn())
 }
@@ -150,6 +160,18 @@ fn World.send_again(edit self, name: Name, outcome: Outcome) {
   }
 
   expect next?.turn() == @told.get((@current, name))
+  @note_answer(name)
+}
+
+fn World.beat(edit self, name: Name) {
+  call = @call(name)
+  keep_alive(edit @state, call) catch e {
+    expect e.status == 409 and not @holds_a_test(name)
+    return
+  }
+
+  expect @holds_a_test(name)
+  @note_answer(name)
 }
 
 fn World.take_step(edit self, step: Step) {
@@ -163,16 +185,16 @@ fn World.take_step(edit self, step: Step) {
         expect bundle.all(entry => entry.attempts.last()?.runner != some(call.runner))
       }
 
+      asked = @current
+      @answered_at.retain(((run, _), at) => run != asked or call.now - at <= 2m)
+      @note_answer(name)
       @tell(name, bundle.first()?.turn())
     }
     :pass(name) => @send(name, :passed)
     :fail_test(name) => @send(name, :failed)
     :skip(name) => @send(name, :skipped)
     :send_again(name, ends) => @send_again(name, ends.outcome)
-    :beat(name) => {
-      call = @call(name)
-      keep_alive(edit @state, call) catch e { expect e.status == 409 }
-    }
+    :beat(name) => @beat(name)
     :pause(ms) => @now += Duration.from_ms(ms)
     :flip_quarantine(number) => @flip_quarantine("t{number - 1}")
     :switch_to(run) => @current = run
