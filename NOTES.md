@@ -33,7 +33,8 @@
   planned for get two minutes from the first fetch to turn up. A tail is cut short to keep to this.
 - A runner that's been silent for over two minutes, even because the server was down, loses its
   bundle when another asks for work. So does one that asks for a bundle while it has one. That
-  attempt is `lost`, which isn't a failure, and a test is given up on after three of those.
+  attempt is `lost`, which isn't a failure, and a test is given up on after three of those. A
+  request that's sent again breaks a silence as any other does.
 - A very large bundle isn't kept for its idempotency key, so a repeat gets 409 `already_done`.
 - A test with no result is `not_run`, and fails the suite. One that has failed and never passed is
   `failed`, even if the run ended before its retries.

@@ -8,6 +8,7 @@ const arrival_time = 2m
 fn hand_out(edit state: State, call: Call, company: Company) -> List<Entry> {
   claim state.differs_only_in(old state, call.run.0)
   claim only_moves(old state, state)
+  claim keeps_leases(old state, state)
   claim if (old state).is_valid() { state.is_valid() }
 
   // Nothing leaves another runner's bundle but the best tail.

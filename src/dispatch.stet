@@ -80,7 +80,7 @@ pub fn record(edit state: State, call: Call, turn: Turn, attempt: Attempt) -> En
   }
 
   // A new result is saved as an attempt at the runner's own test, and under its own run's build.
-  // A repeat saves nothing.
+  // A repeat adds nothing to the build's record.
   claim if succeeds and (old state).is_valid() {
     (old state).runners.row(call.runner_key()) is some(sender)
       and (old state).runs.row(call.run) is some(run)
@@ -103,12 +103,12 @@ pub fn record(edit state: State, call: Call, turn: Turn, attempt: Attempt) -> En
     end_attempt(edit state, call.run, work.running, attempt)
     build = runs.find(state, call.run).build
     history.record(edit state, (call.run.0, build, turn.test), attempt, call.now)
-    runner.heard_at = call.now
     runner.last_reported = turn
     state.runners.put(call.runner_key(), runner)
     start_next(edit state, call, entry.test.setup, work.queued_ms)
   }
 
+  renew_lease(edit state, call)
   next = runner_at(state, call.runner_key()).work?.running
   runs.finish_if_settled(edit state, call.run, call.now, proof_only(old state))
   entry_at(state, call.run, try next)
@@ -120,8 +120,13 @@ pub fn keep_alive(edit state: State, call: Call) {
   claim if succeeds { call.is_heard_in(state) }
 
   runs.check_open(state, call.run)
-  var runner = state.runners.get(call.runner_key()) else fail not_running()
-  if runner.work is none { fail not_running() }
+  if state.runners.get(call.runner_key())?.work is none { fail not_running() }
+  renew_lease(edit state, call)
+}
+
+// Notes that the runner has been heard from, unless it has already been dropped.
+pub fn renew_lease(edit state: State, call: Call) {
+  var runner = state.runners.get(call.runner_key()) else return
   runner.heard_at = call.now
   state.runners.put(call.runner_key(), runner)
 }
@@ -188,8 +193,18 @@ spec fn only_moves(before: State, after: State) -> Bool {
   }
 }
 
+spec fn keeps_leases(before: State, after: State) -> Bool {
+  every key: RunnerKey {
+    after.runners.row(key)?.heard_at == before.runners.row(key)?.heard_at
+  }
+}
+
 fn check_in(edit state: State, call: Call) {
   claim state.differs_only_in(old state, call.run.0)
+  claim if succeeds {
+    state.runners.row(call.runner_key())?.heard_at == some(call.now)
+  }
+
   claim state.ends_no_run(old state) and if (old state).is_valid() { state.is_valid() }
 
   if state.runners.count_under(call.run) >= max_runners_per_run {
@@ -207,6 +222,7 @@ fn check_in(edit state: State, call: Call) {
 // Starts the first of the runner's queued tests, which between them should take `queued_ms`.
 fn start_next(edit state: State, call: Call, ready: Setup?, queued_ms: Int) {
   claim only_moves(old state, state)
+  claim keeps_leases(old state, state)
   claim if (old state).runners_hold_their_tests() { state.runners_hold_their_tests() }
   claim if (old state).stages_fit_attempts() { state.stages_fit_attempts() }
 

@@ -1,4 +1,5 @@
 // The routes that a runner calls, with a project's key.
+import error
 import json { Json }
 import server/http { Request, Response, SignedIn }
 import server/saved_state { Tx }
@@ -33,6 +34,31 @@ fn admit(
   Call { run: key, runner, now: tx.now }
 }
 
+// Makes a runner's change. A repeat of an idempotency key skips that, but still shows that the
+// runner is there.
+inline fn answer(
+  caller: SignedIn<Text>,
+  request: Request,
+  project: Str,
+  run: Str,
+  runner: RunnerName,
+  act: fn(edit State, Call) -> Response fails error.Error,
+) -> Response {
+  response = database.write(request, caller, (state, tx) => {
+    call = admit(state, tx, caller, project, run, runner)
+    act(edit state, call)
+  })
+
+  if response.is_repeat {
+    database.change(caller, (state, tx) => {
+      call = admit(state, tx, caller, project, run, runner)
+      dispatch.renew_lease(edit state, call)
+    })
+  }
+
+  response
+}
+
 data TestView { test: Text, attempt: Int, setup: Text?, expected_ms: Int }
 TestView is Json { writes_null = true }
 
@@ -53,8 +79,7 @@ fn fetch(
   run: Str,
   who: Caller,
 ) -> Response {
-  database.write(request, caller, (state, tx) => {
-    call = admit(state, tx, caller, project, run, who.runner)
+  answer(caller, request, project, run, who.runner, (state, call) => {
     tests = dispatch.fetch(edit state, call).map(TestView.of)
     action: Instruction = if not tests.is_empty() {
       :run
@@ -93,8 +118,7 @@ fn record(
   run: Str,
   sent: Result,
 ) -> Response {
-  database.write(request, caller, (state, tx) => {
-    call = admit(state, tx, caller, project, run, sent.runner)
+  answer(caller, request, project, run, sent.runner, (state, call) => {
     turn = Turn { test: sent.test, attempt: sent.attempt }
     attempt = Attempt { runner: sent.runner, outcome: sent.outcome.saved, ms: sent.ms }
     next = dispatch.record(edit state, call, turn, attempt)
@@ -109,8 +133,7 @@ fn keep_alive(
   run: Str,
   who: Caller,
 ) -> Response {
-  database.write(request, caller, (state, tx) => {
-    call = admit(state, tx, caller, project, run, who.runner)
+  answer(caller, request, project, run, who.runner, (state, call) => {
     dispatch.keep_alive(edit state, call)
     http.empty(204)
   })

@@ -256,6 +256,7 @@ pub fn finish_if_settled(edit state: State, key: RunKey, now: Moment, before: Pr
   }
 
   claim if (old state).is_valid() { state.is_valid() }
+  claim if succeeds and state.runs.row(key)?.ending is none { identical(state, old state) }
 
   if unsettled_count(state, key) > 0 { return }
   spec middle = state
