@@ -206,3 +206,18 @@ test "a runner that has just repeated a request isn't taken for silent" {
     expect run.beat("r1").status() == 204
   })
 }
+
+test "a runner's own failure at the end of a bundle doesn't keep it from helping with the rest" {
+  with_server(() => {
+    run = new_team("ann").submit(["a", "b", "c", "d", "e", "f", "g", "h"], runners: 2)
+    for runner in ["r1", "r2"] { _ = run.fetch(runner) }
+    move_clock(121s)  // r1 has gone.
+    for test in ["b", "d", "f"] { _ = run.send("r2", test, "passed") }
+    _ = run.send("r2", "h", "failed")
+    expect names_in(run.fetch("r3"), "tests") == ["a", "c", "e", "g", "h"]
+
+    expect names_in(run.fetch("r2"), "tests") == ["e", "g"]
+    expect run.send("r3", "a", "passed", attempt: 2).text_at("next.test") == "c"
+    expect run.send("r3", "c", "passed").text_at("next.test") == "h"
+  })
+}
