@@ -216,6 +216,12 @@ fn World.take_step(edit self, step: Step) {
   @check_queued_times()
 }
 
+// How long one runner needs for these, going by their set of setups and not by their order.
+fn time_for(tests: [Test]) -> Int {
+  setups = Set.of(tests.filter_map(test => test.setup)).keys()
+  tests.sum(test => Int(test.ms)) + setups.sum(setup => Int(setup.ms))
+}
+
 // Each runner's saved total is the time that its queued tests should take.
 fn World.check_queued_times(self) {
   for row in @state.runners.all() {
@@ -224,9 +230,7 @@ fn World.check_queued_times(self) {
     if row.value().work is some(work) {
       running = entry_at(@state, key, work.running)
       expect running.stage == :running(row.key().2)
-      setups = Set.of(queued.filter_map(test => test.setup)).keys()
-      unpaid = setups.filter(setup => some(setup) != running.test.setup)
-      expect work.queued_ms == queued.sum(test => Int(test.ms)) + unpaid.sum(setup => Int(setup.ms))
+      expect work.queued_ms == time_for([running.test] + queued) - time_for([running.test])
     } else {
       expect queued.is_empty()
     }
@@ -322,6 +326,40 @@ test "whatever happens, one survivor can finish each run, and its report is true
   var world = World([first] + more.first_items(7), runners)
   for step in steps { world.take_step(step) }
   world.play_out(endings, repeats)
+}
+
+test "an idle runner takes the best tail of those tests that it hasn't failed" (
+  first: Drawn,
+  more: List<Drawn>,
+  is_failed: [Bool; 8],
+) {
+  var world = World([first] + more.first_items(7), 1)
+  (busy, idle) = (world.call(:r1), world.call(:r2))
+  for number in 0..world.names.size {
+    _ = world.state.entries.update(entry_key(busy.run, number), entry => {
+      entry.stage = :waiting
+      if is_failed[number] {
+        entry.attempts = [Attempt { runner: "r2", outcome: :failed, ms: 1 }]
+      }
+    })
+  }
+
+  bundle = fetch(edit world.state, busy)
+  all = bundle.map(entry => entry.test)
+  var soonest = time_for(all)
+  for cut in 1..bundle.size {
+    tail = bundle[cut..].filter(entry => entry.attempts.is_empty()).map(entry => entry.test)
+    (kept_ms, tail_ms) = (time_for(all.filter(test => not tail.has(test))), time_for(tail))
+    setup_cost = kept_ms + tail_ms - time_for(all)
+    saved = time_for(all) - max(kept_ms, tail_ms - setup_cost)
+    if saved > setup_cost { soonest = min(soonest, max(kept_ms, tail_ms)) }
+  }
+
+  taken = fetch(edit world.state, idle)
+  expect taken.all(entry => entry.attempts.is_empty())
+  moved = taken.map(entry => entry.test)
+  expect max(time_for(all.filter(test => not moved.has(test))), time_for(moved)) == soonest
+  world.check_queued_times()
 }
 
 test "whatever fails on the server, a result that's sent again counts once" with scenarios {
