@@ -30,7 +30,8 @@
   that both have to do counts as a cost. An overdue test is expected to run over by as much again.
 - A failed test is retried until it passes, is skipped or has failed three times. A retry waits for
   a runner that hasn't tried it, or else for the one that tried it longest ago. Runners that were
-  planned for get two minutes from the first fetch to turn up. A tail is cut short to keep to this.
+  planned for get two minutes from the first fetch to turn up. A tail leaves behind any retry that
+  its taker has to wait for, and the tests around it still move.
 - A runner that's been silent for over two minutes, even because the server was down, loses its
   bundle when another asks for work. So does one that asks for a bundle while it has one. That
   attempt is `lost`, which isn't a failure, and a test is given up on after three of those. A

@@ -110,7 +110,10 @@ fn best_tail(state: State, call: Call, company: Company) -> Tail? {
     some((key, work)) => {
       numbers = [work.running] + queued_numbers(state, key)
       match remainder_of(state, call, company, work, numbers).best_cut() {
-        some(cut) => result is some(tail) and tail.from == key and tail.numbers == numbers[cut..]
+        some(cut) => result is some(tail) and tail.from == key and every number: Int {
+          tail.numbers.has(number)
+            == (numbers[cut..].has(number) and may_have(state, call, company, number))
+        }
         none => result is none
       }
     }
@@ -130,8 +133,17 @@ fn best_tail(state: State, call: Call, company: Company) -> Tail? {
   numbers = [work.running] + queued_numbers(state, key)
   remainder = remainder_of(state, call, company, work, numbers)
   cut = try remainder.best_cut()
-  queued_ms = plan.total_ms(remainder.tests[1..cut], remainder.tests[0].setup)
-  Tail { from: key, numbers: copy numbers[cut..], work_left: Work { ..work, queued_ms } }
+  var moved = List<Int>(), kept = copy remainder.tests[1..cut]
+  for at in cut..numbers.size {
+    invariant every number: Int {
+      moved.has(number) == (numbers[cut..at].has(number) and may_have(state, call, company, number))
+    }
+
+    if remainder.may_move[at] { moved.push(numbers[at]) } else { kept.push(remainder.tests[at]) }
+  }
+
+  queued_ms = plan.total_ms(kept, remainder.tests[0].setup)
+  Tail { from: key, numbers: moved, work_left: Work { ..work, queued_ms } }
 }
 
 // What's left of a busy runner's bundle, whose tests have these numbers.
@@ -149,20 +161,15 @@ fn remainder_of(
 
   // The bundle may have retries of this runner's own failures, which have to stay where they are.
   // Nothing else limits the cut.
-  claim every at in result.first_movable..numbers.size {
-    may_have(state, call, company, numbers[at])
+  claim every at, number in numbers {
+    result.may_move[at] == may_have(state, call, company, number)
   }
 
-  claim result.first_movable == 1
-    or (numbers.get(result.first_movable - 1) is some(number)
-      and not may_have(state, call, company, number))
-
   entries = numbers.map(number => entry_at(state, call.run, number))
-  last_to_stay = entries.find_last_where(entry => not company.allows(call.runner, entry)) else 0
   Remainder {
     tests: entries.map(entry => entry.test),
     running_ms: work.running_ms(call.now),
-    first_movable: last_to_stay + 1,
+    may_move: entries.map(entry => company.allows(call.runner, entry)),
   }
 }
 

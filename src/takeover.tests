@@ -5,7 +5,7 @@ fn sharing(setup_ms: Millis, durations: [Estimate]) -> List<Test> {
 }
 
 fn cut_of(tests: [Test], running_ms: Size) -> Size? {
-  Remainder { tests: copy tests, running_ms }.best_cut()
+  Remainder { tests: copy tests, running_ms, may_move: tests.map(_ => true) }.best_cut()
 }
 
 test "the tail is cut where the two runners finish together" {
