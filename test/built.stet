@@ -5,6 +5,7 @@ import settings
 import web
 
 data Joined is Json { token: Text }
+data MadeKey is Json { key: Text }
 pub data Made { id: Text }
 pub Made is Json
 
@@ -26,4 +27,10 @@ pub fn sign_up() -> web.Client {
   token = api.post_json<Joined>("/join", `{"name":"ann","password":"a long password"}`).token
   api.auth = web.bearer_from_secret(token, url)
   api
+}
+
+// Makes a key for the project, and signs the client in with that instead.
+pub fn use_new_key(edit api: web.Client, project: Str) {
+  key = api.post_json<MadeKey>("/projects/{project}/keys", `{"label":"ci"}`).key
+  api.auth = web.bearer_from_secret(key, server_url())
 }

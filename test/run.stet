@@ -4,12 +4,11 @@ import json { Json }
 import tasks
 import unix
 import web
-import ./built { Made, server_url, sign_up, start }
+import ./built { Made, sign_up, start, use_new_key }
 
 const test_count = 20_000
 const runner_count = 100
 
-data MadeKey is Json { key: Text }
 data Listed is Json { name: Text, setup: Text }
 data Turn is Json { test: Text, attempt: Int }
 data Bundle is Json { action: Text, tests: List<Turn> }
@@ -58,8 +57,7 @@ fn work(api: web.Client, project: Str, run: Str, runner: Str) {
 fn main() {
   var server = start(), api = sign_up()
   project = api.post_json<Made>("/projects", `{"name":"shop"}`).id
-  key = api.post_json<MadeKey>("/projects/{project}/keys", `{"label":"ci"}`).key
-  api.auth = web.bearer_from_secret(key, server_url())
+  use_new_key(edit api, project)
 
   tests = largest_suite()
   setups = Map.of(tests, test => (copy test.setup, 2_000))
