@@ -1,0 +1,59 @@
+// Submits runs until a server with little memory takes no more. Ending a run needs memory too, and
+// is the only way to free any, so each one that was accepted has to be able to end.
+import exec
+import json
+import tasks
+import web
+import ./built { Made, sign_up, start, use_new_key }
+
+const caller_count = 3
+
+// Each name has the full 500 bytes.
+fn suite(size: Size) -> Text {
+  tests = List.filled_by(size, at => Map.of_pairs([("name", "{at}".pad_end(500, 'x'))]))
+  json.object().put("build", "b1").put("runners", 1).put("tests", tests).finish()
+}
+
+// Returns the ids of the runs that were accepted.
+fn submit_until_refused(api: web.Client, project: Str, body: Str) -> List<Text> {
+  var ids = List<Text>()
+  loop {
+    request = web.Request { method: "POST", body: :json(body) }
+    :response(reply) =
+      api.send("/projects/{project}/runs", request) else panic("the server didn't reply")
+    if reply.status == 507 { return ids }
+    if not reply.ok() {
+      panic("a run was neither accepted nor refused for want of room")
+    }
+
+    ids.push(reply.json().at("id").text())
+  }
+}
+
+fn main() {
+  server = start(env: [exec.Variable { name: "STET_MEMORY", value: "1G" }])
+  api = sign_up()
+  projects =
+    List.filled_by(caller_count, _ => api.post_json<Made>("/projects", `{"name":"shop"}`).id)
+  accepted = tasks.map(projects, project => {
+    submit_until_refused(api, project, suite(20_000))
+      + submit_until_refused(api, project, suite(500))
+  })
+
+  var runner = copy api
+  use_new_key(edit runner, projects[0])
+  _ = runner.request("/projects/{projects[0]}/runs/{accepted[0][0]}/bundles", web.Request {
+    method: "POST",
+    body: :json(`{"runner":"r1"}`),
+  })
+
+  for at, project in projects {
+    for run in accepted[at] {
+      _ = api.post_json<Made>("/projects/{project}/runs/{run}/cancel", `{}`)
+    }
+  }
+
+  // That has made room again.
+  _ = api.post_json<Made>("/projects/{projects[0]}/runs", suite(20_000))
+  _ = exec.stop(server, :kill, 0s)
+}
