@@ -50,3 +50,4 @@
   may be up to 24 hours.
 - A project may have 100,000 runs, 500,000 tests in open runs, 20,000 quarantined tests and 100
   keys. An account may create 100 projects.
+- Once half of the server's memory is in use, a new run gets 507, so that the open ones can end.

@@ -1,6 +1,7 @@
 // The routes by which a developer submits a suite and follows its run.
 import error
 import json { Json }
+import runtime
 import server/http { Created, Reply, Request, Response, SignedIn }
 import server/verbs { Verbs }
 import ./access
@@ -64,11 +65,26 @@ fn submit(
     Draft(submission.build, submission.runners, submission.to_tests(timings))
   })
 
+  has_room = has_memory_for_new_run()
   database.write(request, caller, (state, tx) => {
     key = access.admit(state, tx, caller, project, :submit).key(tx.new_id())
+
+    // The refusal is in the change, so that a repeat of an accepted run still gets its reply.
+    if not has_room {
+      fail error.new(507, "open runs have half of the memory", code: "memory")
+    }
+
     runs.begin(edit state, key, draft, tx.now)
     Created(view(state, key)).respond()
   })
+}
+
+// Handing out a run's tests and ending it take memory too. If open runs could fill it, none of them
+// could end, and nothing else frees any.
+fn has_memory_for_new_run() -> Bool {
+  limit = runtime.read(:memory_limit) else return true
+  in_use = runtime.read(:memory_long_lived) else return true
+  in_use < limit / 2
 }
 
 fn show(caller: SignedIn<Text>, request: Request, project: Str, run: Str) -> RunView {

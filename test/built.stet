@@ -29,6 +29,10 @@ pub fn sign_up() -> web.Client {
   api
 }
 
+pub fn new_project(api: web.Client) -> Text {
+  api.post_json<Made>("/projects", `{"name":"shop"}`).id
+}
+
 // Makes a key for the project, and signs the client in with that instead.
 pub fn use_new_key(edit api: web.Client, project: Str) {
   key = api.post_json<MadeKey>("/projects/{project}/keys", `{"label":"ci"}`).key

@@ -4,7 +4,7 @@ import exec
 import json
 import tasks
 import web
-import ./built { Made, sign_up, start }
+import ./built { Made, new_project, sign_up, start }
 
 const caller_count = 50
 
@@ -20,8 +20,6 @@ fn refusal(api: web.Client, method: Str, path: Url, body: Str = `{}`) -> Text {
 fn check(what: Literal, holds: Bool) {
   if not holds { panic(what) }
 }
-
-fn new_project(api: web.Client) -> Text { api.post_json<Made>("/projects", `{"name":"shop"}`).id }
 
 fn suite(size: Size) -> Text {
   tests = List.filled_by(size, at => Map.of_pairs([("name", "t{at}")]))

@@ -1,10 +1,10 @@
 // Submits runs until a server with little memory takes no more. Ending a run needs memory too, and
-// is the only way to free any, so each one that was accepted has to be able to end.
+// is the only way to free any, so the runs that were accepted have to be able to end.
 import exec
 import json
 import tasks
 import web
-import ./built { Made, sign_up, start, use_new_key }
+import ./built { Made, new_project, sign_up, start, use_new_key }
 
 const caller_count = 3
 
@@ -33,20 +33,24 @@ fn submit_until_refused(api: web.Client, project: Str, body: Str) -> List<Text> 
 fn main() {
   server = start(env: [exec.Variable { name: "STET_MEMORY", value: "1G" }])
   api = sign_up()
-  projects =
-    List.filled_by(caller_count, _ => api.post_json<Made>("/projects", `{"name":"shop"}`).id)
+
+  // One project's whole quota fits.
+  (largest, full) = (suite(20_000), new_project(api))
+  quota = List.filled_by(25, _ => api.post_json<Made>("/projects/{full}/runs", largest).id)
+
+  projects = List.filled_by(caller_count, _ => new_project(api))
   accepted = tasks.map(projects, project => {
-    submit_until_refused(api, project, suite(20_000))
-      + submit_until_refused(api, project, suite(500))
+    submit_until_refused(api, project, largest) + submit_until_refused(api, project, suite(500))
   })
 
   var runner = copy api
-  use_new_key(edit runner, projects[0])
-  _ = runner.request("/projects/{projects[0]}/runs/{accepted[0][0]}/bundles", web.Request {
+  use_new_key(edit runner, full)
+  _ = runner.request("/projects/{full}/runs/{quota[0]}/bundles", web.Request {
     method: "POST",
     body: :json(`{"runner":"r1"}`),
   })
 
+  _ = api.post_json<Made>("/projects/{full}/runs/{quota[0]}/cancel", `{}`)
   for at, project in projects {
     for run in accepted[at] {
       _ = api.post_json<Made>("/projects/{project}/runs/{run}/cancel", `{}`)
@@ -54,6 +58,6 @@ fn main() {
   }
 
   // That has made room again.
-  _ = api.post_json<Made>("/projects/{projects[0]}/runs", suite(20_000))
+  _ = api.post_json<Made>("/projects/{projects[0]}/runs", largest)
   _ = exec.stop(server, :kill, 0s)
 }

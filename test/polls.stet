@@ -4,7 +4,7 @@ import exec
 import json
 import tasks
 import web
-import ./built { Made, sign_up, start, use_new_key }
+import ./built { Made, new_project, sign_up, start, use_new_key }
 
 const runner_count = 50
 const polls_each = 2_020
@@ -18,7 +18,7 @@ fn poll(api: web.Client, path: Url, runner: Str, key: Str) {
 fn main() {
   server = start()
   var api = sign_up()
-  project = api.post_json<Made>("/projects", `{"name":"shop"}`).id
+  project = new_project(api)
   use_new_key(edit api, project)
   suite = `{"build":"b1","runners":1,"tests":[{"name":"slow"}]}`
   run = api.post_json<Made>("/projects/{project}/runs", suite).id

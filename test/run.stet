@@ -4,7 +4,7 @@ import json { Json }
 import tasks
 import unix
 import web
-import ./built { Made, sign_up, start, use_new_key }
+import ./built { Made, new_project, sign_up, start, use_new_key }
 
 const test_count = 20_000
 const runner_count = 100
@@ -56,7 +56,7 @@ fn work(api: web.Client, project: Str, run: Str, runner: Str) {
 
 fn main() {
   var server = start(), api = sign_up()
-  project = api.post_json<Made>("/projects", `{"name":"shop"}`).id
+  project = new_project(api)
   use_new_key(edit api, project)
 
   tests = largest_suite()
