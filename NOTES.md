@@ -6,6 +6,17 @@
   to cover all that can change a result, such as the platform as well as the commit.
 - **When does a quarantine count?** Here, at the moment that a run ends. It covers runs that are
   under way, but doesn't rewrite a final report.
+- **If the longest bundle has no tail worth moving, should an idle runner help with the next?** Here
+  it waits, as the spec only names the longest. It could try each in turn.
+- **Does a setup outlast a bundle?** Here it doesn't, so a runner that has just finished its own "db"
+  tests is charged for "db" again, and may be told to wait. If setups last, more tails could move.
+- **Should a runner lose an attempt for a fault of the server or the network?** Here it can, after
+  an outage of over two minutes, or if the reply that gives it a bundle of over 1 MiB is lost. Leases
+  could pause in an outage, and a bundle's reply could list only its first tests.
+- **Are those who can reach the server trusted?** Here anyone may join, and the quotas are for each
+  project. So one account can take all the room for new runs for a day, fill the disk with reports
+  and stored replies, or hold up others' writes by fetching a huge bundle over and over. Closing
+  that takes invitations, or quotas and rates for each account.
 
 ## Rules that must always hold
 1. Every test that I submit is in the final report exactly once, and the report never changes.
@@ -36,7 +47,7 @@
   bundle when another asks for work. So does one that asks for a bundle while it has one. That
   attempt is `lost`, which isn't a failure, and a test is given up on after three of those. A
   request that's sent again breaks a silence as any other does.
-- A very large bundle isn't kept for its idempotency key, so a repeat gets 409 `already_done`.
+- A bundle of over 1 MiB isn't kept for its idempotency key, so a repeat gets 409 `already_done`.
 - A test with no result is `not_run`, and fails the suite. One that has failed and never passed is
   `failed`, even if the run ended before its retries.
 - A run that's still open after 24 hours ends as `expired`. A run is deleted 30 days after it ends,

@@ -6,7 +6,8 @@ tests. NOTES.md has the finer rules.
 
 ## Running it
 `stet build` writes the server to tmp/main. It listens on `HOST`:`PORT` (127.0.0.1:8080), and keeps
-its data in the folder `DATA` (data). `HOSTS` lists the names that it answers to. With it running:
+its data in the folder `DATA` (data). `HOSTS` lists the names that it answers to. Give it at least
+1 GB of memory (`STET_MEMORY`), of which open runs may take half. With it running:
 
 ```sh
 send() { curl -s "127.0.0.1:8080$1" -H "Authorization: Bearer $TOKEN" --json "$2"; }
@@ -37,11 +38,13 @@ curl -s 127.0.0.1:8080$RUN/report -H "Authorization: Bearer $TOKEN"
 1. Choose a name that no other runner in the run has, and post it to `bundles`. If the reply's
    `action` is `done`, stop. If it's `wait`, ask again in a few seconds.
 2. If it's `run`, start the first of its `tests`. The others are only a forecast, since another
-   runner may take them over. Do a test's `setup` unless the test before it had the same one.
+   runner may take them over. Do a test's `setup` unless the test before it in this bundle had the
+   same one.
 3. Post the outcome (`passed`, `failed` or `skipped`) to `results`, with the test's time without its
    setup. Run the reply's `next` in the same way, or if that's null, go back to step 1.
 4. During a long test or setup, post to `heartbeats` every 30 seconds.
-5. After a 409 from `results` or `heartbeats`, drop the bundle and go back to step 1.
+5. After a 409 from `results` or `heartbeats`, or `already_done` from `bundles`, drop the bundle and
+   go back to step 1.
 
 If no reply comes, send a result or a heartbeat again as it was. Give each other write an
 `Idempotency-Key` header, so that it can be sent again too.
@@ -105,10 +108,13 @@ are consistent (`State.is_valid`), which is proved of an empty store and kept by
 
 **Takeovers**
 - A started test always stays with its runner until the attempt ends.
+- Each fetch, result or heartbeat that's accepted saves the time that its runner was last heard
+  from, unless the run is over. That the repeat of an idempotency key does too is only tested.
 - Unless a runner is lost, all that's taken from its bundle is the best tail of the run's longest
-  bundle, and a runner with no other work gets all of that tail. By the estimates, the cut saves
-  more than the setup that it repeats, and no other allowed cut finishes sooner. "Longest" goes by
-  each runner's saved total for its queued tests, and keeping that total right is only tested.
+  bundle, and a runner with no other work gets all of that tail. A tail is the tests from a cut on,
+  without the retries that its taker mayn't have yet. By the estimates, the cut saves more than the
+  setups that it repeats, and no other such cut finishes sooner. "Longest" goes by each runner's
+  saved total for its queued tests, and keeping that total right is only tested.
 
 **Projects**
 - It's always a maintainer who changes an existing project's people or quarantine.
@@ -129,8 +135,10 @@ names each exactly once, a report stays as it is for 30 days, and a project keep
 - Whole runs, against what their runners saw. src/dispatch.tests draws results, skips, repeats,
   silences, cancels and changes of quarantine, over three runs of two builds.
 - The other limits. test/limits.stet fills a project to its large ones, and test/run.stet plays the
-  largest suite through the built server. Submitting or ending one that large holds up other writes
-  for about 0.4 seconds.
+  largest suite through the built server. Submitting or ending one that large, or fetching it as one
+  bundle, holds up other writes for about half a second.
+- test/polls.stet polls with over 100,000 idempotency keys, and test/memory.stet ends runs on a
+  server that has no room for more.
 
 ## Where things are
 In src/, the decisions are pure functions in plan, takeover, attempts and report. runs, dispatch,
