@@ -4,19 +4,6 @@
 - **Should a flaky test fail the suite?** The spec doesn't say. Here it doesn't, even if it failed
   every attempt in this run and only passed in another run of the same build. So a build's name has
   to cover all that can change a result, such as the platform as well as the commit.
-- **When does a quarantine count?** Here, at the moment that a run ends. It covers runs that are
-  under way, but doesn't rewrite a final report.
-- **If the longest bundle has no tail worth moving, should an idle runner help with the next?** Here
-  it waits, as the spec only names the longest. It could try each in turn.
-- **Does a setup outlast a bundle?** Here it doesn't, so a runner that has just finished its own "db"
-  tests is charged for "db" again, and may be told to wait. If setups last, more tails could move.
-- **Should a runner lose an attempt for a fault of the server or the network?** Here it can, after
-  an outage of over two minutes, or if the reply that gives it a bundle of over 1 MiB is lost. Leases
-  could pause in an outage, and a bundle's reply could list only its first tests.
-- **Are those who can reach the server trusted?** Here anyone may join, and the quotas are for each
-  project. So one account can take all the room for new runs for a day, fill the disk with reports
-  and stored replies, or hold up others' writes by fetching a huge bundle over and over. Closing
-  that takes invitations, or quotas and rates for each account.
 
 ## Rules that must always hold
 1. Every test that I submit is in the final report exactly once, and the report never changes.
@@ -39,6 +26,9 @@
 - A tail comes from the bundle with the most time left, among those that have unstarted tests. The
   time saved is how much sooner the two runners would finish if the setup were free. Only a setup
   that both have to do counts as a cost. An overdue test is expected to run over by as much again.
+- An idle runner only helps with that longest bundle, since it decides when the suite ends. If it
+  has no tail worth moving, the runner waits.
+- A setup doesn't outlast a bundle, so a runner is charged for it again in its next one.
 - A failed test is retried until it passes, is skipped or has failed three times. A retry waits for
   a runner that hasn't tried it, or else for the one that tried it longest ago. Runners that were
   planned for get two minutes from the first fetch to turn up. A tail leaves behind any retry that
@@ -48,11 +38,15 @@
   attempt is `lost`, which isn't a failure, and a test is given up on after three of those. A
   request that's sent again breaks a silence as any other does.
 - A bundle of over 1 MiB isn't kept for its idempotency key, so a repeat gets 409 `already_done`.
+- An outage or a lost reply may cost an attempt, which is `lost` and not a failure.
 - A test with no result is `not_run`, and fails the suite. One that has failed and never passed is
   `failed`, even if the run ended before its retries.
+- A quarantine counts at the moment that a run ends. It covers runs that are under way, but doesn't
+  rewrite a final report.
 - A run that's still open after 24 hours ends as `expired`. A run is deleted 30 days after it ends,
   and a build's record of passes and failures goes with its last run, so a later run of that build
   starts afresh. Estimates and the list of flaky tests are kept.
+- Those who can reach the server are trusted not to exhaust it, and account names aren't secret.
 - A maintainer can add any account by its name. A key ends when its maker stops being a maintainer,
   and making one takes the password if the session is over ten minutes old. Accounts and projects
   can't be deleted.

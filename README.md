@@ -5,6 +5,10 @@ unstarted work to idle runners, retries failures elsewhere, and tells steady fai
 tests. NOTES.md has the finer rules.
 
 ## Running it
+The server belongs on a team's private network. Anyone who can reach it may join, and is trusted not
+to exhaust its memory, disk or time. Account names aren't secret. A project is still closed to all
+but its own people and keys.
+
 `stet build` writes the server to tmp/main. It listens on `HOST`:`PORT` (127.0.0.1:8080), and keeps
 its data in the folder `DATA` (data). `HOSTS` lists the names that it answers to. Give it at least
 1 GB of memory (`STET_MEMORY`), of which open runs may take half. With it running:
