@@ -247,8 +247,8 @@ fn World.verdict(self, test: TestName) -> Verdict {
   outcomes = @results(test).map(each => each.attempt.outcome)
   if outcomes.is_empty() { return :not_run }
   if outcomes == [:skipped] { return :skipped }
-  if @is_flaky_on(@current.build, test) { return :flaky }
-  if outcomes == [:passed] { :passed } else { :failed }
+  if not outcomes.has(:passed) { return :failed }
+  if @is_flaky_on(@current.build, test) { :flaky } else { :passed }
 }
 
 fn lines_in(report: Report, verdict: Verdict) -> [Line] {

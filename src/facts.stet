@@ -40,7 +40,8 @@ pub spec fn State.evidence(
 }
 
 // Each line of the run's report has the mark and is in the list that the stored rows call for, and
-// the suite has passed unless a test that isn't quarantined has failed or wasn't run.
+// the suite has passed unless a test that isn't quarantined has failed or wasn't run. Whatever the
+// lists say, a suite only passes on the strength of its own run's attempts.
 pub spec fn State.judges_rightly(self, key: RunKey) -> Bool {
   run = @runs.row(key) else return false
   report = @reports.row(key) else return false
@@ -49,7 +50,9 @@ pub spec fn State.judges_rightly(self, key: RunKey) -> Bool {
     and every verdict: Verdict {
       every line in report.list(verdict) {
         test = @evidence(key.0, run.build, line.test, line.attempts)
-        line.quarantined == test.quarantined and test.deserves(verdict)
+        line.quarantined == test.quarantined
+          and test.deserves(verdict)
+          and if report.suite_passed { test.quarantined or test.is_sound() }
       }
     }
 }

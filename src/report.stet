@@ -41,12 +41,11 @@ pub data Report {
 
 pub Report is Json
 
-spec fn Evidence.ever_passed(self) -> Bool { @has(:passed) or @on_build.passed }
 spec fn Evidence.ever_failed(self) -> Bool { @has(:failed) or @on_build.failed }
 
-// The test was run, and has passed on this build, or else it was skipped and never failed.
-spec fn Evidence.is_sound(self) -> Bool {
-  @has(:passed) or if @has(:failed) { @on_build.passed } else { @has(:skipped) }
+// Going by this run alone, the test passed, or else it was skipped and never failed.
+pub spec fn Evidence.is_sound(self) -> Bool {
+  @has(:passed) or (@has(:skipped) and not @has(:failed))
 }
 
 // Which list a test belongs in. A lost attempt isn't a result.
@@ -54,8 +53,8 @@ pub spec fn Evidence.deserves(self, verdict: Verdict) -> Bool {
   was_run = @has(:passed) or @has(:failed)
   match verdict {
     :passed => @has(:passed) and not @ever_failed()
-    :flaky => was_run and @ever_passed() and @ever_failed()
-    :failed => @has(:failed) and not @ever_passed()
+    :flaky => @has(:passed) and @ever_failed()
+    :failed => @has(:failed) and not @has(:passed)
     :skipped => not was_run and @has(:skipped)
     :not_run => not was_run and not @has(:skipped)
   }
@@ -110,11 +109,12 @@ pub fn compile(tests: [Evidence]) -> Report {
 
   claim every line in result.flaky {
     any test in tests {
-      test.test == line.test and test.ever_passed() and test.ever_failed()
+      test.test == line.test and test.has(:passed) and test.ever_failed()
     }
   }
 
-  // A quarantined test never fails the suite. Any other does if it has only failed, or never ran.
+  // A quarantined test never fails the suite. Any other does if it has only failed in this run, or
+  // never ran in it.
   claim result.suite_passed == every test in tests { test.quarantined or test.is_sound() }
   claim result.suite_passed == result.blames_only_quarantined()
 
