@@ -1,15 +1,16 @@
 # Notes
 
 ## Open questions
-- **Should a flaky test fail the suite?** The spec doesn't say. Here it doesn't, even if it failed
-  every attempt in this run and only passed in another run of the same build. So a build's name has
-  to cover all that can change a result, such as the platform as well as the commit.
+- **Does a test that its runner skipped count as never run?** Here it doesn't. Unless it also failed
+  in that run, it's `skipped` and doesn't fail the suite, so a run that skips every test passes.
 
 ## Rules that must always hold
-1. Every test that I submit is in the final report exactly once, and the report never changes.
+1. Every test that I submit is in the final report exactly once. A final report never changes, even
+   when the server is upgraded.
 2. A test is called flaky only if it passed and failed on the same build.
 3. A test that a maintainer has quarantined still runs, but never fails the suite.
-4. A suite never passes while a test that isn't quarantined has only failed, or was never run.
+4. A run never passes while one of its tests that isn't quarantined has failed in it and not passed
+   in it, or was never run.
 5. An idle runner only takes tests that haven't started, and only if that saves more time than the
    setup costs.
 6. Nobody outside my project can see or change it, and only its maintainers can quarantine a test.
@@ -39,8 +40,12 @@
   request that's sent again breaks a silence as any other does.
 - A bundle of over 1 MiB isn't kept for its idempotency key, so a repeat gets 409 `already_done`.
 - An outage or a lost reply may cost an attempt, which is `lost` and not a failure.
-- A test with no result is `not_run`, and fails the suite. One that has failed and never passed is
-  `failed`, even if the run ended before its retries.
+- A test with no result is `not_run`, and fails the suite. One that failed in a run and didn't pass
+  in it is `failed`, whatever it did in other runs, and even if the run ended before its retries.
+- A test that passed in a run, and failed in that run or another of the same build, is `flaky`, and
+  doesn't fail the suite. The project's flaky list counts each build on which a test both passed and
+  failed, in whichever runs.
+- A run is judged by the rules of the version that ends it, even if an earlier one began it.
 - A quarantine counts at the moment that a run ends. It covers runs that are under way, but doesn't
   rewrite a final report.
 - A run that's still open after 24 hours ends as `expired`. A run is deleted 30 days after it ends,

@@ -80,6 +80,8 @@ has a `next` takes `?from=NEXT&limit=N`. An error is `{"error": code, "message":
 The proofs cover calls that return, and take the store's word for its tables. "Always" means by
 every route and job, including any that's added later. Some of those proofs assume that the rows
 are consistent (`State.is_valid`), which is proved of an empty store and kept by every change.
+What's proved of a report is about those that this version saves. One that an earlier version made
+final keeps that version's verdicts.
 
 **Each test is reported once**
 - A suite is accepted just when its names differ, its setups are listed and its project has room,
@@ -92,9 +94,11 @@ are consistent (`State.is_valid`), which is proved of an empty store and kept by
   attempts. Sorting tests into its lists repeats none. That the saved one repeats none is checked.
 
 **Verdicts**
-- Each line is always in the one list that its attempts and its build's record call for. So a test
-  is only `flaky` if it has both passed and failed on that build, and one that passed or failed in
-  this run is never `skipped` or `not_run`.
+- Each line is always in the one list that its attempts and its build's record call for as the run
+  ends. A test is `flaky` just when it passed in this run, and failed in this or another run of the
+  build. It's `failed` just when it failed in this run and didn't pass in it.
+- A suite only passes if each test that isn't quarantined passed in this run, or was skipped in it
+  and never failed in it. That holds however the run ends.
 - Saving a result adds its pass or failure to the record of its own run's build. A record always
   gains only what the test has just done in one of that build's runs, and is only deleted once the
   build is down to one run, which has ended.

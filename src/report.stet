@@ -15,15 +15,14 @@ fn Evidence.has(self, outcome: Outcome) -> Bool {
   @attempts.any(attempt => attempt.outcome == outcome)
 }
 
-// Another run's results never stand in for running the test.
+// Another run can show that a pass was flaky, but never stands in for running or passing the test.
 fn Evidence.verdict(self) -> Verdict {
-  (passed, failed) = (@has(:passed), @has(:failed))
-  if not passed and not failed {
-    return if @has(:skipped) { :skipped } else { :not_run }
+  if @has(:passed) {
+    return if @has(:failed) or @on_build.failed { :flaky } else { :passed }
   }
 
-  if (passed or @on_build.passed) and (failed or @on_build.failed) { return :flaky }
-  if passed { :passed } else { :failed }
+  if @has(:failed) { return :failed }
+  if @has(:skipped) { :skipped } else { :not_run }
 }
 
 fn Evidence.fails_suite(self) -> Bool { not @quarantined and @verdict() is :failed | :not_run }

@@ -6,14 +6,14 @@ with scenarios
 
 const always_fails: List<Str> = ["failed", "failed", "failed"]
 
-test "a test that fails in one run and passes in another of the same build is flaky" {
+test "a test that fails in one run of a build is flaky in another, if it passes there" {
   with_server(() => {
     team = new_team("ann")
     first = team.submit(["t"])
     report = first.play("t", always_fails)
     expect names_in(report, "failed") == ["t"]
     expect names_in(team.submit(["t"]).play("t", ["passed"]), "flaky") == ["t"]
-    expect names_in(team.submit(["t"]).play("t", always_fails), "flaky") == ["t"]
+    expect names_in(team.submit(["t"]).play("t", always_fails), "failed") == ["t"]
     expect first.report().body == report.body
 
     _ = team.submit(["t"], build: "b2").play("t", ["failed", "passed"])
