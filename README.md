@@ -142,6 +142,8 @@ names each exactly once, a report stays as it is for 30 days, and a project keep
 - That no reply to an outsider depends on another project. Timing isn't compared.
 - Whole runs, against what their runners saw. src/dispatch.tests draws results, skips, repeats,
   silences, cancels and changes of quarantine, over three runs of two builds.
+- That an upgrade keeps final reports and can end open runs. src/upgrade.tests starts the server on
+  test/old_data, which an earlier version saved.
 - The other limits. test/limits.stet fills a project to its large ones, and test/run.stet plays the
   largest suite through the built server. Submitting or ending one that large, or fetching it as one
   bundle, holds up other writes for about half a second.

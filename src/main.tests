@@ -6,6 +6,7 @@ import server/two_worlds
 import ./scenes { log_in, new_team, sign_up }
 
 pub fn with_server(scene: fn()) { scenarios.run(main, scene) }
+pub fn with_stopped_server(scene: fn()) { scenarios.run(main, autostart: false, scene) }
 
 fn set_up_customer(name: Str) -> Customer {
   team = new_team(name)

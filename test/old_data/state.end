@@ -1,0 +1,2 @@
+
+166395028 18272 36 2 9209

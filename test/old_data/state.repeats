@@ -1,0 +1,1 @@
+Δ–Φ»΅Ώ+ Nώ«ιαXγντξ»ÿΚ^DKξgΞn0ό;
