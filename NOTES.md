@@ -1,8 +1,9 @@
 # Notes
 
 ## Open questions
-- **Does a test that its runner skipped count as never run?** Here it doesn't. Unless it also failed
-  in that run, it's `skipped` and doesn't fail the suite, so a run that skips every test passes.
+- **When a result's `next` could be a retry, does that wait for a runner that has gone silent?** Here
+  it doesn't, once the silence is over two minutes, just as at a fetch. But a result doesn't take
+  the silent runner's bundle away.
 
 ## Rules that must always hold
 1. Every test that I submit is in the final report exactly once. A final report never changes, even
@@ -14,6 +15,10 @@
 5. An idle runner only takes tests that haven't started, and only if that saves more time than the
    setup costs.
 6. Nobody outside my project can see or change it, and only its maintainers can quarantine a test.
+7. A run is only stopped when at least `stop_after` of its tests are broken, and a stopped run never
+   passes. A test that passed in the run, or is quarantined, never counts toward stopping.
+8. Once the failures list shows a test as `failed`, `flaky` or `not_run`, the final report has it in
+   that list, with the same attempts.
 
 ## Other rules
 - Names are compared byte for byte. A suite that's empty, repeats a name or uses a setup that it
@@ -34,6 +39,10 @@
   a runner that hasn't tried it, or else for the one that tried it longest ago. Runners that were
   planned for get two minutes from the first fetch to turn up. A tail leaves behind any retry that
   its taker has to wait for, and the tests around it still move.
+- In a run with `stop_after`, a new result's `next` is a waiting retry, if there's one that has
+  failed, isn't quarantined and needn't wait for another runner. The one with the most failures goes
+  first, then one with the setup of the test just reported (none counts as a setup), then the first
+  name. It counts as part of the runner's bundle, which goes on afterwards and may be taken over.
 - A runner that's been silent for over two minutes, even because the server was down, loses its
   bundle when another asks for work. So does one that asks for a bundle while it has one. That
   attempt is `lost`, which isn't a failure, and a test is given up on after three of those. A
@@ -42,12 +51,25 @@
 - An outage or a lost reply may cost an attempt, which is `lost` and not a failure.
 - A test with no result is `not_run`, and fails the suite. One that failed in a run and didn't pass
   in it is `failed`, whatever it did in other runs, and even if the run ended before its retries.
+- A skipped test doesn't count as never run. Unless it also failed in that run, it's `skipped` and
+  doesn't fail the suite, even if every test is skipped.
 - A test that passed in a run, and failed in that run or another of the same build, is `flaky`, and
   doesn't fail the suite. The project's flaky list counts each build on which a test both passed and
   failed, in whichever runs.
+- A test is broken when it's due no more attempts, would be reported as `failed` or `not_run`, and
+  isn't quarantined. Whenever an attempt ends, by a result or a loss, a run with at least
+  `stop_after` broken tests ends as `stopped`, or as `completed` if no test is unfinished. A change
+  of quarantine, a repeated result or a fetch that loses no attempt doesn't stop it. The attempts
+  that one fetch finds lost all end together.
+- A stopped run is reported and answered as a canceled one is, so any test that it hadn't reached is
+  `not_run`, even a quarantined one.
+- A run's failures are the tests that have failed in it or been lost three times, in order of name.
+  Once it's over, they're as its final report has them. A page's `next` outlasts the run's end.
+- A run keeps the first 1,000 messages that come with a new failure and aren't empty, each cut to
+  the whole characters that fit in 2,000 bytes. Any other is dropped, and its result still counts.
 - A run is judged by the rules of the version that ends it, even if an earlier one began it.
-- A quarantine counts at the moment that a run ends. It covers runs that are under way, but doesn't
-  rewrite a final report.
+- A report goes by the quarantine at the moment that its run ends. So a quarantine covers runs that
+  are under way, but doesn't rewrite a final report.
 - A run that's still open after 24 hours ends as `expired`. A run is deleted 30 days after it ends,
   and a build's record of passes and failures goes with its last run, so a later run of that build
   starts afresh. Estimates and the list of flaky tests are kept.
