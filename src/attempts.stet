@@ -40,6 +40,18 @@ pub fn needs_retry(attempts: [Attempt]) -> Bool {
     and attempts.count(attempt => attempt.outcome is :lost) < max_losses
 }
 
+// The test is due no more attempts, and has neither passed nor been merely skipped.
+pub fn ended_badly(attempts: [Attempt]) -> Bool {
+  not attempts.is_empty()
+    and not needs_retry(attempts)
+    and not include(attempts, :passed)
+    and (include(attempts, :failed) or not include(attempts, :skipped))
+}
+
+pub fn include(attempts: [Attempt], outcome: Outcome) -> Bool {
+  attempts.any(attempt => attempt.outcome == outcome)
+}
+
 // A retry goes to a runner that hasn't tried the test, or if they all have, to the one that tried
 // it longest ago. `present` is the run's runners, and `more_expected` says that others are due.
 pub fn may_retry_on(

@@ -58,15 +58,16 @@ pub fn fetch(edit state: State, call: Call) -> List<Entry> {
     state.is_valid() and state.advances(old state) and state.ends_runs_truly(old state)
   }
 
-  if runs.find(state, call.run).ending is not none { return [] }
-  drop_lost_runners(edit state, call)
+  if runs.is_over(state, call.run) { return [] }
+
+  // A lost attempt may have been the last one that the run was waiting for, or may stop it.
+  has_lost_attempt = drop_lost_runners(edit state, call)
+  runs.finish_if_due(edit state, call.run, has_lost_attempt, call.now, proof_only(old state))
+  if runs.is_over(state, call.run) { return [] }
+
   check_in(edit state, call)
   company = company_for(state, call)
-  bundle = hand_out(edit state, call, company)
-
-  // A lost attempt may have been the last one that the run was waiting for.
-  runs.finish_if_settled(edit state, call.run, call.now, proof_only(old state))
-  bundle
+  hand_out(edit state, call, company)
 }
 
 // Saves the result of the runner's test, and returns the one that it should run next. A result
@@ -96,7 +97,8 @@ pub fn record(edit state: State, call: Call, turn: Turn, attempt: Attempt) -> En
 
   runs.check_open(state, call.run)
   var runner = state.runners.get(call.runner_key()) else fail not_running()
-  if runner.last_reported != some(turn) {
+  is_new = runner.last_reported != some(turn)
+  if is_new {
     work = runner.work else fail not_running()
     entry = entry_at(state, call.run, work.running)
     if entry.turn() != turn { fail not_running() }
@@ -109,9 +111,9 @@ pub fn record(edit state: State, call: Call, turn: Turn, attempt: Attempt) -> En
   }
 
   renew_lease(edit state, call)
-  next = runner_at(state, call.runner_key()).work?.running
-  runs.finish_if_settled(edit state, call.run, call.now, proof_only(old state))
-  entry_at(state, call.run, try next)
+  runs.finish_if_due(edit state, call.run, is_new, call.now, proof_only(old state))
+  if runs.is_over(state, call.run) { return none }
+  entry_at(state, call.run, try runner_at(state, call.runner_key()).work?.running)
 }
 
 // Keeps a runner's bundle for it during a long test.
@@ -137,7 +139,8 @@ fn not_running() -> error.Error {
 
 // Takes back the bundles of silent runners. It takes the caller's too, since one that asks for a
 // bundle while it has one has restarted, perhaps because of the test that it was running.
-fn drop_lost_runners(edit state: State, call: Call) {
+// Returns whether any of them was running a test.
+fn drop_lost_runners(edit state: State, call: Call) -> Bool {
   claim state.differs_only_in(old state, call.run.0)
   claim if (old state).is_valid() { state.is_valid() and only_loses(old state, state) }
 
@@ -147,12 +150,15 @@ fn drop_lost_runners(edit state: State, call: Call) {
     if key.2 == call.runner or call.now - row.value().heard_at > lease { lost.push(key) }
   }
 
+  has_lost_attempt = lost.any(key => state.runners.get(key)?.work is not none)
   for key in lost {
     invariant state.differs_only_in(old state, call.run.0)
     invariant if (old state).is_valid() { state.is_valid() and only_loses(old state, state) }
 
     drop_runner(edit state, key, call.now)
   }
+
+  has_lost_attempt
 }
 
 fn drop_runner(edit state: State, key: RunnerKey, now: Moment) {

@@ -7,7 +7,7 @@ import ./main { with_server }
 import ./names { Build, TestName }
 import ./plan { Test }
 import ./report { Line, Report, Verdict }
-import ./runs { Draft }
+import ./runs { Draft, Reason }
 import ./scenes { Started, names_in, new_team }
 import ./state { Quarantined }
 
@@ -53,6 +53,7 @@ type World {
   state: State = State {},
   now: Moment = Moment.epoch(),
   current: Which = :first,
+  stop_after: Few? = none,
   names: List<TestName> = [],
   quarantined: Set<TestName> = Set(),
   told: Map<(Which, Name), Turn> = Map(),  // what each runner believes that it's running
@@ -63,8 +64,8 @@ type World {
   reports: Map<Which, Report> = Map(),  // as each was when its run ended
 }
 
-fn World.new(drawn: [Drawn], runners: Few) -> World {
-  var world = World {}, tests = List<Test>()
+fn World.new(drawn: [Drawn], runners: Few, stop_after: Few? = none) -> World {
+  var world = World { stop_after }, tests = List<Test>()
   world.state.roles.put(("shop", "ann"), :maintainer)
   for at, each in drawn {
     setup = match each.sharing {
@@ -79,7 +80,7 @@ fn World.new(drawn: [Drawn], runners: Few) -> World {
   }
 
   for run in Which.all {
-    draft = Draft(run.build, runners, plan.running_order(tests))
+    draft = Draft(run.build, runners, plan.running_order(tests), stop_after)
     runs.begin(edit world.state, run.key(), draft, world.now)
   }
 
@@ -121,6 +122,26 @@ fn World.is_done_with(self, test: TestName) -> Bool {
 // A runner keeps its test until the run ends, or another asks after it's been silent for too long.
 fn World.holds_a_test(self, name: Name) -> Bool {
   not @is_over() and @told.has((@current, name)) and @answered_at.has((@current, name))
+}
+
+fn World.is_running(self, test: TestName) -> Bool {
+  Name.all.any(name => @holds_a_test(name) and @told[(@current, name)].test == test)
+}
+
+fn World.is_finished(self, test: TestName) -> Bool { @is_done_with(test) and not @is_running(test) }
+
+fn World.attempts_ended(self, test: TestName) -> Int {
+  @times_started(test) - (if @is_running(test) { 1 } else { 0 })
+}
+
+// How the current run should end, now that an attempt has.
+fn World.due_ending(self) -> Reason? {
+  if @names.all(test => @is_finished(test)) { return :completed }
+  broken = @names.count(test => {
+    @is_finished(test) and @verdict(test) is :failed | :not_run and not @quarantined.has(test)
+  })
+
+  if broken >= try @stop_after { :stopped } else { none }
 }
 
 fn World.note_answer(edit self, name: Name) { @answered_at[(@current, name)] = @now }
@@ -177,6 +198,7 @@ fn World.beat(edit self, name: Name) {
 fn World.take_step(edit self, step: Step) {
   before = copy @state
   key = @current.key()
+  ended_before = @names.map(test => @attempts_ended(test))
   match step {
     :ask(name) => {
       call = @call(name)
@@ -197,7 +219,10 @@ fn World.take_step(edit self, step: Step) {
     :beat(name) => @beat(name)
     :pause(ms) => @now += Duration.from_ms(ms)
     :flip_quarantine(number) => @flip_quarantine("t{number - 1}")
-    :switch_to(run) => @current = run
+    :switch_to(run) => {
+      @current = run
+      return
+    }
     :cancel => runs.finish(edit @state, key, :canceled, @now) catch e {
       expect e.status == 409 and @is_over()
     }
@@ -208,8 +233,14 @@ fn World.take_step(edit self, step: Step) {
   saved_state.run_rules(before, @state, edit tx)
   expect tx.broken_rule is none
 
+  if not @is_over() and step is not :cancel {
+    has_attempt_ended = @names.map(test => @attempts_ended(test)) != ended_before
+    expect runs.find(@state, key).ending?.reason
+      == if has_attempt_ended { @due_ending() } else { none }
+  }
+
   if not @is_over() and @state.reports.get(@current.key()) is some(report) {
-    @check_report(report, was_canceled: step is :cancel)
+    @check_report(report)
     @reports[@current] = report
   }
 
@@ -262,7 +293,8 @@ fn lines_in(report: Report, verdict: Verdict) -> [Line] {
 }
 
 // The current run has just ended with this report.
-fn World.check_report(self, report: Report, was_canceled: Bool) {
+fn World.check_report(self, report: Report) {
+  ending = runs.find(@state, @current.key()).ending
   for verdict in Verdict.all {
     lines = lines_in(report, verdict)
     expect lines.map(line => line.test) == @names.filter(test => @verdict(test) == verdict)
@@ -271,7 +303,8 @@ fn World.check_report(self, report: Report, was_canceled: Bool) {
       results = @results(line.test)
       expect line.attempts.count(attempt => attempt.outcome is not :lost) == results.size
       expect results.all(each => line.attempts[each.turn.attempt - 1] == each.attempt)
-      if was_canceled { continue }
+      expect line.attempts.size == @attempts_ended(line.test)
+      if ending?.reason is some(:canceled | :stopped) { continue }
 
       // Even a quarantined test is run for as long as any other.
       expect @is_done_with(line.test) and line.attempts.size == @times_started(line.test)
@@ -281,7 +314,8 @@ fn World.check_report(self, report: Report, was_canceled: Bool) {
   should_pass =
     @names.all(test => @quarantined.has(test) or @verdict(test) is :passed | :flaky | :skipped)
   expect report.suite_passed == should_pass
-  expect runs.find(@state, @current.key()).ending?.suite_passed == should_pass
+  expect ending?.suite_passed == should_pass
+  expect not (should_pass and ending?.reason == :stopped)
 }
 
 // Has r1 alone finish each run that's still open, and checks what the project is left with. It may
@@ -318,14 +352,17 @@ test "whatever happens, one survivor can finish each run, and its report is true
   first: Drawn,
   more: List<Drawn>,
   runners: Few,
+  stop_after: Few,
   steps: List<Step>,
   endings: [Ends; 3],
   repeats: Ends?,
 ) {
   set_time_limit(120s)
-  var world = World([first] + more.first_items(7), runners)
-  for step in steps { world.take_step(step) }
-  world.play_out(endings, repeats)
+  for limit in [none, some(stop_after)] {
+    var world = World([first] + more.first_items(7), runners, limit)
+    for step in steps { world.take_step(step) }
+    world.play_out(endings, repeats)
+  }
 }
 
 test "an idle runner takes the best tail of those tests that it hasn't failed" (

@@ -35,6 +35,7 @@ data RunView {
   submitted_at: Moment,
   tests: Int,
   unfinished: Int,
+  stop_after: Int?,
   ending: Ending?,
 }
 
@@ -48,6 +49,7 @@ fn view(state: State, key: RunKey) -> RunView {
     submitted_at: run.submitted_at,
     tests: run.test_count,
     unfinished: runs.unsettled_count(state, key),
+    stop_after: run.stop_after,
     ending: run.ending,
   }
 }
@@ -62,7 +64,7 @@ fn submit(
   viewer = access.admit_reader(caller, project, :submit)
   draft = database.read(request, state => {
     timings = history.timings(state, viewer.project, submission.tests.map(listed => listed.name))
-    Draft(submission.build, submission.runners, submission.to_tests(timings))
+    Draft(submission.build, submission.runners, submission.to_tests(timings), submission.stop_after)
   })
 
   has_room = has_memory_for_new_run()

@@ -17,8 +17,11 @@ pub const kept_for = 24h * 30
 pub type RunKey = (Text, Text)         // the project and the run
 pub type EntryKey = (Text, Text, Int)  // those, and the test's place in the running order
 
-pub type Reason = completed | canceled | expired
+pub type Reason = completed | canceled | expired | stopped
 pub data Ending { at: Moment, reason: Reason, suite_passed: Bool }
+
+// How many broken tests end a run early.
+pub type StopAfter = Int where 1 <= it <= 20_000
 
 pub data Run {
   build: Build,
@@ -28,6 +31,7 @@ pub data Run {
   first_fetch_at: Moment? = none,
   ending: Ending? = none,
   due_at: Moment,  // when it expires, or once it has ended, when it's deleted
+  stop_after: StopAfter? = none,
 }
 
 pub data RunIndexes { due: store.Due, build: store.Index<(Text, Build)> }
@@ -77,6 +81,7 @@ pub data EntryIndexes {
   queued: store.Index<RunnerKey>,
   waiting: store.Index<RunKey>,
   unsettled: store.Index<RunKey>,
+  ended_badly: store.Index<RunKey>,
 }
 
 pub EntryIndexes is store.Indexes<EntryKey, Entry> {
@@ -87,7 +92,8 @@ pub EntryIndexes is store.Indexes<EntryKey, Entry> {
       :planned(bundle) => @planned.add((project, run, bundle))
       :queued(runner) => @queued.add((project, run, runner))
       :waiting => @waiting.add((project, run))
-      :running(_) | :settled => {}
+      :running(_) => {}
+      :settled => if attempts.ended_badly(entry.attempts) { @ended_badly.add((project, run)) }
     }
   }
 }
@@ -95,14 +101,25 @@ pub EntryIndexes is store.Indexes<EntryKey, Entry> {
 pub fn entry_key(run: RunKey, number: Int) -> EntryKey { (run.0, run.1, number) }
 
 // A run that's ready to be saved. `bundles` has a number for each of `tests`.
-pub data Draft { build: Build, runners: RunnerCount, tests: List<Test>, bundles: List<Size> }
-  where tests.size == bundles.size
+pub data Draft {
+  build: Build,
+  runners: RunnerCount,
+  tests: List<Test>,
+  bundles: List<Size>,
+  stop_after: StopAfter?,
+} where tests.size == bundles.size
 
-pub fn Draft.new(build: Build, runners: RunnerCount, take tests: List<Test>) -> Draft {
+pub fn Draft.new(
+  build: Build,
+  runners: RunnerCount,
+  take tests: List<Test>,
+  stop_after: StopAfter? = none,
+) -> Draft {
   claim result.build == build and result.runners == runners and result.tests == old tests
+  claim result.stop_after == stop_after
 
   bundles = plan.deal(tests, runners)
-  Draft { build, runners, tests, bundles }
+  Draft { build, runners, tests, bundles, stop_after }
 }
 
 pub fn begin(edit state: State, key: RunKey, draft: Draft, now: Moment) {
@@ -141,6 +158,7 @@ pub fn begin(edit state: State, key: RunKey, draft: Draft, now: Moment) {
     test_count: draft.tests.size,
     submitted_at: now,
     due_at: now + open_for,
+    stop_after: draft.stop_after,
   })
 
   for number, test in draft.tests {
@@ -165,10 +183,10 @@ pub fn unsettled_count(state: State, key: RunKey) -> Int {
   state.entries.count_by(it => it.unsettled, key)
 }
 
+pub fn is_over(state: State, key: RunKey) -> Bool { find(state, key).ending is not none }
+
 pub fn check_open(state: State, key: RunKey) {
-  if find(state, key).ending is not none {
-    fail error.conflict("The run is over.", code: "run_over")
-  }
+  if is_over(state, key) { fail error.conflict("The run is over.", code: "run_over") }
 }
 
 // Replaces an open run's working rows with its final report.
@@ -243,24 +261,48 @@ fn evidence_of(state: State, project: Str, build: Build, entry: Entry) -> Eviden
   }
 }
 
-// Call this last in a change, which began with the state `before`.
-pub fn finish_if_settled(edit state: State, key: RunKey, now: Moment, before: ProofOnly<State>) {
+// Whether at least `stop_after` of the run's tests are broken, by the quarantine as it is now.
+fn has_enough_broken(state: State, key: RunKey) -> Bool {
+  stop_after = state.runs.get(key)?.stop_after else return false
+
+  // Most results stop here, without reading any test.
+  if state.entries.count_by(it => it.ended_badly, key) < stop_after { return false }
+
+  suspects = state.entries.all_with_key(it => it.ended_badly, key).values()
+  suspects.count(entry => not state.quarantine.has((key.0, entry.test.name))) >= stop_after
+}
+
+// Ends the run if it's complete, or if `has_attempt_ended` and it's due to stop. Call this once the
+// change, which began with the state `before`, has saved its attempts.
+pub fn finish_if_due(
+  edit state: State,
+  key: RunKey,
+  has_attempt_ended: Bool,
+  now: Moment,
+  before: ProofOnly<State>,
+) {
   claim state.differs_only_in(old state, key.0)
   claim if succeeds and (old state).advances(before) and (old state).ends_no_run(before) {
     state.advances(before) and if (old state).is_valid() { state.ends_runs_truly(before) }
   }
 
-  // The run ends as soon as each of its tests is settled, and no sooner.
+  // The run is completed as soon as each of its tests is settled, and only ends sooner by stopping.
   claim if succeeds and (old state).runs.row(key)?.ending is none {
-    (state.runs.row(key)?.ending is not none) == is_all_settled(old state, key)
+    match state.runs.row(key)?.ending?.reason {
+      some(:completed) => is_all_settled(old state, key)
+      some(:canceled | :expired) => false
+      reason => not is_all_settled(old state, key)
+        and (reason is some(:stopped)) == (has_attempt_ended and has_enough_broken(old state, key))
+    }
   }
 
   claim if (old state).is_valid() { state.is_valid() }
   claim if succeeds and state.runs.row(key)?.ending is none { identical(state, old state) }
 
-  if unsettled_count(state, key) > 0 { return }
+  is_complete = unsettled_count(state, key) == 0
+  if not is_complete and not (has_attempt_ended and has_enough_broken(state, key)) { return }
   spec middle = state
-  finish(edit state, key, :completed, now)
+  finish(edit state, key, if is_complete { :completed } else { :stopped }, now)
   prove if middle.advances(before) { state.reports_on(before, key, 1) } by {
     reports_on_earlier(before, middle, state, key)
   }

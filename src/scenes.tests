@@ -41,11 +41,20 @@ pub fn suite(names: [Str], runners: Int = 1, build: Str = "b1") -> Text {
   json.object().put("build", build).put("runners", runners).put("tests", tests).finish()
 }
 
+// Adds `stop_after` to a submission. Its value may be any JSON.
+pub fn with_stop_after(body: Str, value: Str) -> Text {
+  body.trim_suffix("}") + `,"stop_after":` + value + "}"
+}
+
 // A run, and the key that its runners use.
 pub data Started { path: Text, key: TestClient }
 
 pub fn Team.submit(self, names: [Str], runners: Int = 1, build: Str = "b1") -> Started {
   @submit_body(suite(names, runners, build))
+}
+
+pub fn Team.submit_stopping(self, names: [Str], stop_after: Int, runners: Int = 1) -> Started {
+  @submit_body(with_stop_after(suite(names, runners), "{stop_after}"))
 }
 
 pub fn Team.submit_body(self, body: Str) -> Started {
@@ -93,4 +102,8 @@ pub fn Started.play(self, test: Str, outcomes: [Str]) -> Reply {
 pub fn Team.quarantine(self, test: Str) {
   body = json.object().put("test", test).finish()
   expect @maintainer.post("{@path}/quarantine", body).status() == 204
+}
+
+pub fn Team.release(self, test: Str) {
+  expect @maintainer.delete("{@path}/quarantine?test={test}").status() == 204
 }

@@ -167,6 +167,17 @@ pub State is saved_state.Stored {
       tx.keeps_rule("a run's report is saved as it ends, and agrees with it", ends_as_reported)
     proved require kept_ends_as_reported
 
+    stops_when_broken = runs.all_changes(before.runs, (key, old_run, run) => {
+      old_run?.ending is not none
+        or run?.ending?.reason != :stopped
+        or shows_why_stopped(after, key)
+    })
+
+    tx.guard_rule(
+      "a stopped run has failed, with at least `stop_after` broken tests",
+      stops_when_broken,
+    )
+
     started_stays = entries.all_changes(before.entries, (_, old_entry, entry) => {
       match (old_entry, entry) {
         (some(was), some(now)) if was.stage is :running(_) => now.attempts.size > was.attempts.size
@@ -187,7 +198,7 @@ pub State is saved_state.Stored {
     tx.guard_rule("a test keeps its attempts, and only its runner adds one", only_runner_adds)
 
     retried_as_due = entries.all_changes(before.entries, (_, _, entry) => {
-      entry is not some(now) or (now.stage is :settled) == is_done_with(now)
+      entry is not some(now) or (now.stage is :settled) == is_done_with(now.attempts)
     })
 
     tx.guard_rule("a test is settled just when it needs no more attempts", retried_as_due)
@@ -241,6 +252,17 @@ fn lists_each_test_once(before: State, after: State, key: RunKey) -> Bool {
   names.size == listed.size == submitted.size and submitted.all(entry => names.has(entry.test.name))
 }
 
+fn shows_why_stopped(state: State, key: RunKey) -> Bool {
+  stop_after = state.runs.get(key)?.stop_after else return false
+  report = state.reports.get(key) else return false
+  not report.suite_passed
+    and count_broken(report.failed) + count_broken(report.not_run) >= stop_after
+}
+
+fn count_broken(lines: [Line]) -> Size {
+  lines.count(line => not line.quarantined and is_done_with(line.attempts))
+}
+
 // Whether `attempts` are the entry's own, with at most one more from the runner that's running it.
 fn carries_on(entry: Entry, attempts: [Attempt]) -> Bool {
   size = entry.attempts.size
@@ -250,10 +272,10 @@ fn carries_on(entry: Entry, attempts: [Attempt]) -> Bool {
       and entry.stage == :running(attempts[size].runner))
 }
 
-fn is_done_with(entry: Entry) -> Bool {
-  claim result == attempts.are_final(entry.attempts)
+fn is_done_with(made: [Attempt]) -> Bool {
+  claim result == attempts.are_final(made)
 
-  not entry.attempts.is_empty() and not attempts.needs_retry(entry.attempts)
+  not made.is_empty() and not attempts.needs_retry(made)
 }
 
 fn shows_both(record: Seen?) -> Bool { record is some(seen) and seen.passed and seen.failed }

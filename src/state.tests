@@ -3,7 +3,7 @@
 import ./attempts { Outcome }
 import ./dispatch { Call }
 import ./plan { Test }
-import ./runs { Draft, Ending, Stage, Turn, entry_key }
+import ./runs { Draft, Ending, Stage, StopAfter, Turn, entry_key }
 
 const open: RunKey = ("shop", "open")
 const ended: RunKey = ("shop", "ended")
@@ -163,6 +163,31 @@ test "an attempt can't be dropped, altered, or added by anyone but the test's ru
 test "a test can't be given up on early, or retried after a pass" {
   expect broken_by_setting(0, :settled, [by_r1(:failed)]).contains("no more attempts")
   expect broken_by_setting(1, :waiting, [by_r1(:passed)]).contains("no more attempts")
+}
+
+// Stops the open run, in which a has had these outcomes and b hasn't started.
+fn may_stop(stop_after: StopAfter?, outcomes: [Outcome], is_quarantined: Bool) -> Bool {
+  var before = sample()
+  _ = before.runs.update(open, run => { run.stop_after = stop_after })
+  _ = before.entries.update(entry_key(open, 0), entry => { entry.attempts = outcomes.map(by_r1) })
+  if is_quarantined {
+    before.quarantine.put(("shop", "a"), Quarantined { reason: "", since: Moment.epoch() })
+  }
+
+  broken =
+    broken_from(before, "ann", state => runs.finish(edit state, open, :stopped, Moment.epoch()))
+  expect broken == "" or broken.contains("a stopped run")
+  broken == ""
+}
+
+test may_stop {
+  1, [:failed, :failed, :failed], false    => true
+  1, [:lost, :lost, :lost], false          => true
+  2, [:failed, :failed, :failed], false    => false
+  none, [:failed, :failed, :failed], false => false
+  1, [:failed, :failed, :failed], true     => false
+  1, [:failed, :failed, :passed], false    => false
+  1, [:failed, :failed], false             => false
 }
 
 const a_on_b1: BuildKey = ("shop", "b1", "a")

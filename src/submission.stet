@@ -3,6 +3,7 @@ import error
 import json { Json }
 import ./names { Build, Label, TestName }
 import ./plan { Estimate, Millis, RunnerCount, Setup, Test }
+import ./runs { StopAfter }
 
 pub const max_tests = 20_000
 const first_guess: Estimate = 1_000
@@ -15,6 +16,7 @@ pub data Submission {
   runners: RunnerCount,
   setups: Map<Label, Millis> = Map(),  // how long each takes
   tests: TestList,
+  stop_after: StopAfter? = none,
 }
 
 pub Submission is Json
