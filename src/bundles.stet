@@ -65,12 +65,16 @@ fn next_planned(state: State, run: RunKey) -> List<Int> {
   state.entries.all_with_key(it => it.planned, (run.0, run.1, bundle)).keys().map(key => key.2)
 }
 
-// Who else could take a retry.
+// Who else could take a retry. A silent runner doesn't count, even before a fetch has dropped it.
 data Company { present: List<RunnerName>, more_expected: Bool }
 
 fn company_for(state: State, call: Call) -> Company {
   run = runs.find(state, call.run)
-  present = state.runners.all().under(call.run).keys().map(key => key.2)
+  var present = List<RunnerName>()
+  for row in state.runners.all().under(call.run) {
+    if not row.value().is_silent(call.now) { present.push(row.key().2) }
+  }
+
   more_expected = present.size < run.runners
     and run.first_fetch_at is some(first)
     and call.now < first + arrival_time

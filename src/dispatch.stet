@@ -2,7 +2,7 @@
 //
 // A runner starts only the test that it was last told to, and gets the next in the reply to its
 // result. So the server always knows which of a bundle's tests haven't started.
-part bundles
+part bundles, retries
 
 import error
 import ./attempts { Attempt }
@@ -38,6 +38,8 @@ fn Work.running_ms(self, now: Moment) -> Size {
 }
 
 pub data Runner { heard_at: Moment, work: Work? = none, last_reported: Turn? = none }
+
+fn Runner.is_silent(self, now: Moment) -> Bool { now - @heard_at > lease }
 
 // A runner that's making a request.
 pub data Call { run: RunKey, runner: RunnerName, now: Moment }
@@ -107,7 +109,7 @@ pub fn record(edit state: State, call: Call, turn: Turn, attempt: Attempt) -> En
     history.record(edit state, (call.run.0, build, turn.test), attempt, call.now)
     runner.last_reported = turn
     state.runners.put(call.runner_key(), runner)
-    start_next(edit state, call, entry.test.setup, work.queued_ms)
+    carry_on(edit state, call, entry.test.setup, work.queued_ms)
   }
 
   renew_lease(edit state, call)
@@ -147,7 +149,7 @@ fn drop_lost_runners(edit state: State, call: Call) -> Bool {
   var lost = List<RunnerKey>()
   for row in state.runners.all().under(call.run) {
     key = row.key()
-    if key.2 == call.runner or call.now - row.value().heard_at > lease { lost.push(key) }
+    if key.2 == call.runner or row.value().is_silent(call.now) { lost.push(key) }
   }
 
   has_lost_attempt = lost.any(key => state.runners.get(key)?.work is not none)
@@ -240,8 +242,7 @@ fn start_next(edit state: State, call: Call, ready: Setup?, queued_ms: Int) {
 
   var runner = runner_at(state, call.runner_key())
   runner.work = none
-  queued = state.entries.all_with_key(it => it.queued, call.runner_key()).limit(1).keys()
-  if queued.first() is some((_, _, number)) {
+  if first_queued(state, call) is some(number) {
     set_stage(edit state, call.run, number, :running(call.runner))
     ms = entry_at(state, call.run, number).test.ms_after(ready)
     runner.work = Work {
@@ -253,6 +254,11 @@ fn start_next(edit state: State, call: Call, ready: Setup?, queued_ms: Int) {
   }
 
   state.runners.put(call.runner_key(), runner)
+}
+
+fn first_queued(state: State, call: Call) -> Int? {
+  queued = state.entries.all_with_key(it => it.queued, call.runner_key()).limit(1).keys()
+  queued.first()?.2
 }
 
 fn end_attempt(edit state: State, run: RunKey, number: Int, attempt: Attempt) {

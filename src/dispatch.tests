@@ -160,6 +160,8 @@ fn World.send(edit self, name: Name, outcome: Outcome) {
   call = @call(name)
   attempt = Attempt { runner: name.name, outcome, ms: 1 }
   @last_sent[(@current, name)] = turn
+  (waiting, queued) = (@names_at(:waiting), @names_at(:queued(name.name)))
+  own_next: TestName? = queued.first()
   next = record(edit @state, call, turn, attempt) catch e {
     expect e.status == 409 and not @holds_a_test(name)
     return @tell(name, none)
@@ -168,7 +170,52 @@ fn World.send(edit self, name: Name, outcome: Outcome) {
   expect @holds_a_test(name)
   @note_answer(name)
   @accepted.push(Accepted { run: @current, turn, attempt })
+  @tell(name, none)
+
+  // A retry comes before the runner's own queue, unless the run has ended.
+  due = if @due_ending() is none {
+    @due_retry(name, turn.test, waiting) else own_next
+  } else {
+    none
+  }
+
+  expect next?.test.name == due
   @tell(name, next?.turn())
+}
+
+// The retry that a runner should get for its result, given the tests that were waiting before it.
+fn World.due_retry(self, name: Name, reported: TestName, waiting: [TestName]) -> TestName? {
+  if @stop_after is none { return none }
+  entries = @entries()
+  ready = entries.first_where(entry => entry.test.name == reported)?.test.setup
+  present = Name.all
+    .filter(
+      other => @answered_at.get((@current, other)) is some(at) and @now - at <= 2m
+    ).map<RunnerName>(other => other.name)
+  run = runs.find(@state, @current.key())
+  more_expected = present.size < run.runners and @now - (try run.first_fetch_at) < 2m
+  for failures in [2, 1] {
+    for is_set_up in [true, false] {
+      for Entry { test, attempts: made, .. } in entries.sorted_by(entry => entry.test.name[..]) {
+        if (test.name == reported or waiting.has(test.name))
+            and not @is_done_with(test.name)
+            and not @quarantined.has(test.name)
+            and @results(test.name).size == failures
+            and (test.setup == ready) == is_set_up
+            and attempts.may_retry_on(made, name.name, present, more_expected) {
+          return test.name
+        }
+      }
+    }
+  }
+
+  none
+}
+
+fn World.entries(self) -> List<Entry> { @state.entries.all().under(@current.key()).values() }
+
+fn World.names_at(self, stage: Stage) -> List<TestName> {
+  @entries().filter(entry => entry.stage == stage).map(entry => entry.test.name)
 }
 
 // A repeat gets the same reply or a refusal, and saves nothing even if its outcome differs.
@@ -261,7 +308,11 @@ fn World.check_queued_times(self) {
     if row.value().work is some(work) {
       running = entry_at(@state, key, work.running)
       expect running.stage == :running(row.key().2)
-      expect work.queued_ms == time_for([running.test] + queued) - time_for([running.test])
+
+      // A retry's setup doesn't last beyond a queued test that has another.
+      is_set_up = @stop_after is none or queued.first()?.setup == running.test.setup
+      done: List<Test> = if is_set_up { [running.test] } else { [] }
+      expect work.queued_ms == time_for(done + queued) - time_for(done)
     } else {
       expect queued.is_empty()
     }

@@ -1,7 +1,7 @@
 import tasks
 import server/scenarios { move_clock }
 import ./main { with_server }
-import ./scenes { Started, names_in, new_team }
+import ./scenes { Started, names_in, new_team, with_stop_after }
 
 with scenarios
 
@@ -219,5 +219,71 @@ test "a runner's own failure at the end of a bundle doesn't keep it from helping
     expect names_in(run.fetch("r2"), "tests") == ["e", "g"]
     expect run.send("r3", "a", "passed", attempt: 2).text_at("next.test") == "c"
     expect run.send("r3", "c", "passed").text_at("next.test") == "h"
+  })
+}
+
+test "without stop_after, a retry waits for the end of a bundle" {
+  with_server(() => {
+    run = new_team("ann").submit(["a", "b", "c"])
+    _ = run.fetch("r1")
+    expect run.next_after("r1", "a", "failed") == "b 1"
+  })
+}
+
+test "the retry with the most failures goes first" {
+  with_server(() => {
+    names = ["a", "b", "c", "d", "e", "f", "g", "h", "i"]
+    run = new_team("ann").submit_stopping(names, stop_after: 1, runners: 3)
+    for runner in ["r1", "r2", "r3"] { _ = run.fetch(runner) }
+    expect run.next_after("r2", "b", "failed") == "e 1"
+    expect run.next_after("r1", "a", "failed") == "b 2"
+    expect run.next_after("r1", "b", "failed", attempt: 2) == "d 1"
+    for _ in 0..2 { expect run.next_after("r3", "c", "passed") == "b 3" }
+    expect run.next_after("r3", "b", "passed", attempt: 3) == "a 2"
+    expect run.next_after("r3", "a", "passed", attempt: 2) == "f 1"
+    expect run.report().text_at("error") == "run_open"
+  })
+}
+
+test "among equal retries, the setup just used goes first, and then the first name" {
+  with_server(() => {
+    run = new_team("ann").submit_body("""
+      \{"build":"b1","runners":2,"stop_after":1,"setups":\{"db":0,"slow":60000},
+       "tests":[\{"name":"long","setup":"slow"},\{"name":"b"},\{"name":"Z"},\{"name":"last"},
+         \{"name":"a","setup":"db"},\{"name":"A","setup":"db"},\{"name":"x","setup":"db"}]}
+      """)
+
+    expect names_in(run.fetch("r2"), "tests") == ["long"]
+    expect names_in(run.fetch("r1"), "tests") == ["b", "Z", "last", "a", "A", "x"]
+    for test in ["b", "Z"] { _ = run.send("r1", test, "failed") }
+    _ = run.send("r1", "last", "passed")
+    for test in ["a", "A"] { _ = run.send("r1", test, "failed") }
+
+    move_clock(121s)  // The failures have been waiting for r2, which has now gone.
+    expect run.next_after("r1", "x", "passed") == "A 2"
+    expect run.next_after("r1", "A", "passed", attempt: 2) == "a 2"
+    expect run.next_after("r1", "a", "passed", attempt: 2) == "Z 2"
+    expect run.next_after("r1", "Z", "passed", attempt: 2) == "b 2"
+  })
+}
+
+test "a bundle can be taken over while its runner is on a retry" {
+  with_server(() => {
+    run = new_team("ann").submit_stopping(["a", "b", "c", "d"], stop_after: 1)
+    _ = run.fetch("r1")
+    expect run.next_after("r1", "a", "failed") == "a 2"
+    expect names_in(run.fetch("r2"), "tests") == ["c", "d"]
+    expect run.next_after("r1", "a", "passed", attempt: 2) == "b 1"
+    expect run.next_after("r1", "b", "passed") == "null"
+  })
+}
+
+test "a result's retry doesn't wait for a silent runner, which still keeps its bundle" {
+  with_server(() => {
+    run = new_team("ann").submit_stopping(["a", "b", "c", "d"], stop_after: 1, runners: 2)
+    for runner in ["r1", "r2"] { _ = run.fetch(runner) }
+    move_clock(121s)
+    expect run.next_after("r1", "a", "failed") == "a 2"
+    expect run.next_after("r2", "b", "passed") == "d 1"
   })
 }

@@ -80,6 +80,7 @@ pub data EntryIndexes {
   planned: store.Index<(Text, Text, Int)>,
   queued: store.Index<RunnerKey>,
   waiting: store.Index<RunKey>,
+  waiting_after_failure: store.Index<RunKey>,
   unsettled: store.Index<RunKey>,
   ended_badly: store.Index<RunKey>,
 }
@@ -91,7 +92,10 @@ pub EntryIndexes is store.Indexes<EntryKey, Entry> {
     match entry.stage {
       :planned(bundle) => @planned.add((project, run, bundle))
       :queued(runner) => @queued.add((project, run, runner))
-      :waiting => @waiting.add((project, run))
+      :waiting => {
+        @waiting.add((project, run))
+        if attempts.include(entry.attempts, :failed) { @waiting_after_failure.add((project, run)) }
+      }
       :running(_) => {}
       :settled => if attempts.ended_badly(entry.attempts) { @ended_badly.add((project, run)) }
     }

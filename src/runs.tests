@@ -1,4 +1,5 @@
 // Runs that stop early.
+import tasks
 import server/scenarios { move_clock }
 import ./main { with_server }
 import ./scenes { Started, names_in, new_team, suite, with_stop_after }
@@ -64,5 +65,126 @@ test "once a quarantine is lifted, only the end of an attempt stops the run" {
     move_clock(121s)  // r1 loses c, for the first time.
     expect run.fetch("r2").text_at("action") == "done"
     check_stopped(run, failed: [], passed: ["b"], not_run: ["a", "c"])
+  })
+}
+
+test "a lone runner confirms its failure at once, which stops the run" {
+  with_server(() => {
+    run = new_team("ann").submit_stopping(["a", "b", "c"], stop_after: 1)
+    _ = run.fetch("r1")
+    expect run.next_after("r1", "a", "failed") == "a 2"
+    if each("fails", "is skipped") == "fails" {
+      expect run.next_after("r1", "a", "failed", attempt: 2) == "a 3"
+      expect run.next_after("r1", "a", "failed", attempt: 3) == "null"
+    } else {
+      expect run.next_after("r1", "a", "skipped", attempt: 2) == "null"
+    }
+
+    check_stopped(run, failed: ["a"], passed: [], not_run: ["b", "c"])
+  })
+}
+
+// Returns what comes next.
+fn fail_three_times(run: Started, test: Str) -> Text {
+  for attempt in 1..=2 { _ = run.send("r1", test, "failed", attempt) }
+  run.next_after("r1", test, "failed", attempt: 3)
+}
+
+test "a run with no unfinished test is completed, however many are broken" {
+  with_server(() => {
+    run = new_team("ann").submit_stopping(["a"], stop_after: 1)
+    _ = run.fetch("r1")
+    expect fail_three_times(run, "a") == "null"
+    check_ending(run, :completed, suite_passed: false)
+  })
+}
+
+// r1 is running c, and r2 is retrying a.
+fn two_runners_at_a_retry() -> Started {
+  run = new_team("ann").submit_stopping(["a", "b", "c", "d", "e", "f"], stop_after: 1, runners: 2)
+  for runner in ["r1", "r2"] { _ = run.fetch(runner) }
+  expect run.next_after("r1", "a", "failed") == "c 1"
+  expect run.next_after("r2", "b", "passed") == "a 2"
+  run
+}
+
+test "two runners confirm a failure in turn, and are then answered as after a cancel" {
+  with_server(() => {
+    run = two_runners_at_a_retry()
+    expect run.next_after("r2", "a", "failed", attempt: 2) == "d 1"
+    expect run.next_after("r1", "c", "passed") == "a 3"
+    expect run.next_after("r1", "a", "failed", attempt: 3) == "null"
+    for late in [run.send("r2", "d", "passed"), run.beat("r2"), run.cancel()] {
+      expect late.status() == 409 and late.text_at("error") == "run_over"
+    }
+
+    expect run.fetch("r2").text_at("action") == "done"
+    check_stopped(run, failed: ["a"], passed: ["b", "c"], not_run: ["d", "e", "f"])
+  })
+}
+
+test "a flaky test doesn't stop the run" {
+  with_server(() => {
+    run = two_runners_at_a_retry()
+    expect run.next_after("r2", "a", "passed", attempt: 2) == "d 1"
+    for test in ["c", "e"] { _ = run.send("r1", test, "passed") }
+    for test in ["d", "f"] { _ = run.send("r2", test, "passed") }
+    check_ending(run, :completed, suite_passed: true)
+  })
+}
+
+test "a result that races with the stop is in the report just if it was accepted" {
+  with_server(() => {
+    run = two_runners_at_a_retry()
+    _ = run.send("r2", "a", "failed", attempt: 2)
+    _ = run.send("r1", "c", "passed")
+    replies = simulate(only: [], () => tasks.map_index(2, at => {
+      if at == 0 {
+        run.send("r1", "a", "failed", attempt: 3)
+      } else {
+        run.send("r2", "d", "passed")
+      }
+    }))
+
+    expect replies[0].json_at("next") == "null"
+    if replies[1].status() == 200 {
+      check_stopped(run, failed: ["a"], passed: ["b", "c", "d"], not_run: ["e", "f"])
+    } else {
+      expect replies[1].text_at("error") == "run_over"
+      check_stopped(run, failed: ["a"], passed: ["b", "c"], not_run: ["d", "e", "f"])
+    }
+  })
+}
+
+test "a quarantined test is retried in later bundles, and doesn't stop the run" {
+  with_server(() => {
+    team = new_team("ann")
+    team.quarantine("a")
+    run = team.submit_stopping(["a", "b", "c"], stop_after: 1)
+    _ = run.fetch("r1")
+    expect run.next_after("r1", "a", "failed") == "b 1"
+    expect run.next_after("r1", "b", "passed") == "c 1"
+    expect run.next_after("r1", "c", "passed") == "null"
+    for attempt in 2..=3 {
+      expect names_in(run.fetch("r1"), "tests") == ["a"]
+      expect run.next_after("r1", "a", "failed", attempt) == "null"
+    }
+
+    check_ending(run, :completed, suite_passed: true)
+  })
+}
+
+test "broken tests are counted by the quarantine as each attempt ends" {
+  with_server(() => {
+    team = new_team("ann")
+    run = team.submit_stopping(["a", "b", "c", "d"], stop_after: 2)
+    _ = run.fetch("r1")
+    expect fail_three_times(run, "a") == "b 1"
+    team.quarantine("a")
+    expect fail_three_times(run, "b") == "c 1"
+    team.release("a")
+    expect is_open(run)
+    expect run.next_after("r1", "c", "passed") == "null"
+    check_stopped(run, failed: ["a", "b"], passed: ["c"], not_run: ["d"])
   })
 }

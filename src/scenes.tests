@@ -81,6 +81,13 @@ pub fn Started.send(
   @key.post("{@path}/results", turn.put("outcome", outcome).put("ms", ms).finish())
 }
 
+// Sends a result, and returns the next test and its attempt, as in "a 2", or else "null".
+pub fn Started.next_after(self, runner: Str, test: Str, outcome: Str, attempt: Int = 1) -> Text {
+  reply = @send(runner, test, outcome, attempt)
+  if reply.json_at("next") == "null" { return "null" }
+  "{reply.text_at("next.test")} {reply.int_at("next.attempt")}"
+}
+
 // The names of the tests in one of a reply's lists.
 pub fn names_in(reply: Reply, list: Str) -> List<Text> {
   List.filled_by(reply.int_at("{list}.size"), at => reply.text_at("{list}.{at}.test"))

@@ -1,0 +1,59 @@
+// In a run that may stop early, a failure is confirmed before a runner goes on with its bundle.
+part of dispatch
+
+// Starts the next test of a runner that has just reported one with the setup `ready`. Its queued
+// tests should take `queued_ms` after that one.
+fn carry_on(edit state: State, call: Call, ready: Setup?, queued_ms: Int) {
+  has_retries = runs.find(state, call.run).stop_after is not none
+    and state.entries.count_by(it => it.waiting_after_failure, call.run) > 0
+
+  if has_retries and best_retry(state, call, company_for(state, call), ready) is some(number) {
+    start_retry(edit state, call, number, ready, queued_ms)
+  } else {
+    start_next(edit state, call, ready, queued_ms)
+  }
+}
+
+// The lowest goes first.
+type Rank = (Int, Bool, Text)
+
+fn rank(entry: Entry, ready: Setup?) -> Rank {
+  failures = entry.attempts.count(attempt => attempt.outcome is :failed)
+  (-failures, entry.test.setup != ready, entry.test.name)
+}
+
+// The number of the waiting failure that the caller should retry now.
+fn best_retry(state: State, call: Call, company: Company, ready: Setup?) -> Int? {
+  var best: (Int, Rank)? = none
+  for row in state.entries.all_with_key(it => it.waiting_after_failure, call.run) {
+    entry = row.value()
+    if not company.allows(call.runner, entry) { continue }
+    if state.quarantine.has((call.run.0, entry.test.name)) { continue }
+    own = rank(entry, ready)
+    if best is not some((_, lowest)) or own < lowest { best = (row.key().2, own) }
+  }
+
+  best?.0
+}
+
+// Starts a waiting test ahead of the runner's queue, which may change what the first of those has
+// to set up.
+fn start_retry(edit state: State, call: Call, number: Int, ready: Setup?, queued_ms: Int) {
+  retry = entry_at(state, call.run, number).test
+  var extra_ms = 0
+  if first_queued(state, call) is some(first) {
+    resumed = entry_at(state, call.run, first).test
+    extra_ms = resumed.ms_after(retry.setup) - resumed.ms_after(ready)
+  }
+
+  set_stage(edit state, call.run, number, :running(call.runner))
+  var runner = runner_at(state, call.runner_key())
+  runner.work = Work {
+    running: number,
+    started_at: call.now,
+    expected_ms: retry.ms_after(ready),
+    queued_ms: queued_ms + extra_ms,
+  }
+
+  state.runners.put(call.runner_key(), runner)
+}
