@@ -3,6 +3,7 @@ import tasks
 import server/saved_state
 import server/scenarios
 import ./attempts { Outcome }
+import ./failures { Failure }
 import ./main { with_server }
 import ./names { Build, TestName }
 import ./plan { Test }
@@ -60,8 +61,10 @@ type World {
   last_sent: Map<(Which, Name), Turn> = Map(),
   answered_at: Map<(Which, Name), Moment> = Map(),  // for each runner that hasn't lapsed
   handed_out: Set<(Which, Turn)> = Set(),
+  cut_short: Set<(Which, TestName)> = Set(),  // those that were running as their run ended
   accepted: List<Accepted> = [],
   reports: Map<Which, Report> = Map(),  // as each was when its run ended
+  last_listed: Map<Which, List<Failure>> = Map(),
 }
 
 fn World.new(drawn: [Drawn], runners: Few, stop_after: Few? = none) -> World {
@@ -115,8 +118,8 @@ fn World.times_started(self, test: TestName) -> Int {
 // An attempt that was started and has no result counts as lost.
 fn World.is_done_with(self, test: TestName) -> Bool {
   results = @results(test)
-  failures = results.count(each => each.attempt.outcome is :failed)
-  results.size > failures or failures == 3 or @times_started(test) - results.size == 3
+  failed = results.count(each => each.attempt.outcome is :failed)
+  results.size > failed or failed == 3 or @times_started(test) - results.size == 3
 }
 
 // A runner keeps its test until the run ends, or another asks after it's been silent for too long.
@@ -125,6 +128,7 @@ fn World.holds_a_test(self, name: Name) -> Bool {
 }
 
 fn World.is_running(self, test: TestName) -> Bool {
+  if @is_over() { return @cut_short.has((@current, test)) }
   Name.all.any(name => @holds_a_test(name) and @told[(@current, name)].test == test)
 }
 
@@ -194,13 +198,13 @@ fn World.due_retry(self, name: Name, reported: TestName, waiting: [TestName]) ->
     ).map<RunnerName>(other => other.name)
   run = runs.find(@state, @current.key())
   more_expected = present.size < run.runners and @now - (try run.first_fetch_at) < 2m
-  for failures in [2, 1] {
+  for times_failed in [2, 1] {
     for is_set_up in [true, false] {
       for Entry { test, attempts: made, .. } in entries.sorted_by(entry => entry.test.name[..]) {
         if (test.name == reported or waiting.has(test.name))
             and not @is_done_with(test.name)
             and not @quarantined.has(test.name)
-            and @results(test.name).size == failures
+            and @results(test.name).size == times_failed
             and (test.setup == ready) == is_set_up
             and attempts.may_retry_on(made, name.name, present, more_expected) {
           return test.name
@@ -288,10 +292,42 @@ fn World.take_step(edit self, step: Step) {
 
   if not @is_over() and @state.reports.get(@current.key()) is some(report) {
     @check_report(report)
+    for test in @names.filter(name => @is_running(name)) { @cut_short.add((@current, test)) }
     @reports[@current] = report
   }
 
+  @check_failures()
   @check_queued_times()
+}
+
+fn World.check_failures(edit self) {
+  listed = failures.of_run(@state, @current.key())
+  expect listed.map(item => item.test) == @names.filter(test => {
+    results = @results(test)
+    results.any(each => each.attempt.outcome is :failed)
+      or @attempts_ended(test) - results.size == 3
+  })
+
+  for item in listed {
+    expect item.attempts.size == @attempts_ended(item.test)
+    if @reports.get(@current) is some(report) {
+      verdict = Verdict.from_name(item.status.name) else panic("an ended run has a retry")
+      line = Line { test: item.test, quarantined: item.quarantined, attempts: item.attempts }
+      expect lines_in(report, verdict).has(line)
+    } else {
+      expect item.quarantined == @quarantined.has(item.test)
+      expect item.status.name
+        == if @is_finished(item.test) { @verdict(item.test).name } else { "retrying" }
+    }
+  }
+
+  // Only a test that's retrying can change.
+  for was in @last_listed.get_or_insert(@current, []) {
+    expect was.status is :retrying
+      or listed.any(item => item == Failure { ..was, quarantined: item.quarantined })
+  }
+
+  @last_listed[@current] = listed
 }
 
 // How long one runner needs for these, going by their set of setups and not by their order.

@@ -5,6 +5,7 @@ import runtime
 import server/http { Created, Reply, Request, Response, SignedIn }
 import server/verbs { Verbs }
 import ./access
+import ./failures { Failure }
 import ./history
 import ./paging { Listing, Wanted, listing }
 import ./report { Report }
@@ -21,6 +22,7 @@ pub fn add_routes(edit router: http.Router<Text>) {
     group.read("GET /projects/:project/runs/:run", show)
     group.with(whole_suite, large => {
       large.read("GET /projects/:project/runs/:run/report", show_report)
+      large.read("GET /projects/:project/runs/:run/failures", list_failures)
       large.write("POST /projects/:project/runs/:run/cancel", cancel)
       large.with(http.Options { max_body: 16 << 20 }, upload => {
         upload.write("POST /projects/:project/runs", submit)
@@ -123,5 +125,18 @@ fn show_report(caller: SignedIn<Text>, request: Request, project: Str, run: Str)
   database.read(request, state => {
     _ = runs.find(state, key)
     state.reports.get(key) else fail error.conflict("The run isn't over yet.", code: "run_open")
+  })
+}
+
+fn list_failures(
+  caller: SignedIn<Text>,
+  request: Request,
+  project: Str,
+  run: Str,
+  wanted: Wanted,
+) -> Listing<Failure> {
+  key = access.admit_reader(caller, project).key(run)
+  database.read(request, state => {
+    paging.by_name(failures.of_run(state, key), run, wanted, failure => failure.test)
   })
 }

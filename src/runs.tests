@@ -45,6 +45,7 @@ test "a test that's lost three times stops the run" {
     for _ in 0..3 { expect run.fetch("r1").text_at("tests.0.test") == "a" }
     expect run.fetch("r1").body == `{"action":"done","tests":[]}`
     check_stopped(run, failed: [], passed: [], not_run: ["a", "b", "c"])
+    expect run.statuses() == ["a not_run"]
   })
 }
 
@@ -73,6 +74,7 @@ test "a lone runner confirms its failure at once, which stops the run" {
     run = new_team("ann").submit_stopping(["a", "b", "c"], stop_after: 1)
     _ = run.fetch("r1")
     expect run.next_after("r1", "a", "failed") == "a 2"
+    expect run.statuses() == ["a retrying"]
     if each("fails", "is skipped") == "fails" {
       expect run.next_after("r1", "a", "failed", attempt: 2) == "a 3"
       expect run.next_after("r1", "a", "failed", attempt: 3) == "null"
@@ -127,6 +129,7 @@ test "a flaky test doesn't stop the run" {
   with_server(() => {
     run = two_runners_at_a_retry()
     expect run.next_after("r2", "a", "passed", attempt: 2) == "d 1"
+    expect run.statuses() == ["a flaky"]
     for test in ["c", "e"] { _ = run.send("r1", test, "passed") }
     for test in ["d", "f"] { _ = run.send("r2", test, "passed") }
     check_ending(run, :completed, suite_passed: true)
@@ -171,6 +174,9 @@ test "a quarantined test is retried in later bundles, and doesn't stop the run" 
     }
 
     check_ending(run, :completed, suite_passed: true)
+    team.release("a")
+    expect run.statuses() == ["a failed"]
+    expect run.failures().json_at("items.0.quarantined") == "true"
   })
 }
 

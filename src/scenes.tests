@@ -95,6 +95,15 @@ pub fn names_in(reply: Reply, list: Str) -> List<Text> {
 
 pub fn Started.report(self) -> Reply { @key.get("{@path}/report") }
 pub fn Started.cancel(self) -> Reply { @key.post("{@path}/cancel", "") }
+pub fn Started.failures(self, query: Str = "") -> Reply { @key.get("{@path}/failures{query}") }
+
+// Each of the run's failures and its status, as in "a retrying".
+pub fn Started.statuses(self) -> List<Text> {
+  reply = @failures()
+  List.filled_by(reply.int_at("items.size"), at => {
+    "{reply.text_at("items.{at}.test")} {reply.text_at("items.{at}.status")}"
+  })
+}
 
 // Has one runner give the run's only test these outcomes in turn, and returns the report.
 pub fn Started.play(self, test: Str, outcomes: [Str]) -> Reply {
