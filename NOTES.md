@@ -67,6 +67,7 @@
   Once it's over, they're as its final report has them. A page's `next` outlasts the run's end.
 - A run keeps the first 1,000 messages that come with a new failure and aren't empty, each cut to
   the whole characters that fit in 2,000 bytes. Any other is dropped, and its result still counts.
+  Half of a surrogate pair in a message is kept as U+FFFD.
 - A run is judged by the rules of the version that ends it, even if an earlier one began it.
 - A report goes by the quarantine at the moment that its run ends. So a quarantine covers runs that
   are under way, but doesn't rewrite a final report.

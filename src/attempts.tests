@@ -30,3 +30,8 @@ test retries_after {
   [:failed, :skipped]                     => false
   [:passed, :failed]                      => false
 }
+
+test "a long message is cut to the whole characters that fit" {
+  expect message_to_keep(:failed, "x" + "é".repeat(1_000)) == some("x" + "é".repeat(999))
+  expect message_to_keep(:failed, "é".repeat(each(1_000, 1_001))) == some("é".repeat(1_000))
+}

@@ -104,7 +104,9 @@ pub fn record(edit state: State, call: Call, turn: Turn, attempt: Attempt) -> En
     work = runner.work else fail not_running()
     entry = entry_at(state, call.run, work.running)
     if entry.turn() != turn { fail not_running() }
-    end_attempt(edit state, call.run, work.running, attempt)
+    var kept = attempt
+    if not runs.has_room_for_message(state, call.run) { kept.message = none }
+    end_attempt(edit state, call.run, work.running, kept)
     build = runs.find(state, call.run).build
     history.record(edit state, (call.run.0, build, turn.test), attempt, call.now)
     runner.last_reported = turn

@@ -106,6 +106,15 @@ data Result is Json {
   attempt: Int,
   outcome: Reported,
   ms: Millis,
+  message: json.RawJson? = none,
+}
+
+// A runner that shortens its output may cut an emoji in half. A field of type Text would refuse the
+// whole result for that.
+fn Result.message_text(self) -> Text {
+  raw = @message else return ""
+  text = raw.decode<Text?>() catch _ { fail error.bad_request("message: must be text") }
+  text else ""
 }
 
 data Next { next: TestView? }
@@ -118,9 +127,10 @@ fn record(
   run: Str,
   sent: Result,
 ) -> Response {
+  turn = Turn { test: sent.test, attempt: sent.attempt }
+  message = attempts.message_to_keep(sent.outcome.saved, sent.message_text())
+  attempt = Attempt { runner: sent.runner, outcome: sent.outcome.saved, ms: sent.ms, message }
   answer(caller, request, project, run, sent.runner, (state, call) => {
-    turn = Turn { test: sent.test, attempt: sent.attempt }
-    attempt = Attempt { runner: sent.runner, outcome: sent.outcome.saved, ms: sent.ms }
     next = dispatch.record(edit state, call, turn, attempt)
     http.json_of(200, Next { next: next.map(TestView.of) })
   })

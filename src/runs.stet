@@ -11,6 +11,7 @@ import ./state { State, reports_on_earlier, settled_tests_are_final }
 
 const max_runs_per_project = 100_000
 const max_open_tests_per_project = 500_000
+const max_messages_per_run = 1_000
 const open_for = 24h
 pub const kept_for = 24h * 30
 
@@ -83,12 +84,15 @@ pub data EntryIndexes {
   waiting_after_failure: store.Index<RunKey>,
   unsettled: store.Index<RunKey>,
   ended_badly: store.Index<RunKey>,
+  messages: store.Index<RunKey>,  // with how many each test has
 }
 
 pub EntryIndexes is store.Indexes<EntryKey, Entry> {
   fn add_keys(edit self, key: EntryKey, entry: Entry) {
     (project, run, _) = key
     if entry.stage is not :settled { @unsettled.add((project, run)) }
+    message_count = entry.attempts.count(attempt => attempt.message is not none)
+    if message_count > 0 { @messages.add_amount((project, run), message_count) }
     match entry.stage {
       :planned(bundle) => @planned.add((project, run, bundle))
       :queued(runner) => @queued.add((project, run, runner))
@@ -185,6 +189,10 @@ pub fn unsettled_count(state: State, key: RunKey) -> Int {
   claim result >= 0 and (result == 0) == is_all_settled(state, key)
 
   state.entries.count_by(it => it.unsettled, key)
+}
+
+pub fn has_room_for_message(state: State, key: RunKey) -> Bool {
+  state.entries.sum_by(it => it.messages, key) < max_messages_per_run
 }
 
 pub fn is_over(state: State, key: RunKey) -> Bool { find(state, key).ending is not none }

@@ -76,8 +76,10 @@ pub fn Started.send(
   outcome: Str,
   attempt: Int = 1,
   ms: Int = 1_000,
+  message: Str? = none,
 ) -> Reply {
-  turn = json.object().put("runner", runner).put("test", test).put("attempt", attempt)
+  var turn = json.object().put("runner", runner).put("test", test).put("attempt", attempt)
+  if message is some(text) { turn = turn.put("message", text) }
   @key.post("{@path}/results", turn.put("outcome", outcome).put("ms", ms).finish())
 }
 
