@@ -3,6 +3,7 @@
 // test/old_data is the data folder of a build of commit 08502b6, without the files that only
 // reserve room. It has two projects, each with two runs of one build. "paths" passed in the first
 // run, and then failed in the second: three times in one project, and twice so far in the other.
+// Every version before `stop_after` and messages saved the same types.
 import server/scenarios { as_user, day, move_clock, start, write_file }
 import ./main { with_stopped_server }
 import ./scenes { Started, names_in }
@@ -38,6 +39,18 @@ test "an upgrade leaves a final report as it is, even one that it would judge di
     expect names_in(report, "flaky") == ["paths"] and names_in(report, "failed").is_empty()
     expect report.json_at("suite_passed") == "true"
     expect run.key.get(run.path).json_at("ending.suite_passed") == "true"
+
+    // This is what the earlier build replies.
+    made = `[{"runner":"r1","outcome":"failed","ms":1000},`
+      + `{"runner":"r2","outcome":"failed","ms":1000},`
+      + `{"runner":"r3","outcome":"failed","ms":1000}]`
+    expect report.body
+      == `{"suite_passed":true,"failed":[],"flaky":[{"test":"paths","quarantined":false,"attempts":`
+        + made
+        + `}],"not_run":[],"skipped":[],"passed":[]}`
+
+    expect run.statuses() == ["paths flaky"]
+    expect run.failures().json_at("items.0.attempts") == made
   })
 }
 
@@ -51,6 +64,8 @@ test "a run that's open at an upgrade ends by the new rule" {
       key: "key_a0ceb4289578234ef17ef541be3e8b2e",
     )
 
+    expect run.key.get(run.path).json_at("stop_after") == "null"
+    expect run.statuses() == ["paths retrying"]
     _ = run.fetch("r3")
     expect run.send("r3", "paths", "failed", attempt: 3).status() == 200
     report = run.report()
