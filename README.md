@@ -2,7 +2,8 @@
 
 An HTTP service that deals a suite's tests to parallel runners by their past durations, moves
 unstarted work to idle runners, retries failures elsewhere, and tells steady failures from flaky
-tests. NOTES.md has the finer rules.
+tests. It shows failures as they happen, and can stop a broken build early. NOTES.md has the finer
+rules.
 
 ## Running it
 The server belongs on a team's private network. Anyone who can reach it may join, and is trusted not
@@ -11,7 +12,8 @@ but its own people and keys.
 
 `stet build` writes the server to tmp/main. It listens on `HOST`:`PORT` (127.0.0.1:8080), and keeps
 its data in the folder `DATA` (data). `HOSTS` lists the names that it answers to. Give it at least
-1 GB of memory (`STET_MEMORY`), of which open runs may take half. With it running:
+1 GB of memory (`STET_MEMORY`), of which open runs may take half. Each one's messages can add 2 MB
+until it ends. With it running:
 
 ```sh
 send() { curl -s "127.0.0.1:8080$1" -H "Authorization: Bearer $TOKEN" --json "$2"; }
@@ -42,16 +44,37 @@ curl -s 127.0.0.1:8080$RUN/report -H "Authorization: Bearer $TOKEN"
 1. Choose a name that no other runner in the run has, and post it to `bundles`. If the reply's
    `action` is `done`, stop. If it's `wait`, ask again in a few seconds.
 2. If it's `run`, start the first of its `tests`. The others are only a forecast, since another
-   runner may take them over. Do a test's `setup` unless the test before it in this bundle had the
-   same one.
+   runner may take them over, and a retry may come between them. Do a test's `setup` unless the test
+   that you ran just before it in this bundle had the same one.
 3. Post the outcome (`passed`, `failed` or `skipped`) to `results`, with the test's time without its
-   setup. Run the reply's `next` in the same way, or if that's null, go back to step 1.
+   setup, and for a failure any `message` that says why. Run the reply's `next` in the same way, or
+   if that's null, go back to step 1.
 4. During a long test or setup, post to `heartbeats` every 30 seconds.
 5. After a 409 from `results` or `heartbeats`, or `already_done` from `bundles`, drop the bundle and
    go back to step 1.
 
 If no reply comes, send a result or a heartbeat again as it was. Give each other write an
 `Idempotency-Key` header, so that it can be sent again too.
+
+A message is any text, and is cut to the whole characters that fit in 2,000 bytes. A run keeps the
+first 1,000 that come with a failure and aren't empty, and shows them on its attempts. **A result
+whose body is over 64 KiB (65,536 bytes of JSON, escapes included) gets 413 and doesn't count,** so
+shorten a long log before you send it.
+
+## Stopping early
+A test is *broken* when it's due no more attempts, would be reported as `failed` or `not_run`, and
+isn't quarantined. If a submission gives `stop_after` (1 to 20,000), its run ends as `stopped` when
+an attempt ends with at least that many broken, or as `completed` if no test is unfinished. Its
+report is made as for a cancel.
+
+Such a run confirms failures first: a result's `next` may be the retry of a failed test, and the
+runner's own bundle goes on afterwards. **The retry counts as part of that bundle, so it may cost
+extra setups:** its own, and then the bundle's again.
+
+Each of its results looks through the failures that are waiting for a retry, and once `stop_after`
+tests are broken or would be but for the quarantine, through those too. They're usually few. But
+they pile up if they're quarantined or are waiting for a runner that's late, and each thousand then
+adds 2 to 5 ms to a result.
 
 ## Routes
 P is `/projects/ID`, and R is `P/runs/ID`. "Any" means the project's people and keys. A list that
@@ -65,12 +88,13 @@ has a `next` takes `?from=NEXT&limit=N`. An error is `{"error": code, "message":
 | `GET P/members` | its people | Their names and roles |
 | `PUT`, `DELETE P/members/NAME` | maintainers | `{role}`, `maintainer` or `developer` |
 | `POST`, `GET P/keys`, `DELETE P/keys/ID` | maintainers | `{label, password?}` gives a `key`, once |
-| `POST P/runs` | any | `{build, runners, setups?, tests: [{name, setup?}]}` |
-| `GET P/runs`, `GET R` | any | Progress, and an `ending` once it's over |
+| `POST P/runs` | any | `{build, runners, setups?, stop_after?, tests: [{name, setup?}]}` |
+| `GET P/runs`, `GET R` | any | Progress, `stop_after` or null, and an `ending` once it's over |
 | `POST R/cancel` | any | Ends the run now |
 | `GET R/report` | any | `suite_passed`, and the lists `failed`, `flaky`, `not_run`, `skipped` and `passed`. 409 until the run is over |
+| `GET R/failures` | any | Each test that has failed in the run or been lost three times, by name, as `{test, status, quarantined, attempts}`. `status` is `retrying`, or else the report's list: `failed`, `flaky` or `not_run` |
 | `POST R/bundles`, `R/heartbeats` | keys | `{runner}` |
-| `POST R/results` | keys | `{runner, test, attempt, outcome, ms}` |
+| `POST R/results` | keys | `{runner, test, attempt, outcome, ms, message?}` |
 | `GET P/flaky`, `GET P/quarantine` | any | The tests that have been flaky, or are quarantined |
 | `POST P/quarantine`, `DELETE P/quarantine?test=NAME` | maintainers | `{test, reason?}` |
 | `GET /healthz` | anyone | Whether the server is ready |
@@ -113,6 +137,19 @@ final keeps that version's verdicts.
   far, even a quarantined one.
 - No bundle gives a runner a test that it has tried, until each other runner that's present has
   tried it since and no more are expected. Working out who is present or expected is only tested.
+- A retry that's chosen for a result's `next` keeps to that rule too, is waiting, has failed and
+  isn't quarantined. That none is missed, and which goes first, are only tested.
+
+**Stopping, failures and messages**
+- A result or a fetch only stops a run that has a broken test and an unfinished one, and that run
+  doesn't pass. That it has `stop_after` broken tests is checked. That it stops just when it should
+  is only tested.
+- The status that's worked out for a failure in an open run is `retrying` just while it's due more
+  attempts. Any other is the list that those attempts call for in a report, whatever other runs do.
+  Finding, ordering and paging the failures are only tested.
+- What's taken from a result's message is its start, of at most 2,000 bytes, and all of it if it
+  fits. That's done just for a failure whose message isn't empty. Where the cut falls, saving it and
+  the limit of 1,000 are only tested.
 
 **Takeovers**
 - A started test always stays with its runner until the attempt ends.
@@ -133,7 +170,8 @@ final keeps that version's verdicts.
 
 ### Checked on every change
 A change isn't saved unless a run begins with as many tests as it says and ends with a report that
-names each exactly once, a report stays as it is for 30 days, and a project keeps a maintainer.
+names each exactly once, a stopped run's report fails and shows at least `stop_after` broken tests,
+a report stays as it is for 30 days, and a project keeps a maintainer.
 
 ### Only tested
 - That each route passes on what was sent, and replies with what was saved.
@@ -141,12 +179,13 @@ names each exactly once, a report stays as it is for 30 days, and a project keep
   result is accepted, that runs finish and expire, and crashes and races.
 - That no reply to an outsider depends on another project. Timing isn't compared.
 - Whole runs, against what their runners saw. src/dispatch.tests draws results, skips, repeats,
-  silences, cancels and changes of quarantine, over three runs of two builds.
+  silences, cancels and changes of quarantine, over three runs of two builds, with and without
+  `stop_after`. At each step it checks `next`, the failures and whether the run should have ended.
 - That an upgrade keeps final reports and can end open runs. src/upgrade.tests starts the server on
   test/old_data, which an earlier version saved.
 - The other limits. test/limits.stet fills a project to its large ones, and test/run.stet plays the
-  largest suite through the built server. Submitting or ending one that large, or fetching it as one
-  bundle, holds up other writes for about half a second.
+  largest suite through the built server, once to its end and once to a stop. Submitting or ending
+  one that large, or fetching it as one bundle, holds up other writes for 0.5 to 0.8 s.
 - test/polls.stet polls with over 100,000 idempotency keys, and test/memory.stet ends runs on a
   server that has no room for more.
 

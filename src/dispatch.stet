@@ -115,6 +115,7 @@ pub fn record(edit state: State, call: Call, turn: Turn, attempt: Attempt) -> En
   }
 
   renew_lease(edit state, call)
+  prove state.differs_only_in(old state, call.run.0)  // Without this, the proof takes minutes.
   runs.finish_if_due(edit state, call.run, is_new, call.now, proof_only(old state))
   if runs.is_over(state, call.run) { return none }
   entry_at(state, call.run, try runner_at(state, call.runner_key()).work?.running)

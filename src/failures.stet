@@ -2,7 +2,7 @@
 import json { Json }
 import ./attempts { Attempt }
 import ./names { TestName }
-import ./report { Line, Report }
+import ./report { Evidence, Line, Report }
 import ./runs { RunKey }
 import ./state { State }
 
@@ -34,6 +34,19 @@ fn status_of(made: [Attempt]) -> Status {
   if attempts.needs_retry(made) { return :retrying }
   if attempts.include(made, :passed) { return :flaky }
   if attempts.include(made, :failed) { :failed } else { :not_run }
+}
+
+// A test's status is final just when its attempts are. It's then the list that the test deserves,
+// whatever the quarantine and the build's record come to say.
+pub proof fn status_foretells_report(test: Evidence) {
+  require is_listed(test.attempts)
+  claim (status_of(test.attempts) is :retrying) != attempts.are_final(test.attempts)
+  claim match status_of(test.attempts) {
+    :retrying => true
+    :failed => test.deserves(:failed)
+    :flaky => test.deserves(:flaky)
+    :not_run => test.deserves(:not_run)
+  }
 }
 
 fn so_far(state: State, key: RunKey) -> List<Failure> {

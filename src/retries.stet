@@ -4,7 +4,13 @@ part of dispatch
 // Starts the next test of a runner that has just reported one with the setup `ready`. Its queued
 // tests should take `queued_ms` after that one.
 fn carry_on(edit state: State, call: Call, ready: Setup?, queued_ms: Int) {
-  has_retries = runs.find(state, call.run).stop_after is not none
+  claim state.differs_only_in(old state, call.run.0)
+  claim only_moves(old state, state)
+  claim keeps_leases(old state, state)
+  claim if (old state).runners_hold_their_tests() { state.runners_hold_their_tests() }
+  claim if (old state).stages_fit_attempts() { state.stages_fit_attempts() }
+
+  has_retries = state.runs.get(call.run)?.stop_after is not none
     and state.entries.count_by(it => it.waiting_after_failure, call.run) > 0
 
   if has_retries and best_retry(state, call, company_for(state, call), ready) is some(number) {
@@ -22,10 +28,22 @@ fn rank(entry: Entry, ready: Setup?) -> Rank {
   (-failures, entry.test.setup != ready, entry.test.name)
 }
 
+spec fn may_confirm(state: State, call: Call, company: Company, number: Int) -> Bool {
+  state.entries.row((call.run.0, call.run.1, number)) is some(entry)
+    and entry.stage is :waiting
+    and entry.attempts.any(attempt => attempt.outcome is :failed)
+    and state.quarantine.row((call.run.0, entry.test.name)) is none
+    and may_have(state, call, company, number)
+}
+
 // The number of the waiting failure that the caller should retry now.
 fn best_retry(state: State, call: Call, company: Company, ready: Setup?) -> Int? {
+  claim if result is some(number) { may_confirm(state, call, company, number) }
+
   var best: (Int, Rank)? = none
   for row in state.entries.all_with_key(it => it.waiting_after_failure, call.run) {
+    invariant if best is some((number, _)) { may_confirm(state, call, company, number) }
+
     entry = row.value()
     if not company.allows(call.runner, entry) { continue }
     if state.quarantine.has((call.run.0, entry.test.name)) { continue }

@@ -273,8 +273,19 @@ fn evidence_of(state: State, project: Str, build: Build, entry: Entry) -> Eviden
   }
 }
 
+pub spec fn is_broken(state: State, key: RunKey, number: Int) -> Bool {
+  entry = state.entries.row((key.0, key.1, number)) else return false
+  run = state.runs.row(key) else return false
+  test = state.evidence(key.0, run.build, entry.test.name, entry.attempts)
+  attempts.are_final(entry.attempts) and not test.is_sound() and not test.quarantined
+}
+
 // Whether at least `stop_after` of the run's tests are broken, by the quarantine as it is now.
 fn has_enough_broken(state: State, key: RunKey) -> Bool {
+  claim if result {
+    any number: Int { is_broken(state, key, number) }
+  }
+
   stop_after = state.runs.get(key)?.stop_after else return false
 
   // Most results stop here, without reading any test.
@@ -308,6 +319,13 @@ pub fn finish_if_due(
     }
   }
 
+  // A run that this stops never passes.
+  claim if succeeds
+      and (old state).runs.row(key)?.ending is none
+      and state.runs.row(key)?.ending is some(ending) {
+    not (ending.reason is :stopped and ending.suite_passed)
+  }
+
   claim if (old state).is_valid() { state.is_valid() }
   claim if succeeds and state.runs.row(key)?.ending is none { identical(state, old state) }
 
@@ -319,7 +337,7 @@ pub fn finish_if_due(
     reports_on_earlier(before, middle, state, key)
   }
 
-  prove if middle.is_valid() { state.skimps_on_no_test(key) } by {
+  prove if is_complete and middle.is_valid() { state.skimps_on_no_test(key) } by {
     settled_tests_are_final(middle, state, key)
   }
 }

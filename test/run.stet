@@ -12,15 +12,27 @@ const runner_count = 100
 data Listed is Json { name: Text, setup: Text }
 data Turn is Json { test: Text, attempt: Int }
 data Bundle is Json { action: Text, tests: List<Turn> }
-data Result is Json { runner: Text, test: Text, attempt: Int, outcome: Text, ms: Int }
+
+data Result is Json {
+  runner: Text,
+  test: Text,
+  attempt: Int,
+  outcome: Text,
+  ms: Int,
+  message: Text,
+}
+
 data Next is Json { next: Turn? }
-data Line is Json { test: Text }
+data Attempt { message: Text? }
+data Line is Json { test: Text, attempts: List<Attempt> }
+data Failures is Json { items: List<Line>, next: Text? }
 
 data Report is Json {
   suite_passed: Bool,
   passed: List<Line>,
   flaky: List<Line>,
   failed: List<Line>,
+  not_run: List<Line>,
 }
 
 // Each name has the full 500 bytes, and says how its test behaves.
@@ -36,7 +48,18 @@ fn largest_suite() -> List<Listed> {
   })
 }
 
-fn work(api: web.Client, project: Str, run: Str, runner: Str) {
+// Returns the runner's next test. In a run that may stop, the result may come too late.
+fn send_result(api: web.Client, project: Str, run: Str, sent: Result, may_stop: Bool) -> Turn? {
+  request = web.Request { method: "POST", body: :json(json.encode(sent)) }
+  :response(reply) = api.send("/projects/{project}/runs/{run}/results", request)
+    else panic("the server didn't reply")
+  if reply.status == 200 { return reply.parse_json<Next>().next }
+  is_late = reply.status == 409 and reply.json().at("error").text() == "run_over"
+  if not (may_stop and is_late) { panic("a result was refused") }
+  none
+}
+
+fn work(api: web.Client, project: Str, run: Str, runner: Str, may_stop: Bool) {
   loop {
     asking = json.object().put("runner", runner).finish()
     bundle = api.post_json<Bundle>("/projects/{project}/runs/{run}/bundles", asking)
@@ -48,10 +71,54 @@ fn work(api: web.Client, project: Str, run: Str, runner: Str) {
       goes_wrong =
         turn.test.starts_with("broken") or (turn.test.starts_with("shaky") and turn.attempt == 1)
       outcome = if goes_wrong { "failed" } else { "passed" }
-      sent = json.encode(Result { runner, test: turn.test, attempt: turn.attempt, outcome, ms: 5 })
-      next = api.post_json<Next>("/projects/{project}/runs/{run}/results", sent).next
+      message = if goes_wrong { "\u{1b}".repeat(2_001) } else { "" }
+      sent = Result { runner, test: turn.test, attempt: turn.attempt, outcome, ms: 5, message }
+      next = send_result(api, project, run, sent, may_stop)
     }
   }
+}
+
+// Submits the suite, works until its run is over, and returns the run's id.
+fn play(api: web.Client, project: Str, tests: List<Listed>, stop_after: Int?) -> Text {
+  setups = Map.of(tests, test => (copy test.setup, 2_000))
+  var body = json.object().put("build", "b1").put("runners", runner_count).put("setups", setups)
+  if stop_after is some(count) { body = body.put("stop_after", count) }
+  run = api.post_json<Made>("/projects/{project}/runs", body.put("tests", tests).finish()).id
+  may_stop = stop_after is not none
+  _ = tasks.map_index(runner_count, at => work(api, project, run, "runner {at}", may_stop))
+  run
+}
+
+// Names and messages add up to about 22 MB of JSON, which is more than a client reads by default.
+fn get_report(api: web.Client, project: Str, run: Str) -> Report {
+  reply = api.request("/projects/{project}/runs/{run}/report", web.Request { max_body: 32 << 20 })
+  json.decode<Report>(reply.body)
+}
+
+fn all_failures(api: web.Client, project: Str, run: Str) -> List<Line> {
+  var found = List<Line>(), cursor = Text()
+  loop {
+    page = api.get_json<Failures>("/projects/{project}/runs/{run}/failures?from={cursor}")
+    found.extend(page.items)
+    cursor = page.next else return found
+  }
+}
+
+fn stop_early(api: web.Client, project: Str, tests: List<Listed>) {
+  run = play(api, project, tests, stop_after: 150)
+  report = get_report(api, project, run)
+  if report.suite_passed
+      or report.not_run.is_empty()
+      or report.failed.count(line => line.attempts.size == 3) != 150 {
+    panic("the run didn't stop at its 150th broken test")
+  }
+
+  listed = all_failures(api, project, run)
+  if listed != (report.failed + report.flaky).sorted_by(line => line.test[..]) {
+    panic("the failures differ from the report")
+  }
+
+  if listed.any(line => line.attempts[0].message?.size != 2_000) { panic("a message wasn't kept") }
 }
 
 fn main() {
@@ -60,20 +127,19 @@ fn main() {
   use_new_key(edit api, project)
 
   tests = largest_suite()
-  setups = Map.of(tests, test => (copy test.setup, 2_000))
-  body = json.object().put("build", "b1").put("runners", runner_count).put("setups", setups)
-  run = api.post_json<Made>("/projects/{project}/runs", body.put("tests", tests).finish()).id
-  _ = tasks.map_index(runner_count, at => work(api, project, run, "runner {at}"))
+  run = play(api, project, tests, stop_after: none)
 
   // The report is really on the disk.
   _ = exec.stop(server, :kill, 0s)
   server = start()
-  report = api.get_json<Report>("/projects/{project}/runs/{run}/report")
+  report = get_report(api, project, run)
   listed = (report.passed + report.flaky + report.failed).map(line => line.test)
   if listed.sorted() != tests.map(test => test.name).sorted() { panic("the report's tests differ") }
   if report.suite_passed or report.failed.size != 200 or report.flaky.size != 200 {
     panic("the verdicts are wrong")
   }
+
+  stop_early(api, project, tests)
 
   // On Windows, :term is a kill.
   stopped = exec.stop(server, :term, 30s)
