@@ -109,13 +109,14 @@ pub fn record(edit state: State, call: Call, turn: Turn, attempt: Attempt) -> En
     end_attempt(edit state, call.run, work.running, kept)
     build = runs.find(state, call.run).build
     history.record(edit state, (call.run.0, build, turn.test), attempt, call.now)
+    runner.work = none
     runner.last_reported = turn
     state.runners.put(call.runner_key(), runner)
+    prove if (old state).is_valid() { state.is_valid() }
     carry_on(edit state, call, entry.test.setup, work.queued_ms)
   }
 
   renew_lease(edit state, call)
-  prove state.differs_only_in(old state, call.run.0)  // Without this, the proof takes minutes.
   runs.finish_if_due(edit state, call.run, is_new, call.now, proof_only(old state))
   if runs.is_over(state, call.run) { return none }
   entry_at(state, call.run, try runner_at(state, call.runner_key()).work?.running)

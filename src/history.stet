@@ -15,6 +15,7 @@ pub data Seen { passed: Bool = false, failed: Bool = false }
 pub data Flakiness { builds: Int, last_build: Build, last_at: Moment }
 
 pub fn record(edit state: State, key: BuildKey, attempt: Attempt, now: Moment) {
+  claim state.differs_only_in(old state, key.0)
   claim records(old state, state, key, attempt.outcome)
 
   (project, build, test) = key

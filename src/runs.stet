@@ -1,7 +1,7 @@
 // A run is one submitted suite. This has its rows, and how it begins and ends.
 import error
 import server/store
-import ./attempts { Attempt }
+import ./attempts { Attempt, Outcome }
 import ./dispatch { RunnerKey }
 import ./history
 import ./names { Build, RunnerName, TestName }
@@ -316,6 +316,17 @@ pub fn finish_if_due(
       some(:canceled | :expired) => false
       reason => not is_all_settled(old state, key)
         and (reason is some(:stopped)) == (has_attempt_ended and has_enough_broken(old state, key))
+    }
+  }
+
+  // An attempt that the change has saved is still there, or else is in the report.
+  claim every place: EntryKey {
+    every outcome: Outcome {
+      if succeeds
+          and (old state).entries.row(place)?.test == before.entries.row(place)?.test
+          and (old state).gains(before, place, outcome) {
+        state.gains(before, place, outcome)
+      }
     }
   }
 
