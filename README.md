@@ -59,7 +59,8 @@ If no reply comes, send a result or a heartbeat again as it was. Give each other
 A message is any text, and is cut to the whole characters that fit in 2,000 bytes. A run keeps the
 first 1,000 that come with a failure and aren't empty, and shows them on its attempts. **A result
 whose body is over 64 KiB (65,536 bytes of JSON, escapes included) gets 413 and doesn't count,** so
-shorten a long log before you send it.
+shorten a long log before you send it. With their escapes, a run's messages can add 12 MB to its
+report.
 
 ## Stopping early
 A test is *broken* when it's due no more attempts, would be reported as `failed` or `not_run`, and
@@ -73,8 +74,8 @@ extra setups:** its own, and then the bundle's again.
 
 Each of its results looks through the failures that are waiting for a retry, and once `stop_after`
 tests are broken or would be but for the quarantine, through those too. They're usually few. But
-they pile up if they're quarantined or are waiting for a runner that's late, and each thousand then
-adds 2 to 5 ms to a result.
+they pile up if they're quarantined or are waiting for a runner that's late or on a long test, and
+each thousand then adds 1 to 5 ms to a result.
 
 ## Routes
 P is `/projects/ID`, and R is `P/runs/ID`. "Any" means the project's people and keys. A list that
@@ -185,12 +186,13 @@ a report stays as it is for 30 days, and a project keeps a maintainer.
   test/old_data, which an earlier version saved.
 - The other limits. test/limits.stet fills a project to its large ones, and test/run.stet plays the
   largest suite through the built server, once to its end and once to a stop. Submitting or ending
-  one that large, or fetching it as one bundle, holds up other writes for 0.5 to 0.8 s.
+  one that large, or fetching it as one bundle, holds up other writes for up to 0.8 s.
 - test/polls.stet polls with over 100,000 idempotency keys, and test/memory.stet ends runs on a
   server that has no room for more.
 
 ## Where things are
 In src/, the decisions are pure functions in plan, takeover, attempts and report. runs, dispatch,
-bundles, history and expiry apply them to the stored rows, whose rules are in state, with the terms
-for their proofs in facts. access says who may do what, submission reads a suite, and accounts,
-projects, keys and the *_routes files have the routes.
+bundles, retries, history and expiry apply them to the stored rows, whose rules are in state, with
+the terms for their proofs in facts. failures lists what has gone wrong in a run. access says who
+may do what, submission reads a suite, and accounts, projects, keys and the *_routes files have the
+routes.
