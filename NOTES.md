@@ -1,9 +1,11 @@
 # Notes
 
 ## Open questions
-- **When a result's `next` could be a retry, does that wait for a runner that has gone silent?** Here
-  it doesn't, once the silence is over two minutes, just as at a fetch. But a result doesn't take
-  the silent runner's bundle away.
+- **May a run be completed before a quarantined test has run at all?** The ticket on not waiting for
+  quarantined tests would allow that, but rule 3 says that such a test still runs, and one that's
+  dealt last might never run again. So here a run waits for each quarantined test's first result,
+  and only goes without its retries. A slow one can still hold up the report, for that one attempt.
+  If `stop_after` is reached during that wait, the run is `stopped`.
 
 ## Rules that must always hold
 1. Every test that I submit is in the final report exactly once. A final report never changes, even
@@ -19,6 +21,7 @@
    passes. A test that passed in the run, or is quarantined, never counts toward stopping.
 8. Once the failures list shows a test as `failed`, `flaky` or `not_run`, the final report has it in
    that list, with the same attempts.
+9. A run never ends as `completed` while a test that isn't quarantined is due another attempt.
 
 ## Other rules
 - Names are compared byte for byte. A suite that's empty, repeats a name or uses a setup that it
@@ -43,6 +46,8 @@
   failed, isn't quarantined and needn't wait for another runner. The one with the most failures goes
   first, then one with the setup of the test just reported (none counts as a setup), then the first
   name. It counts as part of the runner's bundle, which goes on afterwards and may be taken over.
+- A result's `next` doesn't wait for a runner that has been silent for over two minutes, and a
+  result doesn't take that runner's bundle away.
 - A runner that's been silent for over two minutes, even because the server was down, loses its
   bundle when another asks for work. So does one that asks for a bundle while it has one. That
   attempt is `lost`, which isn't a failure, and a test is given up on after three of those. A
@@ -56,11 +61,16 @@
 - A test that passed in a run, and failed in that run or another of the same build, is `flaky`, and
   doesn't fail the suite. The project's flaky list counts each build on which a test both passed and
   failed, in whichever runs.
+- A run is complete when each of its tests is due no more attempts, or else is quarantined and has
+  failed in it. A lost attempt may never have started, so it doesn't show that a test has run.
 - A test is broken when it's due no more attempts, would be reported as `failed` or `not_run`, and
-  isn't quarantined. Whenever an attempt ends, by a result or a loss, a run with at least
-  `stop_after` broken tests ends as `stopped`, or as `completed` if no test is unfinished. A change
-  of quarantine, a repeated result or a fetch that loses no attempt doesn't stop it. The attempts
-  that one fetch finds lost all end together.
+  isn't quarantined.
+- Whenever an attempt ends, by a result or a loss, a run that's complete ends as `completed`, and
+  any other with at least `stop_after` broken tests ends as `stopped`. Both go by the quarantine at
+  that moment. A change of quarantine, a repeated result or a fetch that loses no attempt doesn't
+  end a run. The attempts that one fetch finds lost all end together.
+- A report leaves out an attempt that's still under way, whose result then gets 409 `run_over`. So a
+  quarantined test may be `failed` after a single attempt.
 - A stopped run is reported and answered as a canceled one is, so any test that it hadn't reached is
   `not_run`, even a quarantined one.
 - A run's failures are the tests that have failed in it or been lost three times, in order of name.
