@@ -138,9 +138,14 @@ fn World.attempts_ended(self, test: TestName) -> Int {
   @times_started(test) - (if @is_running(test) { 1 } else { 0 })
 }
 
+// A quarantined test still has to run, but then nobody waits for it.
+fn World.is_excused(self, test: TestName) -> Bool {
+  @quarantined.has(test) and not @results(test).is_empty()
+}
+
 // How the current run should end, now that an attempt has.
 fn World.due_ending(self) -> Reason? {
-  if @names.all(test => @is_finished(test)) { return :completed }
+  if @names.all(test => @is_finished(test) or @is_excused(test)) { return :completed }
   broken = @names.count(test => {
     @is_finished(test) and @verdict(test) is :failed | :not_run and not @quarantined.has(test)
   })
@@ -391,9 +396,8 @@ fn World.check_report(self, report: Report) {
       expect line.attempts.count(attempt => attempt.outcome is not :lost) == results.size
       expect results.all(each => line.attempts[each.turn.attempt - 1] == each.attempt)
       expect line.attempts.size == @attempts_ended(line.test)
-      if ending?.reason is some(:canceled | :stopped) { continue }
+      if ending?.reason is some(:canceled | :stopped) or @is_excused(line.test) { continue }
 
-      // Even a quarantined test is run for as long as any other.
       expect @is_done_with(line.test) and line.attempts.size == @times_started(line.test)
     }
   }

@@ -82,18 +82,22 @@ spec fn is_line_of(line: Line, entry: Entry, extra: Int) -> Bool {
     and (line.attempts == entry.attempts or (extra == 1 and carries_on(entry, line.attempts)))
 }
 
-// Unless the run was canceled or expired, each of its tests has had all the attempts that it's due,
-// even if it's quarantined.
+// If the run was completed, each of its tests has had all the attempts that it's due. One that's
+// quarantined may have gone without its retries, but it has run.
 pub spec fn State.skimps_on_no_test(self, key: RunKey) -> Bool {
   report = @reports.row(key) else return false
   @runs.row(key)?.ending?.reason != :completed or every verdict: Verdict {
-    every line in report.list(verdict) { attempts.are_final(line.attempts) }
+    every line in report.list(verdict) {
+      attempts.are_final(line.attempts)
+        or (line.quarantined and any attempt in line.attempts { attempt.outcome is :failed })
+    }
   }
 }
 
-pub proof fn settled_tests_are_final(before: State, after: State, key: RunKey) {
-  require before.stages_fit_attempts(), runs.is_all_settled(before, key)
-  require after.reports_on(before, key, 0)
+pub proof fn complete_run_skimps_on_no_test(before: State, after: State, key: RunKey) {
+  require before.stages_fit_attempts(), runs.is_complete(before, key)
+  require after.reports_on(before, key, 0), after.judges_rightly(key)
+  require identical(after.quarantine, before.quarantine)
   claim after.skimps_on_no_test(key)
 }
 

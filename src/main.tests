@@ -63,8 +63,8 @@ test "an outsider can't tell who is in another project, or what it has run" with
     outsiders = [copy bo.maintainer, copy bo.key, anonymous()]
     _ = worlds.secretly(owner: ann.maintainer, outsiders, () => {
       expect ann.maintainer.put("{ann.path}/members/cy", `{"role":"developer"}`).status() == 204
-      ann.quarantine("t")
       _ = ann.submit(["t"]).play("t", ["failed", "passed"])
+      ann.quarantine("t")
       ann.submit(["t"]).fetch("r1")
     })
 

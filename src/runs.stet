@@ -7,7 +7,7 @@ import ./history
 import ./names { Build, RunnerName, TestName }
 import ./plan { RunnerCount, Test }
 import ./report { Evidence }
-import ./state { State, reports_on_earlier, settled_tests_are_final }
+import ./state { State, complete_run_skimps_on_no_test, reports_on_earlier }
 
 const max_runs_per_project = 100_000
 const max_open_tests_per_project = 500_000
@@ -295,8 +295,33 @@ fn has_enough_broken(state: State, key: RunKey) -> Bool {
   suspects.count(entry => not state.quarantine.has((key.0, entry.test.name))) >= stop_after
 }
 
-// Ends the run if it's complete, or if `has_attempt_ended` and it's due to stop. Call this once the
-// change, which began with the state `before`, has saved its attempts.
+// Each test is settled, or else is quarantined and only lacks its retries.
+pub spec fn is_complete(state: State, key: RunKey) -> Bool {
+  every number: Int {
+    if state.entries.row((key.0, key.1, number)) is some(entry) {
+      entry.stage is :settled
+        or (state.quarantine.row((key.0, entry.test.name)) is not none
+          and any attempt in entry.attempts { attempt.outcome is :failed })
+    }
+  }
+}
+
+// Whether the run has a test to wait for, by the quarantine as it is now. A quarantined test still
+// has to run, so it's waited for until it has a result.
+fn is_held_up(state: State, key: RunKey) -> Bool {
+  claim result == not is_complete(state, key)
+
+  for row in state.entries.all_with_key(it => it.unsettled, key) {
+    entry = row.value()
+    if not attempts.include(entry.attempts, :failed) { return true }
+    if not state.quarantine.has((key.0, entry.test.name)) { return true }
+  }
+
+  false
+}
+
+// If `has_attempt_ended`, ends a run that's complete or due to stop. Call this once the change,
+// which began with the state `before`, has saved its attempts.
 pub fn finish_if_due(
   edit state: State,
   key: RunKey,
@@ -309,12 +334,12 @@ pub fn finish_if_due(
     state.advances(before) and if (old state).is_valid() { state.ends_runs_truly(before) }
   }
 
-  // The run is completed as soon as each of its tests is settled, and only ends sooner by stopping.
+  // The end of an attempt completes the run if it can, or else may stop it. Nothing else ends it.
   claim if succeeds and (old state).runs.row(key)?.ending is none {
     match state.runs.row(key)?.ending?.reason {
-      some(:completed) => is_all_settled(old state, key)
+      some(:completed) => has_attempt_ended and is_complete(old state, key)
       some(:canceled | :expired) => false
-      reason => not is_all_settled(old state, key)
+      reason => not (has_attempt_ended and is_complete(old state, key))
         and (reason is some(:stopped)) == (has_attempt_ended and has_enough_broken(old state, key))
     }
   }
@@ -340,15 +365,16 @@ pub fn finish_if_due(
   claim if (old state).is_valid() { state.is_valid() }
   claim if succeeds and state.runs.row(key)?.ending is none { identical(state, old state) }
 
-  is_complete = unsettled_count(state, key) == 0
-  if not is_complete and not (has_attempt_ended and has_enough_broken(state, key)) { return }
+  if not has_attempt_ended { return }
+  is_early = is_held_up(state, key)
+  if is_early and not has_enough_broken(state, key) { return }
   spec middle = state
-  finish(edit state, key, if is_complete { :completed } else { :stopped }, now)
+  finish(edit state, key, if is_early { :stopped } else { :completed }, now)
   prove if middle.advances(before) { state.reports_on(before, key, 1) } by {
     reports_on_earlier(before, middle, state, key)
   }
 
-  prove if is_complete and middle.is_valid() { state.skimps_on_no_test(key) } by {
-    settled_tests_are_final(middle, state, key)
+  prove if not is_early and middle.is_valid() { state.skimps_on_no_test(key) } by {
+    complete_run_skimps_on_no_test(middle, state, key)
   }
 }

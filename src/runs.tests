@@ -1,8 +1,8 @@
-// Runs that stop early.
+// When a run ends: by stopping early, or without the retries of its quarantined tests.
 import tasks
 import server/scenarios { move_clock }
 import ./main { with_server }
-import ./scenes { Started, names_in, new_team, suite, with_stop_after }
+import ./scenes { Started, Team, names_in, new_team, suite, with_stop_after }
 
 with scenarios
 
@@ -167,11 +167,11 @@ test "a quarantined test is retried in later bundles, and doesn't stop the run" 
     _ = run.fetch("r1")
     expect run.next_after("r1", "a", "failed") == "b 1"
     expect run.next_after("r1", "b", "passed") == "c 1"
+    expect names_in(run.fetch("r2"), "tests") == ["a"]
+    expect run.next_after("r2", "a", "failed", attempt: 2) == "null"
+    expect names_in(run.fetch("r3"), "tests") == ["a"]
+    expect run.next_after("r3", "a", "failed", attempt: 3) == "null"
     expect run.next_after("r1", "c", "passed") == "null"
-    for attempt in 2..=3 {
-      expect names_in(run.fetch("r1"), "tests") == ["a"]
-      expect run.next_after("r1", "a", "failed", attempt) == "null"
-    }
 
     check_ending(run, :completed, suite_passed: true)
     team.release("a")
@@ -192,5 +192,201 @@ test "broken tests are counted by the quarantine as each attempt ends" {
     expect is_open(run)
     expect run.next_after("r1", "c", "passed") == "null"
     check_stopped(run, failed: ["a", "b"], passed: ["c"], not_run: ["d"])
+  })
+}
+
+fn team_with_quarantined(test: Str) -> Team {
+  team = new_team("ann")
+  team.quarantine(test)
+  team
+}
+
+// Each line of one of the report's lists, with its attempts' outcomes, as in "a failed lost".
+fn lines_in(run: Started, list: Str) -> List<Text> {
+  report = run.report()
+  List.filled_by(report.int_at("{list}.size"), at => {
+    outcomes = List.filled_by(report.int_at("{list}.{at}.attempts.size"), attempt => {
+      report.text_at("{list}.{at}.attempts.{attempt}.outcome")
+    })
+
+    ([report.text_at("{list}.{at}.test")] + outcomes).join(" ")
+  })
+}
+
+test "a run is completed without the retries of a quarantined test" {
+  with_server(() => {
+    body = with_stop_after(suite(["a", "b", "c"]), each("null", "1"))
+    run = team_with_quarantined("a").submit_body(body)
+    _ = run.fetch("r1")
+    expect run.next_after("r1", "a", "failed") == "b 1"
+    expect run.next_after("r1", "b", "passed") == "c 1"
+    expect run.next_after("r1", "c", "passed") == "null"
+    check_ending(run, :completed, suite_passed: true)
+    expect run.fetch("r1").text_at("action") == "done"
+
+    made = `"quarantined":true,"attempts":[{"runner":"r1","outcome":"failed","ms":1000}]}]`
+    expect run.report().json_at("failed") == `[{"test":"a",` + made
+    expect run.failures().json_at("items") == `[{"test":"a","status":"failed",` + made
+  })
+}
+
+// r1 is retrying b, which is quarantined, and r2 is running f, which is the last of the others.
+fn two_runners_near_the_end(team: Team) -> Started {
+  run = team.submit(["a", "b", "c", "d", "e", "f"], runners: 2)
+  expect names_in(run.fetch("r1"), "tests") == ["a", "c", "e"]
+  expect names_in(run.fetch("r2"), "tests") == ["b", "d", "f"]
+  _ = run.send("r2", "b", "failed")
+  for test in ["a", "c", "e"] { _ = run.send("r1", test, "passed") }
+  retry = run.fetch("r1")
+  expect names_in(retry, "tests") == ["b"] and retry.int_at("tests.0.attempt") == 2
+  expect run.next_after("r2", "d", "passed") == "f 1"
+  run
+}
+
+fn check_retry(team: Team, run: Started, counted: Bool) {
+  check_ending(run, :completed, suite_passed: true)
+  flaky = names_in(team.key.get("{team.path}/flaky"), "items")
+  if counted {
+    expect lines_in(run, "flaky") == ["b failed passed"] and flaky == ["b"]
+  } else {
+    expect lines_in(run, "failed") == ["b failed"] and flaky.is_empty()
+  }
+}
+
+test "a quarantined test's retry only counts if it ends before the run does" {
+  with_server(() => {
+    team = team_with_quarantined("b")
+    run = two_runners_near_the_end(team)
+    is_in_time = each(false, true)
+    if is_in_time {
+      expect run.next_after("r1", "b", "passed", attempt: 2) == "null"
+    }
+
+    expect run.next_after("r2", "f", "passed") == "null"
+    for late in [run.send("r1", "b", "passed", attempt: 2), run.beat("r1")] {
+      expect late.status() == 409 and late.text_at("error") == "run_over"
+    }
+
+    check_retry(team, run, counted: is_in_time)
+  })
+}
+
+test "a retry that races with the run's completion counts just if it was accepted" {
+  with_server(() => {
+    team = team_with_quarantined("b")
+    run = two_runners_near_the_end(team)
+    replies = simulate(only: [], () => tasks.map_index(2, at => {
+      if at == 0 {
+        run.send("r2", "f", "passed")
+      } else {
+        run.send("r1", "b", "passed", attempt: 2)
+      }
+    }))
+
+    expect replies[0].json_at("next") == "null"
+    expect replies[1].status() == 200 or replies[1].text_at("error") == "run_over"
+    check_retry(team, run, counted: replies[1].status() == 200)
+  })
+}
+
+test "a quarantined test is retried while another keeps the run open" {
+  with_server(() => {
+    run = team_with_quarantined("a").submit(["a", "b", "c"])
+    _ = run.fetch("r1")
+    for test in ["a", "b"] { _ = run.send("r1", test, "failed") }
+    _ = run.send("r1", "c", "passed")
+    expect is_open(run)
+    expect names_in(run.fetch("r1"), "tests") == ["a", "b"]
+    expect run.next_after("r1", "a", "failed", attempt: 2) == "b 2"
+    expect run.next_after("r1", "b", "passed", attempt: 2) == "null"
+    check_ending(run, :completed, suite_passed: true)
+    expect lines_in(run, "failed") == ["a failed failed"]
+    expect lines_in(run, "flaky") == ["b failed passed"] and lines_in(run, "passed") == ["c passed"]
+  })
+}
+
+test "once a test's quarantine is lifted, the run waits for its retries" {
+  with_server(() => {
+    team = team_with_quarantined("a")
+    run = team.submit(["a", "b", "c"])
+    _ = run.fetch("r1")
+    _ = run.send("r1", "a", "failed")
+    _ = run.send("r1", "b", "passed")
+    team.release("a")
+    _ = run.send("r1", "c", "passed")
+    for attempt in 2..=3 {
+      expect is_open(run)
+      expect names_in(run.fetch("r1"), "tests") == ["a"]
+      expect run.next_after("r1", "a", "failed", attempt) == "null"
+    }
+
+    check_ending(run, :completed, suite_passed: false)
+  })
+}
+
+test "once a test is quarantined, only the end of an attempt completes the run" {
+  with_server(() => {
+    team = new_team("ann")
+    run = team.submit(["a", "b"])
+    _ = run.fetch("r1")
+    _ = run.send("r1", "a", "failed")
+    _ = run.send("r1", "b", "passed")
+    team.quarantine("a")
+    expect is_open(run)
+    expect run.next_after("r1", "b", "passed") == "null" and is_open(run)
+    expect run.fetch("r1").int_at("tests.0.attempt") == 2
+
+    outcome = each("failed", "lost")
+    if outcome == "failed" {
+      expect run.next_after("r1", "a", "failed", attempt: 2) == "null"
+    } else {
+      expect run.fetch("r1").body == `{"action":"done","tests":[]}`
+    }
+
+    check_ending(run, :completed, suite_passed: true)
+    expect lines_in(run, "failed") == ["a failed {outcome}"]
+  })
+}
+
+test "a run that could stop as it's completed is completed" {
+  with_server(() => {
+    run = team_with_quarantined("a").submit_stopping(["a", "b"], stop_after: 1)
+    _ = run.fetch("r1")
+    expect run.next_after("r1", "a", "failed") == "b 1"
+    expect fail_three_times(run, "b") == "null"
+    check_ending(run, :completed, suite_passed: false)
+    expect lines_in(run, "failed") == ["a failed", "b failed failed failed"]
+  })
+}
+
+test "a quarantined test still runs if it's dealt last, or its first attempt is under way" {
+  with_server(() => {
+    runners = each(1, 2)
+    run = team_with_quarantined("b").submit(["a", "b"], runners)
+    for at in 1..=runners { _ = run.fetch("r{at}") }
+    _ = run.send("r1", "a", "passed")
+    expect is_open(run)
+    expect run.next_after("r{runners}", "b", "failed") == "null"
+    check_ending(run, :completed, suite_passed: true)
+    expect lines_in(run, "failed") == ["b failed"]
+  })
+}
+
+test "a quarantined test that has only been lost is waited for, until it's given up on" {
+  with_server(() => {
+    run = team_with_quarantined("a").submit(["a"])
+    for attempt in 1..=3 { expect run.fetch("r1").int_at("tests.0.attempt") == attempt }
+    expect run.fetch("r1").text_at("action") == "done"
+    check_ending(run, :completed, suite_passed: true)
+    expect lines_in(run, "not_run") == ["a lost lost lost"]
+  })
+}
+
+test "a run that's only waiting for a quarantined test's first result can still be stopped" {
+  with_server(() => {
+    run = team_with_quarantined("b").submit_stopping(["a", "b"], stop_after: 1)
+    _ = run.fetch("r1")
+    expect fail_three_times(run, "a") == "null"
+    check_stopped(run, failed: ["a"], passed: [], not_run: ["b"])
   })
 }

@@ -50,10 +50,10 @@ test "a quarantined test still runs, and doesn't fail the suite until it's relea
     team.quarantine("a/b c")
     expect team.key.get("{team.path}/quarantine").text_at("items.0.test") == "a/b c"
     run = team.submit(["a/b c"])
-    report = run.play("a/b c", always_fails)
+    report = run.play("a/b c", ["failed"])
     expect report.json_at("suite_passed") == "true"
     expect report.json_at("failed.0.quarantined") == "true"
-    expect report.int_at("failed.0.attempts.size") == 3
+    expect report.int_at("failed.0.attempts.size") == 1
 
     expect team.maintainer.delete("{team.path}/quarantine?test=a%2Fb%20c").status() == 204
     expect run.report().body == report.body
