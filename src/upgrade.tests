@@ -1,19 +1,24 @@
-// Starts the server on data from the last version that let a pass in another run excuse a failure.
-//
-// test/old_data is the data folder of a build of commit 08502b6, without the files that only
-// reserve room. It has two projects, each with two runs of one build. "paths" passed in the first
-// run, and then failed in the second: three times in one project, and twice so far in the other.
-// Every version before `stop_after` and messages saved the same types.
+// Starts the server on the data folders of earlier builds, without the files that only reserve
+// room.
 import server/scenarios { as_user, day, move_clock, start, write_file }
 import ./main { with_stopped_server }
 import ./scenes { Started, names_in }
 
 with scenarios
 
+// This is from commit 08502b6, the last that let a pass in another run excuse a failure. It has two
+// projects, each with two runs of one build. "paths" passed in the first run, and then failed in
+// the second: three times in one project, and twice so far in the other. Every version before
+// `stop_after` and messages saved the same types.
 const old_data = embed "../test/old_data/"
 
-fn start_on_old_data() {
-  for (name, bytes) in old_data { write_file("data/{name}", bytes) }
+// This is from commit 4e5dfb9, the last that waited for a quarantined test's retries. It has two
+// runs in which b and c passed, and a, which is quarantined, failed: three times in one run, and
+// once so far in the other.
+const old_quarantine_data = embed "../test/old_quarantine_data/"
+
+fn start_on(files: [(Str, [u8])]) {
+  for (name, bytes) in files { write_file("data/{name}", bytes) }
   move_clock(day * -53)  // This is within a day of the saving, so that no run has expired.
   start([])
 }
@@ -27,7 +32,7 @@ fn saved_run(project: Str, run: Str, key: Str) -> Started {
 
 test "an upgrade leaves a final report as it is, even one that it would judge differently" {
   with_stopped_server(() => {
-    start_on_old_data()
+    start_on(old_data)
     run = saved_run(
       project: "066468944fa9680f5f8dcfb36f121ee7",
       run: "066468944fcc90e921c001643f6d830e",
@@ -56,7 +61,7 @@ test "an upgrade leaves a final report as it is, even one that it would judge di
 
 test "a run that's open at an upgrade ends by the new rule" {
   with_stopped_server(() => {
-    start_on_old_data()
+    start_on(old_data)
     project = "066468944ff3a076d9c66d19d4e17f7d"
     run = saved_run(
       project,
@@ -76,5 +81,38 @@ test "a run that's open at an upgrade ends by the new rule" {
     expect names_in(first.report(), "passed") == ["paths"]
     flaky = run.key.get("/projects/{project}/flaky")
     expect names_in(flaky, "items") == ["paths"] and flaky.int_at("items.0.builds") == 1
+  })
+}
+
+fn quarantine_run(run: Str) -> Started {
+  saved_run("0664738389ed18a426e6fdc31c569d3e", run, "key_ecf2e4ebb2176be4222c4f31f5c1781a")
+}
+
+test "an upgrade leaves a quarantined test's retries in a final report" {
+  with_stopped_server(() => {
+    start_on(old_quarantine_data)
+
+    // This is what the earlier build replies.
+    failed = `{"runner":"r1","outcome":"failed","ms":1000}`
+    passed = `"quarantined":false,"attempts":[{"runner":"r1","outcome":"passed","ms":1000}]}`
+    expect quarantine_run("0664738389f8d067464fc0000d578384").report().body
+      == `{"suite_passed":true,"failed":[{"test":"a","quarantined":true,"attempts":[`
+        + "{failed},{failed},{failed}"
+        + `]}],"flaky":[],"not_run":[],"skipped":[],"passed":[`
+        + (`{"test":"b",` + passed + `,{"test":"c",` + passed + "]}")
+  })
+}
+
+test "a run that was waiting for a quarantined test's retry is open until an attempt ends" {
+  with_stopped_server(() => {
+    start_on(old_quarantine_data)
+    run = quarantine_run("066473838a1fe001251113be09436476")
+    expect run.report().text_at("error") == "run_open"
+    retry = run.fetch("r1")
+    expect names_in(retry, "tests") == ["a"] and retry.int_at("tests.0.attempt") == 2
+    expect run.next_after("r1", "a", "failed", attempt: 2) == "null"
+    expect run.key.get(run.path).text_at("ending.reason") == "completed"
+    expect run.report().json_at("suite_passed") == "true"
+    expect run.report().int_at("failed.0.attempts.size") == 2
   })
 }

@@ -1,0 +1,1 @@
+m—qêÇ€Îèº¸ö‰v‰î¨€fBµì/Ž@Ê"rF®‹¥vß
