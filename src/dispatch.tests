@@ -433,6 +433,7 @@ fn World.play_out(edit self, endings: [Ends; 3], repeats: Ends?) {
   }
 
   for run, report in @reports { expect @state.reports.get(run.key()) == some(report) }
+  expect @state.last_awaited.size() == 0
   for test in @names {
     builds = ["b1", "b2"].count(build => @is_flaky_on(build, test))
     expect (@state.flaky.get(("shop", test))?.builds else 0) == builds

@@ -228,6 +228,7 @@ pub fn finish(edit state: State, key: RunKey, reason: Reason, now: Moment) {
   state.reports.insert(key, final)
   _ = state.entries.remove_range(:under(key))
   _ = state.runners.remove_range(:under(key))
+  state.last_awaited.remove(key)
 }
 
 // What's known of each of the run's tests, in the order of their names.
@@ -306,18 +307,27 @@ pub spec fn is_complete(state: State, key: RunKey) -> Bool {
   }
 }
 
-// Whether the run has a test to wait for, by the quarantine as it is now. A quarantined test still
-// has to run, so it's waited for until it has a result.
-fn is_held_up(state: State, key: RunKey) -> Bool {
-  claim result == not is_complete(state, key)
+// A quarantined test still has to run, so it's only excused its retries.
+fn is_excused(state: State, project: Str, entry: Entry) -> Bool {
+  attempts.include(entry.attempts, :failed) and state.quarantine.has((project, entry.test.name))
+}
 
-  for row in state.entries.all_with_key(it => it.unsettled, key) {
-    entry = row.value()
-    if not attempts.include(entry.attempts, :failed) { return true }
-    if not state.quarantine.has((key.0, entry.test.name)) { return true }
+// The number of some test that the run has to wait for, by the quarantine as it is now.
+fn find_awaited(state: State, key: RunKey) -> Int? {
+  claim (result is none) == is_complete(state, key)
+
+  // Going on from the last one saves each result from looking through the same excused tests.
+  if state.last_awaited.get(key) is some(last) {
+    for row in state.entries.all_with_key(it => it.unsettled, key).from(entry_key(key, last)) {
+      if not is_excused(state, key.0, row.value()) { return row.key().2 }
+    }
   }
 
-  false
+  for row in state.entries.all_with_key(it => it.unsettled, key) {
+    if not is_excused(state, key.0, row.value()) { return row.key().2 }
+  }
+
+  none
 }
 
 // If `has_attempt_ended`, ends a run that's complete or due to stop. Call this once the change,
@@ -363,18 +373,23 @@ pub fn finish_if_due(
   }
 
   claim if (old state).is_valid() { state.is_valid() }
-  claim if succeeds and state.runs.row(key)?.ending is none { identical(state, old state) }
+  claim if succeeds and state.runs.row(key)?.ending is none {
+    identical(state, State { ..old state, last_awaited: state.last_awaited })
+  }
 
   if not has_attempt_ended { return }
-  is_early = is_held_up(state, key)
-  if is_early and not has_enough_broken(state, key) { return }
+  awaited = find_awaited(state, key)
+  if awaited is some(number) and not has_enough_broken(state, key) {
+    return state.last_awaited.put(key, number)
+  }
+
   spec middle = state
-  finish(edit state, key, if is_early { :stopped } else { :completed }, now)
+  finish(edit state, key, if awaited is none { :completed } else { :stopped }, now)
   prove if middle.advances(before) { state.reports_on(before, key, 1) } by {
     reports_on_earlier(before, middle, state, key)
   }
 
-  prove if not is_early and middle.is_valid() { state.skimps_on_no_test(key) } by {
+  prove if awaited is none and middle.is_valid() { state.skimps_on_no_test(key) } by {
     complete_run_skimps_on_no_test(middle, state, key)
   }
 }

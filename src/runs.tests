@@ -1,8 +1,10 @@
 // When a run ends: by stopping early, or without the retries of its quarantined tests.
 import tasks
 import server/scenarios { move_clock }
+import ./dispatch { Call }
 import ./main { with_server }
 import ./scenes { Started, Team, names_in, new_team, suite, with_stop_after }
+import ./state { Quarantined }
 
 with scenarios
 
@@ -389,4 +391,21 @@ test "a run that's only waiting for a quarantined test's first result can still 
     expect fail_three_times(run, "a") == "null"
     check_stopped(run, failed: ["a"], passed: [], not_run: ["b"])
   })
+}
+
+test "the search for a test to wait for goes on from the last one, and only then starts again" {
+  call = Call { run: ("shop", "run"), runner: "r1", now: Moment.epoch() }
+  var state = State {}
+  tests = [Test { name: "a", ms: 1 }, Test { name: "b", ms: 1 }]
+  begin(edit state, call.run, Draft("b1", 1, tests), call.now)
+  state.quarantine.put(("shop", "a"), Quarantined { reason: "", since: call.now })
+  _ = dispatch.fetch(edit state, call)
+  failure = Attempt { runner: "r1", outcome: :failed, ms: 1 }
+  _ = dispatch.record(edit state, call, Turn { test: "a", attempt: 1 }, failure)
+
+  state.quarantine.remove(("shop", "a"))
+  expect find_awaited(state, call.run) == 1
+  state.quarantine.put(("shop", "b"), Quarantined { reason: "", since: call.now })
+  _ = dispatch.record(edit state, call, Turn { test: "b", attempt: 1 }, failure)
+  expect find_awaited(state, call.run) == 0
 }

@@ -42,6 +42,10 @@ pub type State {
   pub runners: store.Table<RunnerKey, Runner> = store.Table(),
   pub reports: store.Table<RunKey, Report, store.OnDisk> = store.Table(),
 
+  // The number of the test that each open run was last found to be waiting for. It only says where
+  // to look first, so it needn't be right.
+  pub last_awaited: store.Table<RunKey, Int, store.Unsaved> = store.Table(),
+
   pub timings: store.Table<TestKey, Estimate, store.OnDisk> = store.Table(),
   pub outcomes: store.Table<BuildKey, Seen, store.OnDisk> = store.Table(),
   pub flaky: store.Table<TestKey, Flakiness, store.OnDisk> = store.Table(),
@@ -74,6 +78,7 @@ pub State is saved_state.Stored {
       entries,
       runners: _,
       reports,
+      last_awaited: _,
       timings: _,
       outcomes,
       flaky,
