@@ -48,18 +48,24 @@ fn largest_suite() -> List<Listed> {
   })
 }
 
-// Returns the runner's next test. In a run that may stop, the result may come too late.
-fn send_result(api: web.Client, project: Str, run: Str, sent: Result, may_stop: Bool) -> Turn? {
+// Returns the runner's next test. In a run that may end early, the result may come too late.
+fn send_result(
+  api: web.Client,
+  project: Str,
+  run: Str,
+  sent: Result,
+  may_end_early: Bool,
+) -> Turn? {
   request = web.Request { method: "POST", body: :json(json.encode(sent)) }
   :response(reply) = api.send("/projects/{project}/runs/{run}/results", request)
     else panic("the server didn't reply")
   if reply.status == 200 { return reply.parse_json<Next>().next }
   is_late = reply.status == 409 and reply.json().at("error").text() == "run_over"
-  if not (may_stop and is_late) { panic("a result was refused") }
+  if not (may_end_early and is_late) { panic("a result was refused") }
   none
 }
 
-fn work(api: web.Client, project: Str, run: Str, runner: Str, may_stop: Bool) {
+fn work(api: web.Client, project: Str, run: Str, runner: Str, may_end_early: Bool) {
   loop {
     asking = json.object().put("runner", runner).finish()
     bundle = api.post_json<Bundle>("/projects/{project}/runs/{run}/bundles", asking)
@@ -73,19 +79,25 @@ fn work(api: web.Client, project: Str, run: Str, runner: Str, may_stop: Bool) {
       outcome = if goes_wrong { "failed" } else { "passed" }
       message = if goes_wrong { "\u{1b}".repeat(2_001) } else { "" }
       sent = Result { runner, test: turn.test, attempt: turn.attempt, outcome, ms: 5, message }
-      next = send_result(api, project, run, sent, may_stop)
+      next = send_result(api, project, run, sent, may_end_early)
     }
   }
 }
 
 // Submits the suite, works until its run is over, and returns the run's id.
-fn play(api: web.Client, project: Str, tests: List<Listed>, stop_after: Int?) -> Text {
+fn play(
+  api: web.Client,
+  project: Str,
+  tests: List<Listed>,
+  stop_after: Int?,
+  has_quarantine: Bool = false,
+) -> Text {
   setups = Map.of(tests, test => (copy test.setup, 2_000))
   var body = json.object().put("build", "b1").put("runners", runner_count).put("setups", setups)
   if stop_after is some(count) { body = body.put("stop_after", count) }
   run = api.post_json<Made>("/projects/{project}/runs", body.put("tests", tests).finish()).id
-  may_stop = stop_after is not none
-  _ = tasks.map_index(runner_count, at => work(api, project, run, "runner {at}", may_stop))
+  may_end_early = stop_after is not none or has_quarantine
+  _ = tasks.map_index(runner_count, at => work(api, project, run, "runner {at}", may_end_early))
   run
 }
 
@@ -121,8 +133,37 @@ fn stop_early(api: web.Client, project: Str, tests: List<Listed>) {
   if listed.any(line => line.attempts[0].message?.size != 2_000) { panic("a message wasn't kept") }
 }
 
+// Each test fails, and as many are quarantined as a project may have.
+fn quarantine_all(maintainer: web.Client) {
+  project = new_project(maintainer)
+  tests = List.filled_by(test_count, at => {
+    Listed { name: "broken {at} ".pad_end(500, 'x'), setup: "setup {at % 50}" }
+  })
+
+  _ = tasks.map_index(runner_count, caller => {
+    for at in caller..test_count by runner_count {
+      body = json.object().put("test", tests[at].name).finish()
+      request = web.Request { method: "POST", body: :json(body) }
+      _ = maintainer.request("/projects/{project}/quarantine", request)
+    }
+  })
+
+  var api = copy maintainer
+  use_new_key(edit api, project)
+  run = play(api, project, tests, stop_after: none, has_quarantine: true)
+  report = get_report(api, project, run)
+  if not report.suite_passed or report.failed.size != test_count {
+    panic("a quarantined test didn't run, or failed the suite")
+  }
+
+  if not report.failed.any(line => line.attempts.size == 1) {
+    panic("the run waited for a quarantined test's retry")
+  }
+}
+
 fn main() {
   var server = start(), api = sign_up()
+  maintainer = copy api
   project = new_project(api)
   use_new_key(edit api, project)
 
@@ -140,6 +181,7 @@ fn main() {
   }
 
   stop_early(api, project, tests)
+  quarantine_all(maintainer)
 
   // On Windows, :term is a kill.
   stopped = exec.stop(server, :term, 30s)
