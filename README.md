@@ -62,11 +62,23 @@ whose body is over 64 KiB (65,536 bytes of JSON, escapes included) gets 413 and 
 shorten a long log before you send it. With their escapes, a run's messages can add 12 MB to its
 report.
 
+## When a run is complete
+A test is due another attempt until it has passed, been skipped, failed three times or been lost
+three times. A run is *complete* when no test that isn't quarantined is due one, and each
+quarantined test has had a result or been lost three times. **So a quarantined test still runs, but
+nobody waits for its retries.** While the run is open, it's dealt and retried as usual.
+
+A complete run ends as `completed` when an attempt ends, by a result or a loss, going by the
+quarantine at that moment. Changing the quarantine doesn't itself end a run. The request that ends
+it gets a null `next` or `done`, and a later result or heartbeat gets 409 `run_over`. The report
+leaves out an attempt that's still under way, so a quarantined test may be `failed` after a single
+attempt, where a retry would have shown it to be flaky.
+
 ## Stopping early
 A test is *broken* when it's due no more attempts, would be reported as `failed` or `not_run`, and
 isn't quarantined. If a submission gives `stop_after` (1 to 20,000), its run ends as `stopped` when
-an attempt ends with at least that many broken, or as `completed` if no test is unfinished. Its
-report is made as for a cancel.
+an attempt ends with at least that many broken, or as `completed` if it's also complete. A stopped
+run's report is made as for a cancel.
 
 Such a run confirms failures first: a result's `next` may be the retry of a failed test, and the
 runner's own bundle goes on afterwards. **The retry counts as part of that bundle, so it may cost
@@ -135,14 +147,16 @@ final keeps that version's verdicts.
 **Retries**
 - A test is always due another attempt until it has passed, been skipped, failed three times or been
   lost three times, and never after that. A run only ends as `completed` once each test has got that
-  far, even a quarantined one.
+  far, or else is quarantined at that moment and has failed in the run.
+- When an attempt is found to have ended, its run is completed if it's complete, even if it could be
+  stopped. Finding that, at each new result or loss and at no other time, is only tested.
 - No bundle gives a runner a test that it has tried, until each other runner that's present has
   tried it since and no more are expected. Working out who is present or expected is only tested.
 - A retry that's chosen for a result's `next` keeps to that rule too, is waiting, has failed and
   isn't quarantined. That none is missed, and which goes first, are only tested.
 
 **Stopping, failures and messages**
-- A result or a fetch only stops a run that has a broken test and an unfinished one, and that run
+- A result or a fetch only stops a run that has a broken test and isn't complete, and that run
   doesn't pass. That it has `stop_after` broken tests is checked. That it stops just when it should
   is only tested.
 - The status that's worked out for a failure in an open run is `retrying` just while it's due more
@@ -183,10 +197,11 @@ a report stays as it is for 30 days, and a project keeps a maintainer.
   silences, cancels and changes of quarantine, over three runs of two builds, with and without
   `stop_after`. At each step it checks `next`, the failures and whether the run should have ended.
 - That an upgrade keeps final reports and can end open runs. src/upgrade.tests starts the server on
-  test/old_data, which an earlier version saved.
+  test/old_data and test/old_quarantine_data, which earlier versions saved.
 - The other limits. test/limits.stet fills a project to its large ones, and test/run.stet plays the
-  largest suite through the built server, once to its end and once to a stop. Submitting or ending
-  one that large, or fetching it as one bundle, holds up other writes for up to 0.8 s.
+  largest suite through the built server: to its end, to a stop, and with every test quarantined.
+  Submitting or ending one that large, or fetching it as one bundle, holds up other writes for up to
+  0.8 s.
 - test/polls.stet polls with over 100,000 idempotency keys, and test/memory.stet ends runs on a
   server that has no room for more.
 
