@@ -159,6 +159,8 @@ fn drop_lost_runners(edit state: State, call: Call) -> Bool {
   has_lost_attempt = lost.any(key => state.runners.get(key)?.work is not none)
   for key in lost {
     invariant state.differs_only_in(old state, call.run.0)
+
+    // However many runners are dropped, no test loses more than one attempt.
     invariant if (old state).is_valid() { state.is_valid() and only_loses(old state, state) }
 
     drop_runner(edit state, key, call.now)

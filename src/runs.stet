@@ -385,10 +385,13 @@ pub fn finish_if_due(
 
   spec middle = state
   finish(edit state, key, if awaited is none { :completed } else { :stopped }, now)
+
+  // The report also covers the tests as they were before this change's attempts.
   prove if middle.advances(before) { state.reports_on(before, key, 1) } by {
     reports_on_earlier(before, middle, state, key)
   }
 
+  // The report's marks come from the same quarantine that excused its tests.
   prove if awaited is none and middle.is_valid() { state.skimps_on_no_test(key) } by {
     complete_run_skimps_on_no_test(middle, state, key)
   }
