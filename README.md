@@ -66,7 +66,8 @@ report.
 A test is due another attempt until it has passed, been skipped, failed three times or been lost
 three times. A run is *complete* when no test that isn't quarantined is due one, and each
 quarantined test has had a result or been lost three times. **So a quarantined test still runs, but
-nobody waits for its retries.** While the run is open, it's dealt and retried as usual.
+a run can end without its retries.** While the run is open, it's dealt and retried as usual, so a
+slow retry can still hold up another test that's behind it in a bundle, or that needs its runner.
 
 A complete run ends as `completed` when an attempt ends, by a result or a loss, going by the
 quarantine at that moment. Changing the quarantine doesn't itself end a run. The request that ends
@@ -114,74 +115,77 @@ has a `next` takes `?from=NEXT&limit=N`. An error is `{"error": code, "message":
 
 ## What's proved, checked and tested
 ### Proved
-The proofs cover calls that return, and take the store's word for its tables. "Always" means by
-every route and job, including any that's added later. Some of those proofs assume that the rows
-are consistent (`State.is_valid`), which is proved of an empty store and kept by every change.
-What's proved of a report is about those that this version saves. One that an earlier version made
-final keeps that version's verdicts.
+A rule with "always" is proved for every route and job, including any that's added later. Any other
+is proved of the code that does that job. That the routes call that code, pass on what was sent and
+reply with what was saved is only tested.
+
+The proofs cover calls that return, and trust the store. Some need the saved rows to be consistent
+(`State.is_valid`). That's proved of a new store and kept by every change, but is assumed of data
+that an earlier version saved. A report that such a version made final keeps its verdicts.
 
 **Each test is reported once**
-- A suite is accepted just when its names differ, its setups are listed and its project has room,
-  once it has been read within the size limits. It's saved with each of its tests once, and no
-  others.
-- An open run always keeps its tests and their attempts, and an attempt is only added in the name of
-  the runner that was running the test. A new result is saved as such an attempt, and a repeat of a
-  runner's last one adds nothing to the build's record.
-- A saved report always has a line for each of the run's tests and for no other, with that test's
-  attempts. Sorting tests into its lists repeats none. That the saved one repeats none is checked.
+- A suite within the size limits is accepted just when its names differ, its setups are listed and
+  its project has room. The exception is a server that's short of memory, which refuses any suite,
+  and that's only tested. A suite is saved with each of its tests once, and no others.
+- An open run always keeps its tests and their attempts. An attempt is only added in the name of the
+  runner that was running the test, and a new result is saved as one with that outcome.
+- A report always has each of the run's tests, with its attempts, and no other test. That it has
+  none twice is proved of making the report, and checked as it's saved.
 
 **Verdicts**
-- Each line is always in the one list that its attempts and its build's record call for as the run
-  ends. A test is `flaky` just when it passed in this run, and failed in this or another run of the
-  build. It's `failed` just when it failed in this run and didn't pass in it.
-- A suite only passes if each test that isn't quarantined passed in this run, or was skipped in it
-  and never failed in it. That holds however the run ends.
-- Saving a result adds its pass or failure to the record of its own run's build. A record always
-  gains only what the test has just done in one of that build's runs, and is only deleted once the
-  build is down to one run, which has ended.
-- The flaky list always counts a build just when its record first shows both.
-- A line's quarantine mark is always the project's at the moment that the run ends. `suite_passed`,
-  in the report and in the `ending`, is true exactly when each `failed` or `not_run` line has that
-  mark.
+- A report always puts a test in the right list. It's `failed` just when it failed in this run and
+  didn't pass in it. It's `flaky` just when it passed in this run, and either this run or the
+  build's record shows a failure.
+- A build's *record* says whether each test has passed or failed in any of its runs. Each new pass
+  or failure is added to it, and a repeated result adds nothing. It always holds only what those
+  runs' attempts have shown, and stays while the build has an open run, or more than one run. That
+  it then stays until the last run is deleted is only tested.
+- The flaky list always counts a build just when its record first shows both a pass and a failure.
+- A report always marks just the tests that are quarantined as the run ends. The suite passes, in the
+  report and in the `ending`, just when each `failed` or `not_run` test has that mark.
+- So however a run ends, it only passes if each test that isn't quarantined passed in it, or was
+  skipped in it and never failed in it.
 
-**Retries**
+**Retries and completion**
 - A test is always due another attempt until it has passed, been skipped, failed three times or been
-  lost three times, and never after that. A run only ends as `completed` once each test has got that
-  far, or else is quarantined at that moment and has failed in the run.
-- When an attempt is found to have ended, its run is completed if it's complete, even if it could be
-  stopped. Finding that, at each new result or loss and at no other time, is only tested.
-- No bundle gives a runner a test that it has tried, until each other runner that's present has
-  tried it since and no more are expected. Working out who is present or expected is only tested.
-- A retry that's chosen for a result's `next` keeps to that rule too, is waiting, has failed and
-  isn't quarantined. That none is missed, and which goes first, are only tested.
+  lost three times, and never after that.
+- In a `completed` run, each test has always got that far, or else has failed in the run and is
+  quarantined as it ends.
+- The step that decides whether a run is over ends a complete one as `completed`, even if it could
+  be stopped. That this step follows each new result or loss, and nothing else, is only tested.
+- No bundle gives a runner a test that it has already tried, until each other runner that's present
+  has tried it since and no more are expected. Finding who is present or expected is only tested.
+- With `stop_after`, a retry that goes ahead of a runner's bundle keeps to that rule too. It's of a
+  waiting test that has failed and isn't quarantined. That none is missed, and which goes first, are
+  only tested.
 
 **Stopping, failures and messages**
-- A result or a fetch only stops a run that has a broken test and isn't complete, and that run
-  doesn't pass. That it has `stop_after` broken tests is checked. That it stops just when it should
-  is only tested.
-- The status that's worked out for a failure in an open run is `retrying` just while it's due more
-  attempts. Any other is the list that those attempts call for in a report, whatever other runs do.
-  Finding, ordering and paging the failures are only tested.
-- What's taken from a result's message is its start, of at most 2,000 bytes, and all of it if it
-  fits. That's done just for a failure whose message isn't empty. Where the cut falls, saving it and
-  the limit of 1,000 are only tested.
+- A run is only stopped if it has a broken test and isn't complete, and it then doesn't pass. That it
+  has as many as `stop_after` is checked. That it stops as soon as it should is only tested.
+- In an open run, a failure's status is `retrying` just while it's due more attempts. Any other
+  status is the list that the report will put it in, whatever other runs do. Finding, ordering and
+  paging the failures are only tested.
+- A message is only taken from a failure, and only if it isn't empty. All of it is taken if it fits
+  in 2,000 bytes, and otherwise a start that does. Where the cut falls, saving it and the limit of
+  1,000 are only tested.
 
 **Takeovers**
 - A started test always stays with its runner until the attempt ends.
-- Each fetch, result or heartbeat that's accepted saves the time that its runner was last heard
-  from, unless the run is over. That the repeat of an idempotency key does too is only tested.
-- Unless a runner is lost, all that's taken from its bundle is the best tail of the run's longest
-  bundle, and a runner with no other work gets all of that tail. A tail is the tests from a cut on,
-  without the retries that its taker mayn't have yet. By the estimates, the cut saves more than the
-  setups that it repeats, and no other such cut finishes sooner. "Longest" goes by each runner's
-  saved total for its queued tests, and keeping that total right is only tested.
+- Each fetch, result or heartbeat that's accepted in an open run counts as hearing from its runner.
+  That the repeat of an idempotency key does too is only tested.
+- Unless a runner is lost, all that's taken from it is the best tail of the longest bundle that has
+  unstarted tests. A runner with no other work gets that whole tail, apart from any retries that it
+  mayn't have yet. "Longest" goes by a saved total for each bundle, and keeping that right is only
+  tested.
+- By the estimates, the best tail saves more time than the setups that it repeats, and no other such
+  tail lets the two runners finish sooner. If that bundle has one worth moving, it's found.
 
 **Projects**
 - It's always a maintainer who changes an existing project's people or quarantine.
-- The access check lets each role and key do just the actions that are its own, and an outsider's
-  refusal is the same whatever is stored. Beginning, working on, ending or deleting a run changes no
-  other project's runs or history. That each route makes the check, for the right caller and action,
-  is only tested.
+- The access check lets each role and key do just what it's allowed to, and its refusal of an
+  outsider is the same whatever is stored. That each route makes the check, for the right caller and
+  action, is only tested.
+- Beginning, working on, ending or deleting a run changes no other project's runs or history.
 
 ### Checked on every change
 A change isn't saved unless a run begins with as many tests as it says and ends with a report that
@@ -189,7 +193,6 @@ names each exactly once, a stopped run's report fails and shows at least `stop_a
 a report stays as it is for 30 days, and a project keeps a maintainer.
 
 ### Only tested
-- That each route passes on what was sent, and replies with what was saved.
 - How well bundles are balanced, learning durations, when a runner counts as lost, that a rightful
   result is accepted, that runs finish and expire, and crashes and races.
 - That no reply to an outsider depends on another project. Timing isn't compared.
