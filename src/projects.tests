@@ -1,7 +1,7 @@
 import tasks
 import server/scenarios { anonymous }
 import ./main { with_server }
-import ./scenes { new_team, sign_up }
+import ./scenes { new_key, new_team, sign_up }
 
 with scenarios
 
@@ -43,5 +43,27 @@ test "a project keeps a maintainer, even if two step down at once" {
     }))
 
     expect statuses.sorted() == [204, 409]
+  })
+}
+
+test "an account named by an email address can be added, demoted and removed" {
+  with_server(() => {
+    name = each("bob@example.com", "bob@corp", "Carol@Example.com")
+    member = "members/{name.replace("@", each("@", "%40"))}"
+    (team, own) = (new_team("ann"), new_team(name))
+    (ann, developer) = (team.maintainer, `{"role":"developer"}`)
+    expect ann.put("{team.path}/members/nobody@example.com", developer).status() == 404
+    expect ann.put("{team.path}/{member}", developer).status() == 204
+    expect own.maintainer.get(team.path).status() == 200
+
+    expect own.maintainer.put("{own.path}/members/ann", `{"role":"maintainer"}`).status() == 204
+    if each("removed", "demoted") == "removed" {
+      expect ann.delete("{own.path}/{member}").status() == 204
+      expect own.maintainer.get(own.path).status() == 404
+    } else {
+      expect ann.put("{own.path}/{member}", developer).status() == 204
+    }
+
+    expect own.key.get(own.path).status() == 401
   })
 }

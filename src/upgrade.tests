@@ -1,6 +1,6 @@
 // Starts the server on the data folders of earlier builds, without the files that only reserve
 // room.
-import server/scenarios { as_user, day, move_clock, start, write_file }
+import server/scenarios { TestClient, as_user, day, move_clock, start, write_file }
 import ./main { with_stopped_server }
 import ./scenes { Started, names_in }
 
@@ -17,6 +17,11 @@ const old_data = embed "../test/old_data/"
 // once so far in the other.
 const old_quarantine_data = embed "../test/old_quarantine_data/"
 
+// This is from commit f759f45, the last that couldn't find an account by an email address. ann and
+// bob@example.com each created a project and a key, and he made her a maintainer of his. Hers has
+// an open run with `stop_after`, in which r1 has failed f and d and is on b, and r2 is on e.
+const old_email_data = embed "../test/old_email_data/"
+
 fn start_on(files: [(Str, [u8])]) {
   for (name, bytes) in files { write_file("data/{name}", bytes) }
   move_clock(day * -53)  // This is within a day of the saving, so that no run has expired.
@@ -24,10 +29,11 @@ fn start_on(files: [(Str, [u8])]) {
 }
 
 fn saved_run(project: Str, run: Str, key: Str) -> Started {
-  Started {
-    path: "/projects/{project}/runs/{run}",
-    key: as_user("ci").with_header("authorization", "Bearer {key}"),
-  }
+  Started { path: "/projects/{project}/runs/{run}", key: bearer("ci", key) }
+}
+
+fn bearer(name: Str, token: Str) -> TestClient {
+  as_user(name).with_header("authorization", "Bearer {token}")
 }
 
 test "an upgrade leaves a final report as it is, even one that it would judge differently" {
@@ -114,5 +120,29 @@ test "a run that was waiting for a quarantined test's retry is open until an att
     expect run.key.get(run.path).text_at("ending.reason") == "completed"
     expect run.report().json_at("suite_passed") == "true"
     expect run.report().int_at("failed.0.attempts.size") == 2
+  })
+}
+
+test "a saved account that's named by an email address can be added, demoted and removed" {
+  with_stopped_server(() => {
+    start_on(old_email_data)
+    ann = bearer("ann", "s_b367c7b80395bc5eebde90ed26fe91a8")
+    bob = bearer("bob", "s_e7e4f2abdbef655c38c11f982258d43e")
+    key = bearer("ci", "key_30e80c4f9a7e551b1fa1ca35ce757174")
+    hers = "/projects/0664774059aea88c5aa58c542bc42716"
+    his = "/projects/0664774059b679d3ac370629f13c76c3"
+    (member, developer) = ("members/bob@example.com", `{"role":"developer"}`)
+    expect key.get(his).status() == 200
+    expect ann.put("{hers}/{member}", developer).status() == 204
+    expect bob.get(hers).status() == 200
+
+    if each("removed", "demoted") == "removed" {
+      expect ann.delete("{his}/{member}").status() == 204
+      expect bob.get(his).status() == 404
+    } else {
+      expect ann.put("{his}/{member}", developer).status() == 204
+    }
+
+    expect key.get(his).status() == 401
   })
 }

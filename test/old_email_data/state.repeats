@@ -1,0 +1,1 @@
+ùÏ;Bp'-X§´'*»ì¾©îBßmàžÿþãÄ­dzd}
