@@ -22,6 +22,8 @@
 8. Once the failures list shows a test as `failed`, `flaky` or `not_run`, the final report has it in
    that list, with the same attempts.
 9. A run never ends as `completed` while a test that isn't quarantined is due another attempt.
+10. A maintainer can remove any member, unless that leaves no maintainer, and that ends the member's
+    access and keys.
 
 ## Other rules
 - Names are compared byte for byte. A suite that's empty, repeats a name or uses a setup that it

@@ -8,7 +8,8 @@ rules.
 ## Running it
 The server belongs on a team's private network. Anyone who can reach it may join, and is trusted not
 to exhaust its memory, disk or time. Account names aren't secret. A project is still closed to all
-but its own people and keys.
+but its own people and keys. An account's name may be an email address, but nothing checks whose
+that is, so ask someone what they joined as before you add them.
 
 `stet build` writes the server to tmp/main. It listens on `HOST`:`PORT` (127.0.0.1:8080), and keeps
 its data in the folder `DATA` (data). `HOSTS` lists the names that it answers to. Give it at least
@@ -200,7 +201,8 @@ a report stays as it is for 30 days, and a project keeps a maintainer.
   silences, cancels and changes of quarantine, over three runs of two builds, with and without
   `stop_after`. At each step it checks `next`, the failures and whether the run should have ended.
 - That an upgrade keeps final reports and can end open runs. src/upgrade.tests starts the server on
-  test/old_data and test/old_quarantine_data, which earlier versions saved.
+  the test/old_*data folders, which earlier versions saved.
+- That every name that can join can be added to a project and removed, and that a member's keys end.
 - The other limits. test/limits.stet fills a project to its large ones, and test/run.stet plays the
   largest suite through the built server: to its end, to a stop, and with every test quarantined.
   Submitting or ending one that large, or fetching it as one bundle, holds up other writes for up to

@@ -2,6 +2,8 @@
 import error
 import json { Json }
 import server/http { Created, Reply, Request, Response, SignedIn }
+import server/members { Member }
+import server/saved_state { Tx }
 import server/verbs { Verbs }
 import ./access
 import ./keys
@@ -79,6 +81,9 @@ fn list_members(
   Listing { items, next: page.next }
 }
 
+// No address is ever confirmed here, so `by_name` would miss every name that looks like one.
+fn account_named(tx: Tx, name: Str) -> Member { error.found(tx.members.any_by_name(name)) }
+
 data NewRole is Json { role: Role }
 
 fn set_role(
@@ -90,7 +95,7 @@ fn set_role(
 ) -> Response {
   database.write(request, caller, (state, tx) => {
     viewer = access.admit(state, tx, caller, project, :manage)
-    member = error.found(tx.members.by_name(name))
+    member = account_named(tx, name)
     state.roles.put((viewer.project, member.id), new.role)
     if new.role is not :maintainer { keys.revoke_made_by(edit tx, viewer, member.id) }
     http.empty(204)
@@ -100,7 +105,7 @@ fn set_role(
 fn remove_member(caller: SignedIn<Text>, request: Request, project: Str, name: Str) -> Response {
   database.write(request, caller, (state, tx) => {
     viewer = access.admit(state, tx, caller, project, :manage)
-    member = error.found(tx.members.by_name(name))
+    member = account_named(tx, name)
     if not state.roles.has((viewer.project, member.id)) { fail error.not_found() }
     state.roles.remove((viewer.project, member.id))
     keys.revoke_made_by(edit tx, viewer, member.id)

@@ -1,5 +1,6 @@
+import runtime
 import tasks
-import server/scenarios { anonymous }
+import server/scenarios { anonymous, as_user }
 import ./main { with_server }
 import ./scenes { new_key, new_team, sign_up }
 
@@ -65,5 +66,57 @@ test "an account named by an email address can be added, demoted and removed" {
     }
 
     expect own.key.get(own.path).status() == 401
+  })
+}
+
+table Piece | text: Str {
+  word      | "Bob"
+  at        | "@"
+  domain    | "@example.com"
+  dot       | "."
+  slash     | "/"
+  backslash | "\\"
+  escape    | "%2F"
+  plus      | "+"
+  space     | " "
+  query     | "?#"
+  accent    | "É"
+}
+
+test "whatever name can join can be added and removed, in any case" (
+  first: Piece,
+  more: List<Piece>,
+) {
+  with_server(() => {
+    team = new_team("ann")
+    name = ([first] + more.first_items(4)).map(piece => piece.text).join("")
+    login = json.object().put("name", name).put("password", "a long password").finish()
+    joined = anonymous().post("/join", login)
+    if joined.status() != 200 {
+      expect joined.text_at("error") == "bad_name"
+      return
+    }
+
+    (person, members) = (as_user("bob").with_login(joined), "{team.path}/members")
+    added = team.maintainer.put("{members}/{name.percent_encode()}", `{"role":"developer"}`)
+    expect added.status() == 204 and person.get(team.path).status() == 200
+    removed = team.maintainer.delete("{members}/{name.upper_ascii().percent_encode()}")
+    expect removed.status() == 204 and person.get(team.path).status() == 404
+  })
+}
+
+test "a member can be demoted or removed on a server that's full" {
+  with_server(() => {
+    team = new_team("ann")
+    key = new_key(team.add("bo", "maintainer"), team.path)
+    runtime.simulate_memory_shortage(true)
+    expect team.maintainer.post("/projects", `{"name":"more"}`).status() == 507
+    reply = if each("removed", "demoted") == "removed" {
+      team.maintainer.delete("{team.path}/members/bo")
+    } else {
+      team.maintainer.put("{team.path}/members/bo", `{"role":"developer"}`)
+    }
+
+    expect reply.status() == 204 and key.get(team.path).status() == 401
   })
 }
