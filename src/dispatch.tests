@@ -67,6 +67,8 @@ type World {
   last_listed: Map<Which, List<Failure>> = Map(),
 }
 
+fn test_name(at: Int) -> TestName { "t{at.zero_pad(2)}" }
+
 fn World.new(drawn: [Drawn], runners: Few, stop_after: Few? = none) -> World {
   var world = World { stop_after }, tests = List<Test>()
   world.state.roles.put(("shop", "ann"), :maintainer)
@@ -77,9 +79,9 @@ fn World.new(drawn: [Drawn], runners: Few, stop_after: Few? = none) -> World {
       :costly => some(Setup { name: "costly", ms: 30_000 })
     }
 
-    tests.push(Test { name: "t{at}", ms: each.ms, setup })
-    world.names.push("t{at}")
-    if each.quarantined { world.flip_quarantine("t{at}") }
+    tests.push(Test { name: test_name(at), ms: each.ms, setup })
+    world.names.push(test_name(at))
+    if each.quarantined { world.flip_quarantine(test_name(at)) }
   }
 
   for run in Which.all {
@@ -251,6 +253,29 @@ fn World.beat(edit self, name: Name) {
   @note_answer(name)
 }
 
+fn World.is_suspect(self, name: Name) -> Bool {
+  outcomes = @accepted
+    .filter(each => each.run == @current and each.attempt.runner == name.name)
+    .map(each => each.attempt.outcome)
+  outcomes.count(outcome => outcome is :failed) >= 10 and not outcomes.has(:passed)
+}
+
+fn World.has_failed(self, test: TestName) -> Bool {
+  @results(test).any(each => each.attempt.outcome is :failed)
+}
+
+// The runner has just fetched this bundle, and any that had lapsed have been forgotten.
+fn World.check_bundle(self, name: Name, before: State, bundle: [Entry]) {
+  for was in before.entries.all().under(@current.key()).values() {
+    if not bundle.any(entry => entry.test == was.test) { continue }
+    is_taken_over = Name.all.any(other => {
+      other != name and was.stage == :queued(other.name) and @holds_a_test(other)
+    })
+
+    if is_taken_over and @is_suspect(name) { expect @has_failed(was.test.name) }
+  }
+}
+
 fn World.take_step(edit self, step: Step) {
   before = copy @state
   key = @current.key()
@@ -266,6 +291,7 @@ fn World.take_step(edit self, step: Step) {
       asked = @current
       @answered_at.retain(((run, _), at) => run != asked or call.now - at <= 2m)
       @note_answer(name)
+      @check_bundle(name, before, bundle)
       @tell(name, bundle.first()?.turn())
     }
     :pass(name) => @send(name, :passed)
@@ -274,7 +300,7 @@ fn World.take_step(edit self, step: Step) {
     :send_again(name, ends) => @send_again(name, ends.outcome)
     :beat(name) => @beat(name)
     :pause(ms) => @now += Duration.from_ms(ms)
-    :flip_quarantine(number) => @flip_quarantine("t{number - 1}")
+    :flip_quarantine(number) => @flip_quarantine(test_name(number - 1))
     :switch_to(run) => {
       @current = run
       return
@@ -455,6 +481,32 @@ test "whatever happens, one survivor can finish each run, and its report is true
     for step in steps { world.take_step(step) }
     world.play_out(endings, repeats)
   }
+}
+
+type AboutTen = Int where 8 <= it <= 14
+
+test "whatever follows a runner's string of failures, the rules hold and each run ends" (
+  drawn: [Drawn; 20],
+  runners: Few,
+  stop_after: Few?,
+  failure_count: AboutTen,
+  steps: List<Step>,
+  endings: [Ends; 3],
+) {
+  set_time_limit(120s)
+  var world = World(drawn, runners, stop_after)
+  world.take_step(:ask(:r2))
+  for _ in 0..failure_count {
+    if not world.told.has((:first, :r1)) { world.take_step(:ask(:r1)) }
+    world.take_step(:fail_test(:r1))
+  }
+
+  for step in steps {
+    world.take_step(step)
+    if not world.told.has((world.current, :r1)) { world.take_step(:ask(:r1)) }
+  }
+
+  world.play_out(endings, repeats: none)
 }
 
 test "an idle runner takes the best tail of those tests that it hasn't failed" (
