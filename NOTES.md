@@ -24,6 +24,8 @@
 9. A run never ends as `completed` while a test that isn't quarantined is due another attempt.
 10. A maintainer can remove any member, unless that leaves no maintainer, and that ends the member's
     access and keys.
+11. A suspect never takes over a test that hasn't failed in the run, and holding it back never keeps
+    a run from ending.
 
 ## Other rules
 - Names are compared byte for byte. A suite that's empty, repeats a name or uses a setup that it
@@ -44,6 +46,10 @@
   a runner that hasn't tried it, or else for the one that tried it longest ago. Runners that were
   planned for get two minutes from the first fetch to turn up. A tail leaves behind any retry that
   its taker has to wait for, and the tests around it still move.
+- A runner is suspect while it has reported at least ten failures in the run, and no pass. A
+  quarantined test's results count, and a skip, a loss or a repeat doesn't. The count goes by the
+  runner's name, and outlasts its bundles, a silence and a restart. It leaves out results that were
+  taken by a version that didn't count them.
 - In a run with `stop_after`, a new result's `next` is a waiting retry, if there's one that has
   failed, isn't quarantined and needn't wait for another runner. The one with the most failures goes
   first, then one with the setup of the test just reported (none counts as a setup), then the first

@@ -63,6 +63,13 @@ whose body is over 64 KiB (65,536 bytes of JSON, escapes included) gets 413 and 
 shorten a long log before you send it. With their escapes, a run's messages can add 12 MB to its
 report.
 
+## A runner that fails everything
+A runner is *suspect* while it has reported at least ten failures in the run, and no pass. Its tail
+then leaves behind every test that hasn't failed in the run. It still gets planned bundles and
+waiting tests, and its results count. **So a broken runner still spoils its own tests,** which go on
+the flaky list when they pass elsewhere, **and three can fail the suite.** Its own tests include any
+tail that it took before its tenth failure. One that passes even one test isn't held back.
+
 ## When a run is complete
 A test is due another attempt until it has passed, been skipped, failed three times or been lost
 three times. A run is *complete* when no test that isn't quarantined is due one, and each
@@ -212,7 +219,7 @@ a report stays as it is for 30 days, and a project keeps a maintainer.
 
 ## Where things are
 In src/, the decisions are pure functions in plan, takeover, attempts and report. runs, dispatch,
-bundles, retries, history and expiry apply them to the stored rows, whose rules are in state, with
+bundles, retries, tallies, history and expiry apply them to the stored rows, whose rules are in state, with
 the terms for their proofs in facts. failures lists what has gone wrong in a run. access says who
 may do what, submission reads a suite, and accounts, projects, keys and the *_routes files have the
 routes.

@@ -22,6 +22,17 @@ fn hand_out(edit state: State, call: Call, company: Company) -> List<Entry> {
     }
   }
 
+  // A suspect takes nothing from another runner that hasn't failed in the run.
+  claim every key: EntryKey {
+    if tallies.is_suspect(old state, call.runner_key())
+        and (old state).entries.row(key) is some(was)
+        and was.stage is :queued(busy)
+        and busy != call.runner
+        and state.entries.row(key)?.stage != some(was.stage) {
+      any attempt in was.attempts { attempt.outcome is :failed }
+    }
+  }
+
   // If there's no other work, then all of that tail becomes the caller's.
   claim if next_planned(old state, call.run).is_empty()
       and waiting_for(old state, call, company).is_empty()
@@ -91,6 +102,15 @@ spec fn may_have(state: State, call: Call, company: Company, number: Int) -> Boo
     and attempts.may_retry_on(entry.attempts, call.runner, company.present, company.more_expected)
 }
 
+// Whether the caller may take this test from another runner.
+spec fn may_take(state: State, call: Call, company: Company, number: Int) -> Bool {
+  may_have(state, call, company, number)
+    and if tallies.is_suspect(state, call.runner_key()) {
+      state.entries.row((call.run.0, call.run.1, number)) is some(entry)
+        and any attempt in entry.attempts { attempt.outcome is :failed }
+    }
+}
+
 // A runner takes all the waiting tests that it may, so that those which share a setup pay for it
 // once.
 fn waiting_for(state: State, call: Call, company: Company) -> List<Int> {
@@ -116,7 +136,7 @@ fn best_tail(state: State, call: Call, company: Company) -> Tail? {
       match remainder_of(state, call, company, work, numbers).best_cut() {
         some(cut) => result is some(tail) and tail.from == key and every number: Int {
           tail.numbers.has(number)
-            == (numbers[cut..].has(number) and may_have(state, call, company, number))
+            == (numbers[cut..].has(number) and may_take(state, call, company, number))
         }
         none => result is none
       }
@@ -129,7 +149,7 @@ fn best_tail(state: State, call: Call, company: Company) -> Tail? {
       and state.runners.row(tail.from)?.work?.running == tail.work_left.running
       and every number in tail.numbers {
         stage_of(state, call.run, number) == some(:queued(tail.from.2))
-          and may_have(state, call, company, number)
+          and may_take(state, call, company, number)
       }
   }
 
@@ -140,7 +160,7 @@ fn best_tail(state: State, call: Call, company: Company) -> Tail? {
   var moved = List<Int>(), kept = copy remainder.tests[1..cut]
   for at in cut..numbers.size {
     invariant every number: Int {
-      moved.has(number) == (numbers[cut..at].has(number) and may_have(state, call, company, number))
+      moved.has(number) == (numbers[cut..at].has(number) and may_take(state, call, company, number))
     }
 
     if remainder.may_move[at] { moved.push(numbers[at]) } else { kept.push(remainder.tests[at]) }
@@ -164,16 +184,20 @@ fn remainder_of(
   }
 
   // The bundle may have retries of this runner's own failures, which have to stay where they are.
-  // Nothing else limits the cut.
+  // So does any test that hasn't failed, if it's a suspect. Nothing else limits the cut.
   claim every at, number in numbers {
-    result.may_move[at] == may_have(state, call, company, number)
+    result.may_move[at] == may_take(state, call, company, number)
   }
 
   entries = numbers.map(number => entry_at(state, call.run, number))
+  is_suspect = tallies.is_suspect(state, call.runner_key())
   Remainder {
     tests: entries.map(entry => entry.test),
     running_ms: work.running_ms(call.now),
-    may_move: entries.map(entry => company.allows(call.runner, entry)),
+    may_move: entries.map(entry => {
+      company.allows(call.runner, entry)
+        and (not is_suspect or attempts.include(entry.attempts, :failed))
+    }),
   }
 }
 

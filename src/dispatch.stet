@@ -12,6 +12,7 @@ import ./plan { Setup }
 import ./runs { Entry, EntryKey, RunKey, Stage, Turn, entry_key }
 import ./state { State }
 import ./takeover { Remainder }
+import ./tallies
 
 const max_runners_per_run = 2_000
 
@@ -109,6 +110,7 @@ pub fn record(edit state: State, call: Call, turn: Turn, attempt: Attempt) -> En
     end_attempt(edit state, call.run, work.running, kept)
     build = runs.find(state, call.run).build
     history.record(edit state, (call.run.0, build, turn.test), attempt, call.now)
+    tallies.add(edit state, call.runner_key(), attempt.outcome)
     runner.work = none
     runner.last_reported = turn
     state.runners.put(call.runner_key(), runner)

@@ -329,6 +329,10 @@ fn World.take_step(edit self, step: Step) {
 
   @check_failures()
   @check_queued_times()
+  for name in Name.all {
+    is_suspect = tallies.is_suspect(@state, @call(name).runner_key())
+    expect is_suspect == (@is_suspect(name) and not @is_over())
+  }
 }
 
 fn World.check_failures(edit self) {
@@ -459,7 +463,7 @@ fn World.play_out(edit self, endings: [Ends; 3], repeats: Ends?) {
   }
 
   for run, report in @reports { expect @state.reports.get(run.key()) == some(report) }
-  expect @state.last_awaited.size() == 0
+  expect @state.last_awaited.size() == 0 and @state.tallies.size() == 0
   for test in @names {
     builds = ["b1", "b2"].count(build => @is_flaky_on(build, test))
     expect (@state.flaky.get(("shop", test))?.builds else 0) == builds

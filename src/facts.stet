@@ -189,6 +189,7 @@ spec fn State.has_same_runs(self, before: State, project: Text) -> Bool {
       })
       and (every name: RunnerName {
         @runners.row((project, run, name)) == before.runners.row((project, run, name))
+          and @tallies.row((project, run, name)) == before.tallies.row((project, run, name))
       })
   }
 }

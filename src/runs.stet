@@ -228,6 +228,7 @@ pub fn finish(edit state: State, key: RunKey, reason: Reason, now: Moment) {
   state.reports.insert(key, final)
   _ = state.entries.remove_range(:under(key))
   _ = state.runners.remove_range(:under(key))
+  _ = state.tallies.remove_range(:under(key))
   state.last_awaited.remove(key)
 }
 
@@ -292,8 +293,8 @@ fn has_enough_broken(state: State, key: RunKey) -> Bool {
   // Most results stop here, without reading any test.
   if state.entries.count_by(it => it.ended_badly, key) < stop_after { return false }
 
-  suspects = state.entries.all_with_key(it => it.ended_badly, key).values()
-  suspects.count(entry => not state.quarantine.has((key.0, entry.test.name))) >= stop_after
+  ended_badly = state.entries.all_with_key(it => it.ended_badly, key).values()
+  ended_badly.count(entry => not state.quarantine.has((key.0, entry.test.name))) >= stop_after
 }
 
 // Each test is settled, or else is quarantined and only lacks its retries.

@@ -10,6 +10,7 @@ import ./names { Build, Label, Note, RunnerName, TestName }
 import ./plan { Estimate }
 import ./report { Evidence, Line, Report, Verdict }
 import ./runs { Entry, EntryIndexes, EntryKey, Run, RunIndexes, RunKey, kept_for }
+import ./tallies { Tally }
 
 pub data Project { name: Label, creator: Text }
 pub data ProjectIndexes { creator: store.Index<Text> }
@@ -40,6 +41,7 @@ pub type State {
   pub runs: store.Table<RunKey, Run, store.InMemory, RunIndexes> = store.Table(),
   pub entries: store.Table<EntryKey, Entry, store.InMemory, EntryIndexes> = store.Table(),
   pub runners: store.Table<RunnerKey, Runner> = store.Table(),
+  pub tallies: store.Table<RunnerKey, Tally> = store.Table(),
   pub reports: store.Table<RunKey, Report, store.OnDisk> = store.Table(),
 
   // The number of the test that each open run was last found to be waiting for. It only says where
@@ -77,6 +79,7 @@ pub State is saved_state.Stored {
       runs,
       entries,
       runners: _,
+      tallies: _,
       reports,
       last_awaited: _,
       timings: _,
