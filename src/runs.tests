@@ -291,19 +291,47 @@ test "a retry that races with the run's completion counts just if it was accepte
   })
 }
 
-test "a quarantined test is retried while another keeps the run open" {
+test "a retry that counts isn't put behind a quarantined test's, which goes to the next runner" {
   with_server(() => {
-    run = team_with_quarantined("a").submit(["a", "b", "c"])
+    run = team_with_quarantined("a").submit(["a", "b"], runners: 3)
+    for runner in ["r1", "r2"] { _ = run.fetch(runner) }
+    _ = run.send("r1", "a", "failed")
+    _ = run.send("r2", "b", "failed")
+    expect names_in(run.fetch("r3"), "tests") == ["b"]
+    retry = run.fetch("r2")
+    expect names_in(retry, "tests") == ["a"] and retry.int_at("tests.0.attempt") == 2
+    expect run.next_after("r3", "b", "passed", attempt: 2) == "null"
+    check_ending(run, :completed, suite_passed: true)
+    expect lines_in(run, "failed") == ["a failed"] and lines_in(run, "flaky") == ["b failed passed"]
+  })
+}
+
+test "a fetch leaves out a quarantined test's retry, going by the quarantine at that fetch" {
+  with_server(() => {
+    team = team_with_quarantined("a")
+    run = team.submit(["a", "b", "c"])
     _ = run.fetch("r1")
     for test in ["a", "b"] { _ = run.send("r1", test, "failed") }
     _ = run.send("r1", "c", "passed")
     expect is_open(run)
-    expect names_in(run.fetch("r1"), "tests") == ["a", "b"]
-    expect run.next_after("r1", "a", "failed", attempt: 2) == "b 2"
+    if each("kept", "lifted") == "lifted" {
+      team.release("a")
+      expect names_in(run.fetch("r1"), "tests") == ["a", "b"]
+      return
+    }
+
+    expect names_in(run.fetch("r1"), "tests") == ["b"]
     expect run.next_after("r1", "b", "passed", attempt: 2) == "null"
     check_ending(run, :completed, suite_passed: true)
-    expect lines_in(run, "failed") == ["a failed failed"]
+    expect lines_in(run, "failed") == ["a failed"]
     expect lines_in(run, "flaky") == ["b failed passed"] and lines_in(run, "passed") == ["c passed"]
+  })
+}
+
+test "a fetch doesn't leave out a quarantined test that has only been lost" {
+  with_server(() => {
+    run = team_with_quarantined("a").submit(["a", "b"])
+    for _ in 0..2 { expect names_in(run.fetch("r1"), "tests") == ["a", "b"] }
   })
 }
 
