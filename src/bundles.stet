@@ -111,11 +111,35 @@ spec fn may_take(state: State, call: Call, company: Company, number: Int) -> Boo
     }
 }
 
+spec fn is_on_offer(state: State, call: Call, company: Company, number: Int) -> Bool {
+  stage_of(state, call.run, number) is some(:waiting) and may_have(state, call, company, number)
+}
+
+spec fn is_optional(state: State, run: RunKey, number: Int) -> Bool {
+  state.entries.row((run.0, run.1, number)) is some(entry)
+    and state.quarantine.row((run.0, entry.test.name)) is not none
+    and any attempt in entry.attempts { attempt.outcome is :failed }
+}
+
 // A runner takes all the waiting tests that it may, so that those which share a setup pay for it
 // once.
 fn waiting_for(state: State, call: Call, company: Company) -> List<Int> {
   claim every number in result { stage_of(state, call.run, number) is some(:waiting) }
   claim every number in result { may_have(state, call, company, number) }
+
+  // It gets each waiting test that it may have, except that a retry which the run won't wait for
+  // only comes when there's no other.
+  claim every number: Int {
+    if is_on_offer(state, call, company, number) and not is_optional(state, call.run, number) {
+      result.has(number) and every given in result { not is_optional(state, call.run, given) }
+    }
+  }
+
+  claim every number: Int {
+    if is_on_offer(state, call, company, number) and not result.has(number) {
+      any given in result { not is_optional(state, call.run, given) }
+    }
+  }
 
   var numbers = List<Int>()
   for row in state.entries.all_with_key(it => it.waiting, call.run) {

@@ -273,6 +273,20 @@ fn World.check_bundle(self, name: Name, before: State, bundle: [Entry]) {
     })
 
     if is_taken_over and @is_suspect(name) { expect @has_failed(was.test.name) }
+    if was.stage is :waiting and @is_excused(was.test.name) {
+      @check_holds_nothing_up(name, bundle)
+    }
+  }
+}
+
+// The runner has been given a retry that the run won't wait for. No test that the run does wait for
+// shares that bundle, or was left waiting though this runner could have had it.
+fn World.check_holds_nothing_up(self, name: Name, bundle: [Entry]) {
+  expect bundle.all(entry => @is_excused(entry.test.name))
+  for entry in @entries() {
+    if entry.stage is :waiting and not @is_excused(entry.test.name) {
+      expect entry.attempts.any(attempt => attempt.runner == name.name)
+    }
   }
 }
 
