@@ -35,7 +35,8 @@
   time is whatever the submission says.
 - `runners` is how many bundles are planned, at most. More or fewer runners may come.
 - A runner gets a planned bundle if one is left, or else the tests that are waiting for a retry or
-  have lost their runner, or else a tail.
+  have lost their runner, or else a tail. Of the waiting tests, it only gets those that are
+  quarantined and have failed in the run if it may have no other, by the quarantine at that fetch.
 - A tail comes from the bundle with the most time left, among those that have unstarted tests. The
   time saved is how much sooner the two runners would finish if the setup were free. Only a setup
   that both have to do counts as a cost. An overdue test is expected to run over by as much again.

@@ -74,8 +74,9 @@ tail that it took before its tenth failure. One that passes even one test isn't 
 A test is due another attempt until it has passed, been skipped, failed three times or been lost
 three times. A run is *complete* when no test that isn't quarantined is due one, and each
 quarantined test has had a result or been lost three times. **So a quarantined test still runs, but
-a run can end without its retries.** While the run is open, it's dealt and retried as usual, so a
-slow retry can still hold up another test that's behind it in a bundle, or that needs its runner.
+a run can end without its retries.** A fetch only gives such a retry if the runner may have no other
+waiting test, going by the quarantine at that fetch. A slow one can still hold up another test's
+retry that has to go to the same runner, or a bundle that was fetched before the quarantine.
 
 A complete run ends as `completed` when an attempt ends, by a result or a loss, going by the
 quarantine at that moment. Changing the quarantine doesn't itself end a run. The request that ends

@@ -122,13 +122,12 @@ spec fn is_optional(state: State, run: RunKey, number: Int) -> Bool {
 }
 
 // A runner takes all the waiting tests that it may, so that those which share a setup pay for it
-// once.
+// once. But a retry that the run won't wait for could hold up the others, so it's left for later.
 fn waiting_for(state: State, call: Call, company: Company) -> List<Int> {
   claim every number in result { stage_of(state, call.run, number) is some(:waiting) }
   claim every number in result { may_have(state, call, company, number) }
 
-  // It gets each waiting test that it may have, except that a retry which the run won't wait for
-  // only comes when there's no other.
+  // It gets each one that counts, with no optional retry among them, or else each optional one.
   claim every number: Int {
     if is_on_offer(state, call, company, number) and not is_optional(state, call.run, number) {
       result.has(number) and every given in result { not is_optional(state, call.run, given) }
@@ -141,12 +140,25 @@ fn waiting_for(state: State, call: Call, company: Company) -> List<Int> {
     }
   }
 
-  var numbers = List<Int>()
+  var awaited = List<Int>(), excused = List<Int>()
   for row in state.entries.all_with_key(it => it.waiting, call.run) {
-    if company.allows(call.runner, row.value()) { numbers.push(row.key().2) }
+    invariant every number: Int {
+      is_seen = is_on_offer(state, call, company, number)
+        and _rest.rows_left().get((call.run.0, call.run.1, number)) is none
+      awaited.has(number) == (is_seen and not is_optional(state, call.run, number))
+        and excused.has(number) == (is_seen and is_optional(state, call.run, number))
+    }
+
+    entry = row.value()
+    if not company.allows(call.runner, entry) { continue }
+    if runs.is_excused(state, call.run.0, entry) {
+      excused.push(row.key().2)
+    } else {
+      awaited.push(row.key().2)
+    }
   }
 
-  numbers
+  if awaited.is_empty() { excused } else { awaited }
 }
 
 // The tests to take from a busy runner, and what that leaves it with.

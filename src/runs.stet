@@ -309,7 +309,7 @@ pub spec fn is_complete(state: State, key: RunKey) -> Bool {
 }
 
 // A quarantined test still has to run, so it's only excused its retries.
-fn is_excused(state: State, project: Str, entry: Entry) -> Bool {
+pub fn is_excused(state: State, project: Str, entry: Entry) -> Bool {
   attempts.include(entry.attempts, :failed) and state.quarantine.has((project, entry.test.name))
 }
 
