@@ -1,0 +1,84 @@
+// One project leaves many runs open, and sends them more messages than the server has memory for.
+// Each result has to count, and another project's run has to go on.
+import exec
+import json { Json }
+import tasks
+import web
+import ./built { Made, new_project, sign_up, start, use_new_key }
+
+const caller_count = 20
+
+data Turn is Json { test: Text, attempt: Int }
+data Bundle is Json { tests: List<Turn> }
+data Next is Json { next: Turn? }
+data Attempt { message: Text? }
+data Failure { attempts: List<Attempt> }
+data Failures is Json { items: List<Failure> }
+
+data Result is Json {
+  runner: Text = "r1",
+  test: Text,
+  attempt: Int,
+  outcome: Text = "failed",
+  ms: Int = 5,
+  message: Text,
+}
+
+// A project, and a client that's signed in with its key.
+data Team { api: web.Client, project: Text }
+
+fn new_team(maintainer: web.Client) -> Team {
+  var team = Team { api: maintainer, project: new_project(maintainer) }
+  use_new_key(edit team.api, copy team.project)
+  team
+}
+
+fn Team.submit(self, size: Size) -> Text {
+  tests = List.filled_by(size, at => Map.of_pairs([("name", "t{at.zero_pad(4)}")]))
+  body = json.object().put("build", "b1").put("runners", 1).put("tests", tests).finish()
+  @api.post_json<Made>("/projects/{@project}/runs", body).id
+}
+
+fn Team.fetch(self, run: Str) -> Bundle {
+  @api.post_json<Bundle>("/projects/{@project}/runs/{run}/bundles", `{"runner":"r1"}`)
+}
+
+fn message_for(run: Str, at: Int) -> Text { "{run} {at} ".pad_end(2_000, 'x') }
+
+// Fetches the run, and fails its first `count` tests. Any refusal fails the script.
+fn Team.send_failures(self, run: Str, count: Size) {
+  var turn = @fetch(run).tests[0]
+  for at in 0..count {
+    sent = Result { test: turn.test, attempt: turn.attempt, message: message_for(run, at) }
+    reply = @api.post_json<Next>("/projects/{@project}/runs/{run}/results", json.encode(sent))
+    turn = reply.next else panic("the bundle has another test")
+  }
+}
+
+// What each of the run's failures shows.
+fn Team.messages(self, run: Str) -> List<Text?> {
+  page = @api.get_json<Failures>("/projects/{@project}/runs/{run}/failures?limit=1000")
+  page.items.map(failure => failure.attempts[0].message)
+}
+
+fn all_messages(run: Str, count: Size) -> List<Text?> {
+  List<Text?>.filled_by(count, at => message_for(run, at))
+}
+
+pub fn flood(memory: Str, run_count: Size) {
+  server = start(env: [exec.Variable { name: "STET_MEMORY", value: memory }])
+  maintainer = sign_up()
+  (quiet, noisy) = (new_team(maintainer), new_team(maintainer))
+  small = quiet.submit(3)
+  runs = List.filled_by(run_count, _ => noisy.submit(1_001))
+  _ = tasks.map_index(caller_count, caller => {
+    for at in caller..run_count by caller_count { noisy.send_failures(runs[at], 1_000) }
+  })
+
+  if quiet.fetch(small).tests.size != 3 { panic("another project got no bundle") }
+  if noisy.messages(runs[0]) != all_messages(runs[0], 1_000) { panic("a kept message has gone") }
+  if noisy.messages(runs[run_count - 1]).size != 1_000 { panic("a result didn't count") }
+  _ = exec.stop(server, :kill, 0s)
+}
+
+fn main() { flood(memory: "128M", run_count: 56) }
