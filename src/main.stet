@@ -11,6 +11,7 @@ import server/members
 import server/saved_state
 import server/saved_state_disk
 import ./accounts
+import ./dispatch
 import ./expiry
 import ./keys
 import ./projects
@@ -18,6 +19,11 @@ import ./run_routes
 import ./runner_routes
 import ./test_routes
 import ./state { database }
+
+// A message is only taken while there's room for a new run, so it can't crowd out the open ones.
+claim before dispatch.record(_, _, _, attempt) inside runner_routes.record {
+  attempt.message is none or run_routes.has_memory_for_new_run() returned true
+}
 
 fn add_routes(edit router: http.Router<Text>) {
   accounts.add_routes(edit router)
