@@ -26,6 +26,7 @@
     access and keys.
 11. A suspect never takes over a test that hasn't failed in the run, and holding it back never keeps
     a run from ending.
+12. A result is never refused for want of room for its message.
 
 ## Other rules
 - Names are compared byte for byte. A suite that's empty, repeats a name or uses a setup that it
@@ -102,4 +103,6 @@
   may be up to 24 hours.
 - A project may have 100,000 runs, 500,000 tests in open runs, 20,000 quarantined tests and 100
   keys. An account may create 100 projects.
-- Once half of the server's memory is in use, a new run gets 507, so that the open ones can end.
+- Once half of the server's memory is in use, a new run gets 507, so that the open ones can end. A
+  new message is then dropped, and isn't one of its run's 1,000. Its result counts, and the messages
+  that were kept stay.

@@ -14,7 +14,8 @@ that is, so ask someone what they joined as before you add them.
 `stet build` writes the server to tmp/main. It listens on `HOST`:`PORT` (127.0.0.1:8080), and keeps
 its data in the folder `DATA` (data). `HOSTS` lists the names that it answers to. Give it at least
 1 GB of memory (`STET_MEMORY`), of which open runs may take half. Each one's messages can add 2 MB
-until it ends. With it running:
+until it ends. While half is in use, every project's new runs get 507, and its new messages are
+dropped. With it running:
 
 ```sh
 send() { curl -s "127.0.0.1:8080$1" -H "Authorization: Bearer $TOKEN" --json "$2"; }
@@ -58,10 +59,11 @@ If no reply comes, send a result or a heartbeat again as it was. Give each other
 `Idempotency-Key` header, so that it can be sent again too.
 
 A message is any text, and is cut to the whole characters that fit in 2,000 bytes. A run keeps the
-first 1,000 that come with a failure and aren't empty, and shows them on its attempts. **A result
-whose body is over 64 KiB (65,536 bytes of JSON, escapes included) gets 413 and doesn't count,** so
-shorten a long log before you send it. With their escapes, a run's messages can add 12 MB to its
-report.
+first 1,000 that come with a failure and aren't empty, and shows them on its attempts. While the
+server is too short of memory for a new run, it drops a new message, and still counts the result.
+**A result whose body is over 64 KiB (65,536 bytes of JSON, escapes included) gets 413 and doesn't
+count,** so shorten a long log before you send it. With their escapes, a run's messages can add
+12 MB to its report.
 
 ## A runner that fails everything
 A runner is *suspect* while it has reported at least ten failures in the run, and no pass. Its tail
@@ -216,7 +218,8 @@ a report stays as it is for 30 days, and a project keeps a maintainer.
   Submitting or ending one that large, or fetching it as one bundle, holds up other writes for up to
   0.8 s.
 - test/polls.stet polls with over 100,000 idempotency keys, and test/memory.stet ends runs on a
-  server that has no room for more.
+  server that has no room for more. test/messages.stet sends a server more messages than fit, and
+  slow/messages.stet, which the gate doesn't run, does that with 1 GB.
 
 ## Where things are
 In src/, the decisions are pure functions in plan, takeover, attempts and report. runs, dispatch,

@@ -85,7 +85,7 @@ fn submit(
 
 // Handing out a run's tests and ending it take memory too. If open runs could fill it, none of them
 // could end, and nothing else frees any.
-fn has_memory_for_new_run() -> Bool {
+pub fn has_memory_for_new_run() -> Bool {
   limit = runtime.read(:memory_limit) else return true
   in_use = runtime.read(:memory_long_lived) else return true
   in_use < limit / 2

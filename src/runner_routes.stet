@@ -128,7 +128,8 @@ fn record(
   sent: Result,
 ) -> Response {
   turn = Turn { test: sent.test, attempt: sent.attempt }
-  message = attempts.message_to_keep(sent.outcome.saved, sent.message_text())
+  var message = attempts.message_to_keep(sent.outcome.saved, sent.message_text())
+  if message is not none and not run_routes.has_memory_for_new_run() { message = none }
   attempt = Attempt { runner: sent.runner, outcome: sent.outcome.saved, ms: sent.ms, message }
   answer(caller, request, project, run, sent.runner, (state, call) => {
     next = dispatch.record(edit state, call, turn, attempt)

@@ -71,13 +71,23 @@ pub fn flood(memory: Str, run_count: Size) {
   (quiet, noisy) = (new_team(maintainer), new_team(maintainer))
   small = quiet.submit(3)
   runs = List.filled_by(run_count, _ => noisy.submit(1_001))
+  noisy.send_failures(runs[0], 1_000)  // This goes alone, so that there's room for its messages.
   _ = tasks.map_index(caller_count, caller => {
-    for at in caller..run_count by caller_count { noisy.send_failures(runs[at], 1_000) }
+    for at in 1 + caller..run_count by caller_count { noisy.send_failures(runs[at], 1_000) }
   })
 
-  if quiet.fetch(small).tests.size != 3 { panic("another project got no bundle") }
+  quiet.send_failures(small, 2)
   if noisy.messages(runs[0]) != all_messages(runs[0], 1_000) { panic("a kept message has gone") }
   if noisy.messages(runs[run_count - 1]).size != 1_000 { panic("a result didn't count") }
+
+  // Messages are kept again once there's room.
+  for run in runs {
+    _ = noisy.api.post_json<Made>("/projects/{noisy.project}/runs/{run}/cancel", `{}`)
+  }
+
+  later = quiet.submit(3)
+  quiet.send_failures(later, 2)
+  if quiet.messages(later) != all_messages(later, 2) { panic("a message was dropped needlessly") }
   _ = exec.stop(server, :kill, 0s)
 }
 
