@@ -96,10 +96,9 @@ Such a run confirms failures first: a result's `next` may be the retry of a fail
 runner's own bundle goes on afterwards. **The retry counts as part of that bundle, so it may cost
 extra setups:** its own, and then the bundle's again.
 
-Each of its results looks through the failures that are waiting for a retry, and once `stop_after`
-tests are broken or would be but for the quarantine, through those too. They're usually few. But
-they pile up if they're quarantined or are waiting for a runner that's late or on a long test, and
-each thousand then adds 1 to 5 ms to a result.
+Its results take about as long as any run's, however many failures pile up. That's because it keeps
+a *shortlist* of them in memory, which its next result has to make again after a restart or a change
+of the project's quarantine.
 
 ## Routes
 P is `/projects/ID`, and R is `P/runs/ID`. "Any" means the project's people and keys. A list that
@@ -166,9 +165,10 @@ that an earlier version saved. A report that such a version made final keeps its
   be stopped. That this step follows each new result or loss, and nothing else, is only tested.
 - No bundle gives a runner a test that it has already tried, until each other runner that's present
   has tried it since and no more are expected. Finding who is present or expected is only tested.
-- With `stop_after`, a retry that goes ahead of a runner's bundle keeps to that rule too. It's of a
-  waiting test that has failed and isn't quarantined. That none is missed, and which goes first, are
-  only tested.
+- With `stop_after`, a retry that goes ahead of a runner's bundle keeps to that rule too. That it's of
+  a waiting test that has failed and isn't quarantined is checked on every call. A change of
+  quarantine always marks the project's shortlists as stale. That a shortlist is otherwise right, so
+  that no retry is missed, and which goes first, are only tested.
 
 **Stopping, failures and messages**
 - A run is only stopped if it has a broken test and isn't complete, and it then doesn't pass. That it
@@ -224,6 +224,6 @@ a report stays as it is for 30 days, and a project keeps a maintainer.
 ## Where things are
 In src/, the decisions are pure functions in plan, takeover, attempts and report. runs, dispatch,
 bundles, retries, tallies, history and expiry apply them to the stored rows, whose rules are in state, with
-the terms for their proofs in facts. failures lists what has gone wrong in a run. access says who
+the terms for their proofs in facts. shortlist finds a run's next retry quickly. failures lists what has gone wrong in a run. access says who
 may do what, submission reads a suite, and accounts, projects, keys and the *_routes files have the
 routes.

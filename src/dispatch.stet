@@ -10,6 +10,7 @@ import ./history
 import ./names { RunnerName }
 import ./plan { Setup }
 import ./runs { Entry, EntryKey, RunKey, Stage, Turn, entry_key }
+import ./shortlist
 import ./state { State }
 import ./takeover { Remainder }
 import ./tallies
@@ -273,6 +274,7 @@ fn end_attempt(edit state: State, run: RunKey, number: Int, attempt: Attempt) {
   var entry = entry_at(state, run, number)
   entry.attempts.push(attempt)
   entry.stage = if attempts.needs_retry(entry.attempts) { :waiting } else { :settled }
+  shortlist.add(edit state, run, number, entry)
   state.entries.put(entry_key(run, number), entry)
 }
 
@@ -291,7 +293,9 @@ fn set_stages(edit state: State, run: RunKey, numbers: [Int], stage: Stage) {
 
 fn set_stage(edit state: State, run: RunKey, number: Int, stage: Stage) {
   var entry = entry_at(state, run, number)
+  state.shortlists.remove(run, number, entry)
   entry.stage = stage
+  shortlist.add(edit state, run, number, entry)
   state.entries.put(entry_key(run, number), entry)
 }
 

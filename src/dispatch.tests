@@ -10,6 +10,7 @@ import ./plan { Test }
 import ./report { Line, Report, Verdict }
 import ./runs { Draft, Reason }
 import ./scenes { Started, names_in, new_team }
+import ./shortlist { Shortlists }
 import ./state { Quarantined }
 
 type Name = r1 | r2 | r3
@@ -45,6 +46,7 @@ type Step =
   | flip_quarantine(Few)
   | switch_to(Which)
   | cancel
+  | restart
 
 // A result that the server took.
 data Accepted { run: Which, turn: Turn, attempt: Attempt }
@@ -106,6 +108,8 @@ fn World.flip_quarantine(edit self, test: TestName) {
     @quarantined.add(test)
     @state.quarantine.put(("shop", test), Quarantined { reason: "", since: @now })
   }
+
+  @state.shortlists.mark_stale("shop")
 }
 
 // The results that the current run has taken for a test.
@@ -319,6 +323,10 @@ fn World.take_step(edit self, step: Step) {
       @current = run
       return
     }
+    :restart => {
+      @state.shortlists = Shortlists()
+      @state.last_awaited.clear()
+    }
     :cancel => runs.finish(edit @state, key, :canceled, @now) catch e {
       expect e.status == 409 and @is_over()
     }
@@ -343,9 +351,27 @@ fn World.take_step(edit self, step: Step) {
 
   @check_failures()
   @check_queued_times()
+  @check_shortlist()
   for name in Name.all {
     is_suspect = tallies.is_suspect(@state, @call(name).runner_key())
     expect is_suspect == (@is_suspect(name) and not @is_over())
+  }
+}
+
+// A shortlist that has been kept up to date is the same as a new one, and goes when its run ends.
+fn World.check_shortlist(self) {
+  (run, kept) = (@current.key(), @state.shortlists)
+  if @is_over() {
+    expect kept.broken_count(run) is none and kept.contenders(run, none).is_empty()
+  }
+
+  if kept.broken_count(run) is none { return }
+  var fresh = copy @state
+  fresh.shortlists = Shortlists()
+  shortlist.prepare(edit fresh, run)
+  expect kept.broken_count(run) == fresh.shortlists.broken_count(run)
+  for ready in Set.of(@entries().map(entry => entry.test.setup)) {
+    expect kept.contenders(run, ready) == fresh.shortlists.contenders(run, ready)
   }
 }
 

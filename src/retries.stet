@@ -10,10 +10,10 @@ fn carry_on(edit state: State, call: Call, ready: Setup?, queued_ms: Int) {
   claim if (old state).runners_hold_their_tests() { state.runners_hold_their_tests() }
   claim if (old state).stages_fit_attempts() { state.stages_fit_attempts() }
 
-  has_retries = state.runs.get(call.run)?.stop_after is not none
-    and state.entries.count_by(it => it.waiting_after_failure, call.run) > 0
-
-  if has_retries and best_retry(state, call, company_for(state, call), ready) is some(number) {
+  if state.runs.get(call.run)?.stop_after is not none { shortlist.prepare(edit state, call.run) }
+  contenders = state.shortlists.contenders(call.run, ready)
+  if not contenders.is_empty()
+      and best_retry(state, call, company_for(state, call), contenders, ready) is some(number) {
     start_retry(edit state, call, number, ready, queued_ms)
   } else {
     start_next(edit state, call, ready, queued_ms)
@@ -37,18 +37,27 @@ spec fn may_confirm(state: State, call: Call, company: Company, number: Int) -> 
 }
 
 // The number of the waiting failure that the caller should retry now.
-fn best_retry(state: State, call: Call, company: Company, ready: Setup?) -> Int? {
+fn best_retry(
+  state: State,
+  call: Call,
+  company: Company,
+  contenders: [Int],
+  ready: Setup?,
+) -> Int? {
   claim if result is some(number) { may_confirm(state, call, company, number) }
 
   var best: (Int, Rank)? = none
-  for row in state.entries.all_with_key(it => it.waiting_after_failure, call.run) {
+  for contender in contenders {
     invariant if best is some((number, _)) { may_confirm(state, call, company, number) }
 
-    entry = row.value()
+    entry = entry_at(state, call.run, contender)
+    if not entry.is_waiting_failure() or state.quarantine.has((call.run.0, entry.test.name)) {
+      panic("a shortlist is up to date")
+    }
+
     if not company.allows(call.runner, entry) { continue }
-    if state.quarantine.has((call.run.0, entry.test.name)) { continue }
     own = rank(entry, ready)
-    if best is not some((_, lowest)) or own < lowest { best = (row.key().2, own) }
+    if best is not some((_, lowest)) or own < lowest { best = (contender, own) }
   }
 
   best?.0

@@ -390,3 +390,42 @@ test "a suspect that's left alone finishes the run" {
     expect names_in(run.report(), "failed") == tests_from(0, 20, 1)
   })
 }
+
+test "the next retry goes by the quarantine as it is now, and is the same after a restart" {
+  with_server(() => {
+    team = new_team("ann")
+    run = team.submit_stopping(["h", "g", "f", "e", "d", "c", "b", "a"], stop_after: 1, runners: 2)
+    for runner in ["r1", "r2"] { _ = run.fetch(runner) }
+    for test in ["h", "f", "d", "b"] { _ = run.send("r1", test, "failed") }
+    team.quarantine("b")
+    expect run.next_after("r2", "g", "passed") == "d 2"
+    team.release("b")
+    expect run.next_after("r2", "d", "passed", attempt: 2) == "b 2"
+    kill()
+    start([])
+    expect run.next_after("r2", "b", "passed", attempt: 2) == "f 2"
+  })
+}
+
+test "runners that report at the same time get different retries" {
+  with_server(() => {
+    run = new_team("ann").submit_stopping(["a", "b", "c", "d", "e", "f"], stop_after: 1, runners: 3)
+    for runner in ["r1", "r2", "r3"] { _ = run.fetch(runner) }
+    for test in ["a", "d"] { _ = run.send("r1", test, "failed") }
+    retries = simulate(only: [], () => tasks.map_index(2, at => {
+      run.next_after("r{at + 2}", ["b", "c"][at], "passed")
+    }))
+
+    expect retries.sorted() == ["a 2", "d 2"]
+  })
+}
+
+test "whatever fails on the server, a result that's sent again gets the same retry" {
+  with_server(() => {
+    run = new_team("ann").submit_stopping(["a", "b", "c", "d"], stop_after: 1, runners: 2)
+    for runner in ["r1", "r2"] { _ = run.fetch(runner) }
+    _ = run.send("r1", "a", "failed")
+    _ = simulate(() => run.send("r2", "b", "passed"))
+    expect run.next_after("r2", "b", "passed") == "a 2"
+  })
+}

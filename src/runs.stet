@@ -61,6 +61,10 @@ pub data Turn { test: TestName, attempt: Int }
 
 pub fn Entry.turn(self) -> Turn { Turn { test: @test.name, attempt: @attempts.size + 1 } }
 
+pub fn Entry.is_waiting_failure(self) -> Bool {
+  @stage is :waiting and attempts.include(@attempts, :failed)
+}
+
 pub spec fn Entry.is_unstarted(self) -> Bool { @stage is :planned(_) | :queued(_) | :waiting }
 
 // This is `was`, with one more attempt by the runner that was running it.
@@ -81,7 +85,6 @@ pub data EntryIndexes {
   planned: store.Index<(Text, Text, Int)>,
   queued: store.Index<RunnerKey>,
   waiting: store.Index<RunKey>,
-  waiting_after_failure: store.Index<RunKey>,
   unsettled: store.Index<RunKey>,
   ended_badly: store.Index<RunKey>,
   messages: store.Index<RunKey>,  // with how many each test has
@@ -96,10 +99,7 @@ pub EntryIndexes is store.Indexes<EntryKey, Entry> {
     match entry.stage {
       :planned(bundle) => @planned.add((project, run, bundle))
       :queued(runner) => @queued.add((project, run, runner))
-      :waiting => {
-        @waiting.add((project, run))
-        if attempts.include(entry.attempts, :failed) { @waiting_after_failure.add((project, run)) }
-      }
+      :waiting => @waiting.add((project, run))
       :running(_) => {}
       :settled => if attempts.ended_badly(entry.attempts) { @ended_badly.add((project, run)) }
     }
@@ -230,6 +230,7 @@ pub fn finish(edit state: State, key: RunKey, reason: Reason, now: Moment) {
   _ = state.runners.remove_range(:under(key))
   _ = state.tallies.remove_range(:under(key))
   state.last_awaited.remove(key)
+  state.shortlists.discard(key)
 }
 
 // What's known of each of the run's tests, in the order of their names.
@@ -291,7 +292,9 @@ fn has_enough_broken(state: State, key: RunKey) -> Bool {
   stop_after = state.runs.get(key)?.stop_after else return false
 
   // Most results stop here, without reading any test.
-  if state.entries.count_by(it => it.ended_badly, key) < stop_after { return false }
+  at_most =
+    state.shortlists.broken_count(key) else state.entries.count_by(it => it.ended_badly, key)
+  if at_most < stop_after { return false }
 
   ended_badly = state.entries.all_with_key(it => it.ended_badly, key).values()
   ended_badly.count(entry => not state.quarantine.has((key.0, entry.test.name))) >= stop_after

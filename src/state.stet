@@ -10,6 +10,7 @@ import ./names { Build, Label, Note, RunnerName, TestName }
 import ./plan { Estimate }
 import ./report { Evidence, Line, Report, Verdict }
 import ./runs { Entry, EntryIndexes, EntryKey, Run, RunIndexes, RunKey, kept_for }
+import ./shortlist { Shortlists }
 import ./tallies { Tally }
 
 pub data Project { name: Label, creator: Text }
@@ -48,6 +49,8 @@ pub type State {
   // to look first, so it needn't be right.
   pub last_awaited: store.Table<RunKey, Int, store.Unsaved> = store.Table(),
 
+  pub shortlists: Shortlists = Shortlists(),
+
   pub timings: store.Table<TestKey, Estimate, store.OnDisk> = store.Table(),
   pub outcomes: store.Table<BuildKey, Seen, store.OnDisk> = store.Table(),
   pub flaky: store.Table<TestKey, Flakiness, store.OnDisk> = store.Table(),
@@ -82,6 +85,7 @@ pub State is saved_state.Stored {
       tallies: _,
       reports,
       last_awaited: _,
+      shortlists,
       timings: _,
       outcomes,
       flaky,
@@ -117,6 +121,13 @@ pub State is saved_state.Stored {
     kept_set_by_maintainer =
       tx.keeps_rule("only a maintainer changes the quarantine", set_by_maintainer)
     proved require kept_set_by_maintainer
+
+    marks_stale = quarantine.all_changes(before.quarantine, ((project, _), _, _) => {
+      shortlists.are_stale(project)
+    })
+
+    kept_marks_stale = tx.keeps_rule("no shortlist outlasts a change of quarantine", marks_stale)
+    proved require kept_marks_stale
 
     // Between them, the next four carry each test from its submission to the report.
     begins_whole = runs.all_changes(before.runs, (key, old_run, run) => {

@@ -231,3 +231,15 @@ test "a build's record stays while it has an open run, or more than one" {
   expect broken_from(before, "ann", state => state.outcomes.remove(a_on_b1))
     .contains("only goes with its last run")
 }
+
+test "a change of quarantine can't leave a shortlist as it was" {
+  var before = sample()
+  shortlist.prepare(edit before, open)
+  is_marked = each(false, true)
+  broken = broken_from(before, "ann", state => {
+    state.quarantine.put(("shop", "a"), Quarantined { reason: "", since: Moment.epoch() })
+    if is_marked { state.shortlists.mark_stale("shop") }
+  })
+
+  expect broken.contains("no shortlist outlasts") != is_marked
+}

@@ -49,6 +49,7 @@ fn quarantine(
     viewer = access.admit(state, tx, caller, project, :manage)
     since = state.quarantine.get((viewer.project, new.test))?.since else tx.now
     state.quarantine.put((viewer.project, new.test), Quarantined { reason: new.reason, since })
+    state.shortlists.mark_stale(viewer.project)
     if state.quarantine.count_under(viewer.project) > max_quarantined_per_project {
       fail error.conflict("Too many tests are quarantined.", code: "too_many_quarantined")
     }
@@ -65,6 +66,7 @@ fn release(caller: SignedIn<Text>, request: Request, project: Str, named: Named)
     viewer = access.admit(state, tx, caller, project, :manage)
     if not state.quarantine.has((viewer.project, named.test)) { fail error.not_found() }
     state.quarantine.remove((viewer.project, named.test))
+    state.shortlists.mark_stale(viewer.project)
     http.empty(204)
   })
 }

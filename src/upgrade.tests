@@ -146,3 +146,21 @@ test "a saved account that's named by an email address can be added, demoted and
     expect key.get(his).status() == 401
   })
 }
+
+test "a run that's open at an upgrade confirms the failures that it already had" {
+  with_stopped_server(() => {
+    start_on(old_email_data)
+    run = saved_run(
+      project: "0664774059aea88c5aa58c542bc42716",
+      run: "0664774059c2306bc0cc89227b4d6292",
+      key: "key_7fa64ca11d5378344758b4b828e71265",
+    )
+
+    expect run.next_after("r2", "e", "passed") == "d 2"
+    expect run.next_after("r2", "d", "failed", attempt: 2) == "f 2"
+    expect run.next_after("r1", "b", "passed") == "d 3"
+    expect run.next_after("r1", "d", "failed", attempt: 3) == "null"
+    expect run.key.get(run.path).text_at("ending.reason") == "stopped"
+    expect run.report().text_at("failed.0.attempts.0.message") == "d broke"
+  })
+}
