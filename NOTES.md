@@ -1,11 +1,7 @@
 # Notes
 
 ## Open questions
-- **May a run be completed before a quarantined test has run at all?** The ticket on not waiting for
-  quarantined tests would allow that, but rule 3 says that such a test still runs, and one that's
-  dealt last might never run again. So here a run waits for each quarantined test's first result,
-  and only goes without its retries. A slow one can still hold up the report, for that one attempt.
-  If `stop_after` is reached during that wait, the run is `stopped`.
+None.
 
 ## Rules that must always hold
 1. Every test that I submit is in the final report exactly once. A final report never changes, even
@@ -29,11 +25,11 @@
 12. A result is never refused for want of room for its message.
 
 ## Other rules
-- Names are compared byte for byte. A suite that's empty, repeats a name or uses a setup that it
-  doesn't list is refused.
+- Account names ignore case. Other names are compared byte for byte.
+- A suite that's empty, repeats a name or uses a setup that it doesn't list is refused.
 - A test's estimate moves halfway to the time of each pass. A failure's time is only used as a first
   estimate. A new test is taken to be like the suite's median, or else to take a second. A setup's
-  time is whatever the submission says.
+  time is whatever the submission says. A run's estimates are fixed when it's submitted.
 - `runners` is how many bundles are planned, at most. More or fewer runners may come.
 - A runner gets a planned bundle if one is left, or else the tests that are waiting for a retry or
   have lost their runner, or else a tail. Of the waiting tests, it only gets those that are
@@ -63,6 +59,8 @@
   attempt is `lost`, which isn't a failure, and a test is given up on after three of those. A
   request that's sent again breaks a silence as any other does.
 - A bundle of over 1 MiB isn't kept for its idempotency key, so a repeat gets 409 `already_done`.
+- After someone is removed from any project, a repeat of their earlier request may get 409
+  `already_done`. It's never carried out twice.
 - An outage or a lost reply may cost an attempt, which is `lost` and not a failure.
 - A test with no result is `not_run`, and fails the suite. One that failed in a run and didn't pass
   in it is `failed`, whatever it did in other runs, and even if the run ended before its retries.
@@ -73,6 +71,8 @@
   failed, in whichever runs.
 - A run is complete when each of its tests is due no more attempts, or else is quarantined and has
   failed in it. A lost attempt may never have started, so it doesn't show that a test has run.
+- So a run waits for each quarantined test's first result or third loss. If `stop_after` is reached
+  during that wait, it's `stopped`.
 - A test is broken when it's due no more attempts, would be reported as `failed` or `not_run`, and
   isn't quarantined.
 - Whenever an attempt ends, by a result or a loss, a run that's complete ends as `completed`, and

@@ -9,7 +9,8 @@ rules.
 The server belongs on a team's private network. Anyone who can reach it may join, and is trusted not
 to exhaust its memory, disk or time. Account names aren't secret. A project is still closed to all
 but its own people and keys. An account's name may be an email address, but nothing checks whose
-that is, so ask someone what they joined as before you add them.
+that is, so ask someone what they joined as before you add them. Account names ignore case, unlike
+other names, so `Ann` and `ann` are one account.
 
 `stet build` writes the server to tmp/main. It listens on `HOST`:`PORT` (127.0.0.1:8080), and keeps
 its data in the folder `DATA` (data). `HOSTS` lists the names that it answers to. Give it at least
@@ -42,6 +43,9 @@ send $RUN/results '{"runner":"r2","test":"checkout","attempt":2,"outcome":"passe
 curl -s 127.0.0.1:8080$RUN/report -H "Authorization: Bearer $TOKEN"
 ```
 
+A run's estimates are fixed when it's submitted, and its own results only help later runs. **So a
+first run may be badly balanced,** with one runner idle while another has tests that turn out slow.
+
 ## Writing a runner
 1. Choose a name that no other runner in the run has, and post it to `bundles`. If the reply's
    `action` is `done`, stop. If it's `wait`, ask again in a few seconds.
@@ -56,7 +60,9 @@ curl -s 127.0.0.1:8080$RUN/report -H "Authorization: Bearer $TOKEN"
    go back to step 1.
 
 If no reply comes, send a result or a heartbeat again as it was. Give each other write an
-`Idempotency-Key` header, so that it can be sent again too.
+`Idempotency-Key` header, so that it can be sent again too. After someone is removed from any
+project, a repeat of their earlier request may get 409 `already_done` in place of its reply, even in
+another project. It's never carried out twice.
 
 A message is any text, and is cut to the whole characters that fit in 2,000 bytes. A run keeps the
 first 1,000 that come with a failure and aren't empty, and shows them on its attempts. While the
@@ -79,6 +85,9 @@ quarantined test has had a result or been lost three times. **So a quarantined t
 a run can end without its retries.** A fetch only gives such a retry if the runner may have no other
 waiting test, going by the quarantine at that fetch. A slow one can still hold up another test's
 retry that has to go to the same runner, or a bundle that was fetched before the quarantine.
+
+A run does wait for each quarantined test's first result or third loss, so one that hangs can hold
+it until it expires. If `stop_after` is reached during that wait, the run is `stopped`.
 
 A complete run ends as `completed` when an attempt ends, by a result or a loss, going by the
 quarantine at that moment. Changing the quarantine doesn't itself end a run. The request that ends

@@ -2,7 +2,7 @@ import runtime
 import tasks
 import server/scenarios { anonymous, as_user }
 import ./main { with_server }
-import ./scenes { new_key, new_team, sign_up }
+import ./scenes { new_key, new_team, sign_up, suite }
 
 with scenarios
 
@@ -118,5 +118,29 @@ test "a member can be demoted or removed on a server that's full" {
     }
 
     expect reply.status() == 204 and key.get(team.path).status() == 401
+  })
+}
+
+test "after a removal from any project, a repeat is refused and isn't carried out again" {
+  with_server(() => {
+    (team, other) = (new_team("ann"), new_team("eve"))
+    keyed = team.maintainer.with_header("idempotency-key", "k")
+    for _ in 0..2 {
+      expect keyed.post("{team.path}/runs", suite(["a"])).status() == 201
+    }
+
+    member = "{other.path}/members/ann"
+    expect other.maintainer.put(member, `{"role":"developer"}`).status() == 204
+    expect other.maintainer.delete(member).status() == 204
+    expect keyed.post("{team.path}/runs", suite(["a"])).text_at("error") == "already_done"
+    expect team.key.get("{team.path}/runs").int_at("items.size") == 1
+  })
+}
+
+test "names that differ only in case are one account" {
+  with_server(() => {
+    _ = sign_up("ann")
+    expect anonymous().post("/join", "name=ANN&password=another+password", :form).status() == 409
+    expect anonymous().post("/login", "name=Ann&password=ann+password", :form).status() == 200
   })
 }

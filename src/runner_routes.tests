@@ -429,3 +429,14 @@ test "whatever fails on the server, a result that's sent again gets the same ret
     expect run.next_after("r2", "b", "passed") == "a 2"
   })
 }
+
+test "a run keeps the estimates that it was submitted with" {
+  with_server(() => {
+    team = new_team("ann")
+    run = team.submit(["a"])
+    _ = run.fetch("r1")
+    _ = run.send("r1", "a", "failed", ms: 60_000)
+    expect run.fetch("r1").int_at("tests.0.expected_ms") == 1_000
+    expect team.submit(["a"]).fetch("r1").int_at("tests.0.expected_ms") == 60_000
+  })
+}
