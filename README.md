@@ -16,7 +16,8 @@ other names, so `Ann` and `ann` are one account.
 its data in the folder `DATA` (data). `HOSTS` lists the names that it answers to. Give it at least
 1 GB of memory (`STET_MEMORY`), of which open runs may take half. Each one's messages can add 2 MB
 until it ends. While half is in use, every project's new runs get 507, and its new messages are
-dropped. With it running:
+dropped. If three quarters are, or the disk is full, any result may get 507, with or without a
+message, until runs are canceled or expire. With it running:
 
 ```sh
 send() { curl -s "127.0.0.1:8080$1" -H "Authorization: Bearer $TOKEN" --json "$2"; }
@@ -76,7 +77,8 @@ A runner is *suspect* while it has reported at least ten failures in the run, an
 then leaves behind every test that hasn't failed in the run. It still gets planned bundles and
 waiting tests, and its results count. **So a broken runner still spoils its own tests,** which go on
 the flaky list when they pass elsewhere, **and three can fail the suite.** Its own tests include any
-tail that it took before its tenth failure. One that passes even one test isn't held back.
+tail that it took before its tenth failure. One that passes even one test isn't held back. A test
+that it leaves behind waits for another runner, or for its own to be lost.
 
 ## When a run is complete
 A test is due another attempt until it has passed, been skipped, failed three times or been lost
@@ -174,6 +176,8 @@ that an earlier version saved. A report that such a version made final keeps its
   be stopped. That this step follows each new result or loss, and nothing else, is only tested.
 - No bundle gives a runner a test that it has already tried, until each other runner that's present
   has tried it since and no more are expected. Finding who is present or expected is only tested.
+- The waiting tests that are chosen for a fetch are all those that the runner may have, without any
+  that's quarantined and has failed. If that leaves none, they're all of those instead.
 - With `stop_after`, a retry that goes ahead of a runner's bundle keeps to that rule too. That it's of
   a waiting test that has failed and isn't quarantined is checked on every call. A change of
   quarantine always marks the project's shortlists as stale. That a shortlist is otherwise right, so
@@ -188,6 +192,8 @@ that an earlier version saved. A report that such a version made final keeps its
 - A message is only taken from a failure, and only if it isn't empty. All of it is taken if it fits
   in 2,000 bytes, and otherwise a start that does. Where the cut falls, saving it and the limit of
   1,000 are only tested.
+- A result always loses its message unless its own request has found room for a new run. That the
+  check reads the memory rightly, and that the result then counts, are only tested.
 
 **Takeovers**
 - A started test always stays with its runner until the attempt ends.
@@ -195,8 +201,11 @@ that an earlier version saved. A report that such a version made final keeps its
   That the repeat of an idempotency key does too is only tested.
 - Unless a runner is lost, all that's taken from it is the best tail of the longest bundle that has
   unstarted tests. A runner with no other work gets that whole tail, apart from any retries that it
-  mayn't have yet. "Longest" goes by a saved total for each bundle, and keeping that right is only
-  tested.
+  mayn't have yet, and for a suspect, any test that hasn't failed. "Longest" goes by a saved total
+  for each bundle, and keeping that right is only tested.
+- A suspect takes no test from another runner unless it has failed in the run. A runner is suspect
+  just when its tally has ten failures and no pass. That each new result is added to the tally, once,
+  and that a run still ends, are only tested.
 - By the estimates, the best tail saves more time than the setups that it repeats, and no other such
   tail lets the two runners finish sooner. If that bundle has one worth moving, it's found.
 
@@ -217,15 +226,18 @@ a report stays as it is for 30 days, and a project keeps a maintainer.
   result is accepted, that runs finish and expire, and crashes and races.
 - That no reply to an outsider depends on another project. Timing isn't compared.
 - Whole runs, against what their runners saw. src/dispatch.tests draws results, skips, repeats,
-  silences, cancels and changes of quarantine, over three runs of two builds, with and without
-  `stop_after`. At each step it checks `next`, the failures and whether the run should have ended.
+  silences, restarts, cancels and changes of quarantine, over three runs of two builds, with and
+  without `stop_after`. At each step it checks `next`, the failures, who is suspect and whether the
+  run should have ended.
+- That piled-up failures don't slow results. src/pace.tests counts their steps, and
+  test/stop_after.stet times 10,000 of them.
 - That an upgrade keeps final reports and can end open runs. src/upgrade.tests starts the server on
   the test/old_*data folders, which earlier versions saved.
 - That every name that can join can be added to a project and removed, and that a member's keys end.
 - The other limits. test/limits.stet fills a project to its large ones, and test/run.stet plays the
   largest suite through the built server: to its end, to a stop, and with every test quarantined.
   Submitting or ending one that large, or fetching it as one bundle, holds up other writes for up to
-  0.8 s.
+  0.9 s. Making its shortlist takes up to 0.3 s.
 - test/polls.stet polls with over 100,000 idempotency keys, and test/memory.stet ends runs on a
   server that has no room for more. test/messages.stet sends a server more messages than fit, and
   slow/messages.stet, which the gate doesn't run, does that with 1 GB.
