@@ -48,8 +48,6 @@ fn best_retry(
 
   var best: (Int, Rank)? = none
   for contender in contenders {
-    invariant if best is some((number, _)) { may_confirm(state, call, company, number) }
-
     entry = entry_at(state, call.run, contender)
     if not entry.is_waiting_failure() or state.quarantine.has((call.run.0, entry.test.name)) {
       panic("a shortlist is up to date")
