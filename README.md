@@ -162,8 +162,8 @@ that an earlier version saved. A report that such a version made final keeps its
   runs' attempts have shown, and stays while the build has an open run, or more than one run. That
   it then stays until the last run is deleted is only tested.
 - The flaky list always counts a build just when its record first shows both a pass and a failure.
-- A report always marks just the tests that are quarantined as the run ends. The suite passes, in the
-  report and in the `ending`, just when each `failed` or `not_run` test has that mark.
+- A report always marks just the tests that are quarantined as the run ends. The suite passes, in
+  the report and in the `ending`, just when each `failed` or `not_run` test has that mark.
 - So however a run ends, it only passes if each test that isn't quarantined passed in it, or was
   skipped in it and never failed in it.
 
@@ -178,14 +178,14 @@ that an earlier version saved. A report that such a version made final keeps its
   has tried it since and no more are expected. Finding who is present or expected is only tested.
 - The waiting tests that are chosen for a fetch are all those that the runner may have, without any
   that's quarantined and has failed. If that leaves none, they're all of those instead.
-- With `stop_after`, a retry that goes ahead of a runner's bundle keeps to that rule too. That it's of
-  a waiting test that has failed and isn't quarantined is checked on every call. A change of
+- With `stop_after`, a retry that goes ahead of a runner's bundle keeps to that rule too. That it's
+  of a waiting test that has failed and isn't quarantined is checked on every call. A change of
   quarantine always marks the project's shortlists as stale. That a shortlist is otherwise right, so
   that no retry is missed, and which goes first, are only tested.
 
 **Stopping, failures and messages**
-- A run is only stopped if it has a broken test and isn't complete, and it then doesn't pass. That it
-  has as many as `stop_after` is checked. That it stops as soon as it should is only tested.
+- A run is only stopped if it has a broken test and isn't complete, and it then doesn't pass. That
+  it has as many as `stop_after` is checked. That it stops as soon as it should is only tested.
 - In an open run, a failure's status is `retrying` just while it's due more attempts. Any other
   status is the list that the report will put it in, whatever other runs do. Finding, ordering and
   paging the failures are only tested.
@@ -204,8 +204,8 @@ that an earlier version saved. A report that such a version made final keeps its
   mayn't have yet, and for a suspect, any test that hasn't failed. "Longest" goes by a saved total
   for each bundle, and keeping that right is only tested.
 - A suspect takes no test from another runner unless it has failed in the run. A runner is suspect
-  just when its tally has ten failures and no pass. That each new result is added to the tally, once,
-  and that a run still ends, are only tested.
+  just when its tally has ten failures and no pass. That each new result is added to the tally,
+  once, and that a run still ends, are only tested.
 - By the estimates, the best tail saves more time than the setups that it repeats, and no other such
   tail lets the two runners finish sooner. If that bundle has one worth moving, it's found.
 
@@ -244,7 +244,7 @@ a report stays as it is for 30 days, and a project keeps a maintainer.
 
 ## Where things are
 In src/, the decisions are pure functions in plan, takeover, attempts and report. runs, dispatch,
-bundles, retries, tallies, history and expiry apply them to the stored rows, whose rules are in state, with
-the terms for their proofs in facts. shortlist finds a run's next retry quickly. failures lists what has gone wrong in a run. access says who
-may do what, submission reads a suite, and accounts, projects, keys and the *_routes files have the
-routes.
+bundles, retries, tallies, history and expiry apply them to the stored rows, whose rules are in
+state, with the terms for their proofs in facts. shortlist finds a run's next retry quickly.
+failures lists what has gone wrong in a run. access says who may do what, submission reads a suite,
+and accounts, projects, keys and the *_routes files have the routes.
