@@ -15,8 +15,8 @@ other names, so `Ann` and `ann` are one account.
 `stet build` writes the server to tmp/main. It listens on `HOST`:`PORT` (127.0.0.1:8080), and keeps
 its data in the folder `DATA` (data). `HOSTS` lists the names that it answers to. Give it at least
 1 GB of memory (`STET_MEMORY`), of which open runs may take half. Each one's messages can add 2 MB
-until it ends. While half is in use, every project's new runs get 507, and its new messages are
-dropped. If three quarters are, or the disk is full, any result may get 507, with or without a
+until it ends. While half is in use, every project's new runs get 507, and new messages are
+dropped. If three quarters are in use, or the disk is full, any result may get 507, with or without a
 message, until runs are canceled or expire. With it running:
 
 ```sh
@@ -78,7 +78,7 @@ then leaves behind every test that hasn't failed in the run. It still gets plann
 waiting tests, and its results count. **So a broken runner still spoils its own tests,** which go on
 the flaky list when they pass elsewhere, **and three can fail the suite.** Its own tests include any
 tail that it took before its tenth failure. One that passes even one test isn't held back. A test
-that it leaves behind waits for another runner, or for its own to be lost.
+that's left behind stays in its bundle, and a suspect only gets it if that bundle's runner is lost.
 
 ## When a run is complete
 A test is due another attempt until it has passed, been skipped, failed three times or been lost
@@ -176,12 +176,12 @@ that an earlier version saved. A report that such a version made final keeps its
   be stopped. That this step follows each new result or loss, and nothing else, is only tested.
 - No bundle gives a runner a test that it has already tried, until each other runner that's present
   has tried it since and no more are expected. Finding who is present or expected is only tested.
-- The waiting tests that are chosen for a fetch are all those that the runner may have, without any
-  that's quarantined and has failed. If that leaves none, they're all of those instead.
 - With `stop_after`, a retry that goes ahead of a runner's bundle keeps to that rule too. That it's
   of a waiting test that has failed and isn't quarantined is checked on every call. A change of
   quarantine always marks the project's shortlists as stale. That a shortlist is otherwise right, so
   that no retry is missed, and which goes first, are only tested.
+- The waiting tests that are chosen for a fetch are all those that the runner may have, apart from
+  any that's quarantined and has failed. Those are chosen just when it may have no others.
 
 **Stopping, failures and messages**
 - A run is only stopped if it has a broken test and isn't complete, and it then doesn't pass. That
