@@ -103,3 +103,37 @@ test "a canceled run fails, reports what wasn't run, and takes no more results" 
     expect run.report().body == report.body
   })
 }
+
+test "a page of runs keeps its place when a newer run is submitted" {
+  with_server(() => {
+    team = new_team("ann")
+    for build in ["b1", "b2", "b3"] { _ = team.submit(["a"], build: build) }
+    first = team.key.get("{team.path}/runs?limit=2")
+    expect first.int_at("items.size") == 2
+    expect first.text_at("items.0.build") == "b3" and first.text_at("items.1.build") == "b2"
+
+    _ = team.submit(["a"], build: "b4")
+    second = team.key.get("{team.path}/runs?limit=2&from={first.text_at("next")}")
+    expect second.int_at("items.size") == 1 and second.text_at("items.0.build") == "b1"
+    expect second.json_at("next") == "null"
+  })
+}
+
+test "a quarantined test that has failed is unfinished until its run ends" {
+  with_server(() => {
+    team = new_team("ann")
+    team.quarantine("a")
+    run = team.submit(["a", "b", "c"])
+    _ = run.fetch("r1")
+    expect team.key.get(run.path).int_at("unfinished") == 3
+    for (test, outcome, unfinished) in [("a", "failed", 3), ("b", "passed", 2)] {
+      _ = run.send("r1", test, outcome)
+      expect team.key.get(run.path).int_at("unfinished") == unfinished
+    }
+
+    expect run.cancel().int_at("unfinished") == 0
+    report = run.report()
+    expect report.json_at("suite_passed") == "false" and names_in(report, "failed") == ["a"]
+    expect names_in(report, "passed") == ["b"] and names_in(report, "not_run") == ["c"]
+  })
+}

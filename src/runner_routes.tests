@@ -440,3 +440,47 @@ test "a run keeps the estimates that it was submitted with" {
     expect team.submit(["a"]).fetch("r1").int_at("tests.0.expected_ms") == 60_000
   })
 }
+
+test "a quarantined test's failures make a runner suspect, but only in their own run" {
+  with_server(() => {
+    team = new_team("ann")
+    for test in tests_from(0, 20, 2) { team.quarantine(test) }
+    names = tests_from(0, 20, 1)
+    first = team.submit(names.map(name => name[..]), runners: 2)
+    for runner in ["r1", "r2"] { _ = first.fetch(runner) }
+    send_all(first, "r1", tests_from(0, 20, 2), "failed")
+    expect first.fetch("r1").text_at("action") == "wait"
+
+    second = team.submit(["a", "b", "c", "d"])
+    _ = second.fetch("r2")
+    expect names_in(second.fetch("r1"), "tests") == ["c", "d"]
+  })
+}
+
+test "a test that has only been lost doesn't go ahead of a bundle" {
+  with_server(() => {
+    run = new_team("ann").submit_stopping(["a", "b", "c", "d", "e", "f"], stop_after: 1, runners: 2)
+    expect names_in(run.fetch("r1"), "tests") == ["a", "c", "e"]
+    _ = run.fetch("r2")
+    expect names_in(run.fetch("r1"), "tests") == ["c", "e"]
+    expect run.next_after("r2", "b", "passed") == "d 1"
+    expect run.next_after("r1", "c", "failed") == "e 1"
+    expect run.next_after("r2", "d", "passed") == "c 2"
+    expect run.next_after("r2", "c", "passed", attempt: 2) == "f 1"
+    expect run.next_after("r2", "f", "passed") == "null"
+    expect names_in(run.fetch("r2"), "tests") == ["a"]
+  })
+}
+
+test "a bundle of over 1 MiB isn't kept for its idempotency key, so its repeat costs an attempt" {
+  set_time_limit(120s)
+  with_server(() => {
+    names = List.filled_by(2_500, at => "{at}".pad_end(500, 'x'))
+    run = new_team("ann").submit(names.map(name => name[..]))
+    keyed = Started { ..run, key: run.key.with_header("idempotency-key", "k") }
+    expect keyed.fetch("r1").int_at("tests.size") == 2_500
+    repeat = keyed.fetch("r1")
+    expect repeat.status() == 409 and repeat.text_at("error") == "already_done"
+    expect run.fetch("r1").int_at("tests.0.attempt") == 2
+  })
+}

@@ -1,4 +1,4 @@
-import server/scenarios
+import server/scenarios { move_clock }
 import ./main { with_server }
 import ./scenes { names_in, new_team }
 
@@ -73,5 +73,27 @@ test "a quarantine covers a run that's under way, but no other test or project" 
     team.quarantine("t")
     expect runs.map(run => run.cancel().json_at("ending.suite_passed"))
       == ["true", "false", "false"]
+  })
+}
+
+test "quarantining a test again only changes its reason, and it's lifted once" {
+  with_server(() => {
+    team = new_team("ann")
+    path = "{team.path}/quarantine"
+    expect team.maintainer.post(path, `{"test":"a","reason":"slow"}`).status() == 204
+    since = team.key.get(path).text_at("items.0.since")
+    move_clock(1m)
+    for (size, status) in [(500, 204), (501, 400)] {
+      body = json.object().put("test", "a").put("reason", "x".repeat(size)).finish()
+      expect team.maintainer.post(path, body).status() == status
+    }
+
+    listed = team.key.get(path)
+    expect names_in(listed, "items") == ["a"]
+    expect listed.text_at("items.0.reason") == "x".repeat(500)
+    expect listed.text_at("items.0.since") == since
+    for status in [204, 404] {
+      expect team.maintainer.delete("{path}?test=a").status() == status
+    }
   })
 }

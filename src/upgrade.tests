@@ -22,9 +22,14 @@ const old_quarantine_data = embed "../test/old_quarantine_data/"
 // an open run with `stop_after`, in which r1 has failed f and d and is on b, and r2 is on e.
 const old_email_data = embed "../test/old_email_data/"
 
-fn start_on(files: [(Str, [u8])]) {
+// This is from commit 589ef23, and was saved at 11:00:17. In a run of t00 to t19 with `stop_after`,
+// r1 has failed its ten tests and r2 is on t01. Another was canceled after a failure's message.
+const old_suspect_data = embed "../test/old_suspect_data/"
+
+// The server starts on the day of the saving, so that no run has expired.
+fn start_on(files: [(Str, [u8])], after_nine: Duration = 0s) {
   for (name, bytes) in files { write_file("data/{name}", bytes) }
-  move_clock(day * -53)  // This is within a day of the saving, so that no run has expired.
+  move_clock(day * -53 + after_nine)
   start([])
 }
 
@@ -162,5 +167,21 @@ test "a run that's open at an upgrade confirms the failures that it already had"
     expect run.next_after("r1", "d", "failed", attempt: 3) == "null"
     expect run.key.get(run.path).text_at("ending.reason") == "stopped"
     expect run.report().text_at("failed.0.attempts.0.message") == "d broke"
+  })
+}
+
+test "an upgrade keeps a run's suspects, and a report's messages" {
+  with_stopped_server(() => {
+    start_on(old_suspect_data, after_nine: 2h + 1m)
+    (project, key) = ("066478bea78a4092a5de914e1ee8d297", "key_be3c85a79122e8a5180ec1689512668f")
+    open = saved_run(project, "066478bea78e29e25c44c8fe6e88709a", key)
+    expect open.fetch("r1").text_at("action") == "wait"
+    expect open.next_after("r2", "t01", "passed") == "t00 2"
+
+    // This is what the earlier build replies.
+    expect saved_run(project, "066478bea7a1b0f4020ab8b8633bb43f", key).report().body
+      == `{"suite_passed":false,"failed":[{"test":"a","quarantined":false,"attempts":[`
+        + `{"runner":"r1","outcome":"failed","ms":1000,"message":"boom"}]}],"flaky":[],`
+        + `"not_run":[{"test":"b","quarantined":false,"attempts":[]}],"skipped":[],"passed":[]}`
   })
 }
