@@ -1,11 +1,6 @@
-// A test's attempts in one run, and whether and where it gets another.
+// A test's attempts in one run, and which runner may make the next.
 import ./names { RunnerName }
 import ./plan { Millis }
-
-const max_failures = 3
-
-// Without this limit, a test that kills its runner would keep the run going.
-const max_losses = 3
 
 // `lost` means that the runner went away without giving a result, which isn't a failure.
 pub type Outcome = passed | failed | skipped | lost
@@ -28,44 +23,14 @@ pub fn message_to_keep(outcome: Outcome, sent: Str) -> Message? {
   sent.first_bytes(max_message_bytes)
 }
 
-// A test is done with once it has passed, been skipped, failed three times or been lost three
-// times.
-pub spec fn are_final(attempts: [Attempt]) -> Bool {
-  attempts.any(attempt => attempt.outcome is :passed | :skipped)
-    or attempts.count(attempt => attempt.outcome is :failed) >= 3
-    or attempts.count(attempt => attempt.outcome is :lost) >= 3
-}
-
-pub fn needs_retry(attempts: [Attempt]) -> Bool {
-  claim result == (attempts.size > 0 and not are_final(attempts))
-
-  // A retry can't spoil a pass, two bad tries don't condemn a test, and it isn't tried forever.
-  claim if result {
-    every attempt in attempts { attempt.outcome is not :passed }
-  }
-
-  claim if 1 <= attempts.size <= 2 and attempts.all(each => each.outcome is :failed | :lost) {
-    result
-  }
-
-  claim if result { attempts.size < 5 }
-
-  not attempts.is_empty()
-    and attempts.all(attempt => attempt.outcome is :failed | :lost)
-    and attempts.count(attempt => attempt.outcome is :failed) < max_failures
-    and attempts.count(attempt => attempt.outcome is :lost) < max_losses
-}
-
-// The test is due no more attempts, and has neither passed nor been merely skipped.
-pub fn ended_badly(attempts: [Attempt]) -> Bool {
-  not attempts.is_empty()
-    and not needs_retry(attempts)
-    and not include(attempts, :passed)
-    and (include(attempts, :failed) or not include(attempts, :skipped))
-}
-
 pub fn include(attempts: [Attempt], outcome: Outcome) -> Bool {
+  claim result == include_spec(attempts, outcome)
+
   attempts.any(attempt => attempt.outcome == outcome)
+}
+
+pub spec fn include_spec(attempts: [Attempt], outcome: Outcome) -> Bool {
+  any attempt in attempts { attempt.outcome == outcome }
 }
 
 // A retry goes to a runner that hasn't tried the test, or if they all have, to the one that tried

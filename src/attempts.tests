@@ -17,20 +17,6 @@ test "a third runner is preferred to the two that have failed a test" {
   expect not may_retry_on(made, "ann", ["ann", "bo", "cy"], more_expected: false)
 }
 
-fn retries_after(outcomes: [Outcome]) -> Bool {
-  needs_retry(outcomes.map(outcome => Attempt { runner: "ann", outcome, ms: 1 }))
-}
-
-test retries_after {
-  [:failed, :failed]                      => true
-  [:failed, :lost, :lost, :failed]        => true
-  [:failed, :lost, :failed, :failed]      => false
-  [:lost, :failed, :lost, :failed, :lost] => false
-  [:failed, :passed]                      => false
-  [:failed, :skipped]                     => false
-  [:passed, :failed]                      => false
-}
-
 test "a long message is cut to the whole characters that fit" {
   expect message_to_keep(:failed, "x" + "é".repeat(1_000)) == some("x" + "é".repeat(999))
   expect message_to_keep(:failed, "é".repeat(each(1_000, 1_001))) == some("é".repeat(1_000))

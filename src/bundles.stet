@@ -29,7 +29,7 @@ fn hand_out(edit state: State, call: Call, company: Company) -> List<Entry> {
         and was.stage is :queued(busy)
         and busy != call.runner
         and state.entries.row(key)?.stage != some(was.stage) {
-      any attempt in was.attempts { attempt.outcome is :failed }
+      attempts.include_spec(was.attempts, :failed)
     }
   }
 
@@ -107,7 +107,7 @@ spec fn may_take(state: State, call: Call, company: Company, number: Int) -> Boo
   may_have(state, call, company, number)
     and if tallies.is_suspect(state, call.runner_key()) {
       state.entries.row((call.run.0, call.run.1, number)) is some(entry)
-        and any attempt in entry.attempts { attempt.outcome is :failed }
+        and attempts.include_spec(entry.attempts, :failed)
     }
 }
 
@@ -115,28 +115,22 @@ spec fn is_on_offer(state: State, call: Call, company: Company, number: Int) -> 
   stage_of(state, call.run, number) is some(:waiting) and may_have(state, call, company, number)
 }
 
-spec fn is_optional(state: State, run: RunKey, number: Int) -> Bool {
-  state.entries.row((run.0, run.1, number)) is some(entry)
-    and state.quarantine.row((run.0, entry.test.name)) is not none
-    and any attempt in entry.attempts { attempt.outcome is :failed }
-}
-
 // A runner takes all the waiting tests that it may, so that those which share a setup pay for it
-// once. But a retry that the run won't wait for could hold up the others, so it's left for later.
+// once. But an excused test's retry could hold up the others, so it's left for later.
 fn waiting_for(state: State, call: Call, company: Company) -> List<Int> {
   claim every number in result { stage_of(state, call.run, number) is some(:waiting) }
   claim every number in result { may_have(state, call, company, number) }
 
-  // It gets each one that counts, with no optional retry among them, or else each optional one.
+  // It gets each one that isn't excused, and no others, or else each one that is.
   claim every number: Int {
-    if is_on_offer(state, call, company, number) and not is_optional(state, call.run, number) {
-      result.has(number) and every given in result { not is_optional(state, call.run, given) }
+    if is_on_offer(state, call, company, number) and not state.is_excused_at(call.run, number) {
+      result.has(number) and every given in result { not state.is_excused_at(call.run, given) }
     }
   }
 
   claim every number: Int {
     if is_on_offer(state, call, company, number) and not result.has(number) {
-      any given in result { not is_optional(state, call.run, given) }
+      any given in result { not state.is_excused_at(call.run, given) }
     }
   }
 
@@ -145,13 +139,13 @@ fn waiting_for(state: State, call: Call, company: Company) -> List<Int> {
     invariant every number: Int {
       is_seen = is_on_offer(state, call, company, number)
         and _rest.rows_left().get((call.run.0, call.run.1, number)) is none
-      awaited.has(number) == (is_seen and not is_optional(state, call.run, number))
-        and excused.has(number) == (is_seen and is_optional(state, call.run, number))
+      awaited.has(number) == (is_seen and not state.is_excused_at(call.run, number))
+        and excused.has(number) == (is_seen and state.is_excused_at(call.run, number))
     }
 
     entry = row.value()
     if not company.allows(call.runner, entry) { continue }
-    if runs.is_excused(state, call.run.0, entry) {
+    if standing.is_excused(entry.attempts, state.is_quarantined(call.run.0, entry.test.name)) {
       excused.push(row.key().2)
     } else {
       awaited.push(row.key().2)

@@ -11,6 +11,7 @@ import ./names { RunnerName }
 import ./plan { Setup }
 import ./runs { Entry, EntryKey, RunKey, Stage, Turn, entry_key }
 import ./shortlist
+import ./standing
 import ./state { State }
 import ./takeover { Remainder }
 import ./tallies
@@ -273,7 +274,7 @@ fn first_queued(state: State, call: Call) -> Int? {
 fn end_attempt(edit state: State, run: RunKey, number: Int, attempt: Attempt) {
   var entry = entry_at(state, run, number)
   entry.attempts.push(attempt)
-  entry.stage = if attempts.needs_retry(entry.attempts) { :waiting } else { :settled }
+  entry.stage = if standing.is_final(entry.attempts) { :settled } else { :waiting }
   shortlist.add(edit state, run, number, entry)
   state.entries.put(entry_key(run, number), entry)
 }

@@ -122,7 +122,7 @@ fn World.times_started(self, test: TestName) -> Int {
 }
 
 // An attempt that was started and has no result counts as lost.
-fn World.is_done_with(self, test: TestName) -> Bool {
+fn World.is_final_if_lost(self, test: TestName) -> Bool {
   results = @results(test)
   failed = results.count(each => each.attempt.outcome is :failed)
   results.size > failed or failed == 3 or @times_started(test) - results.size == 3
@@ -138,7 +138,9 @@ fn World.is_running(self, test: TestName) -> Bool {
   Name.all.any(name => @holds_a_test(name) and @told[(@current, name)].test == test)
 }
 
-fn World.is_finished(self, test: TestName) -> Bool { @is_done_with(test) and not @is_running(test) }
+fn World.is_final(self, test: TestName) -> Bool {
+  @is_final_if_lost(test) and not @is_running(test)
+}
 
 fn World.attempts_ended(self, test: TestName) -> Int {
   @times_started(test) - (if @is_running(test) { 1 } else { 0 })
@@ -151,9 +153,9 @@ fn World.is_excused(self, test: TestName) -> Bool {
 
 // How the current run should end, now that an attempt has.
 fn World.due_ending(self) -> Reason? {
-  if @names.all(test => @is_finished(test) or @is_excused(test)) { return :completed }
+  if @names.all(test => @is_final(test) or @is_excused(test)) { return :completed }
   broken = @names.count(test => {
-    @is_finished(test) and @verdict(test) is :failed | :not_run and not @quarantined.has(test)
+    @is_final(test) and @verdict(test) is :failed | :not_run and not @quarantined.has(test)
   })
 
   if broken >= try @stop_after { :stopped } else { none }
@@ -165,7 +167,7 @@ fn World.tell(edit self, name: Name, turn: Turn?) {
   _ = @told.swap_remove((@current, name))
   given = turn else return
   expect given.attempt == @times_started(given.test) + 1  // No attempt is started twice.
-  expect not @is_done_with(given.test)
+  expect not @is_final_if_lost(given.test)
   @handed_out.add((@current, given))
   @told[(@current, name)] = given
 }
@@ -213,7 +215,7 @@ fn World.due_retry(self, name: Name, reported: TestName, waiting: [TestName]) ->
     for is_set_up in [true, false] {
       for Entry { test, attempts: made, .. } in entries.sorted_by(entry => entry.test.name[..]) {
         if (test.name == reported or waiting.has(test.name))
-            and not @is_done_with(test.name)
+            and not @is_final_if_lost(test.name)
             and not @quarantined.has(test.name)
             and @results(test.name).size == times_failed
             and (test.setup == ready) == is_set_up
@@ -392,7 +394,7 @@ fn World.check_failures(edit self) {
     } else {
       expect item.quarantined == @quarantined.has(item.test)
       expect item.status.name
-        == if @is_finished(item.test) { @verdict(item.test).name } else { "retrying" }
+        == if @is_final(item.test) { @verdict(item.test).name } else { "retrying" }
     }
   }
 
@@ -468,7 +470,7 @@ fn World.check_report(self, report: Report) {
       expect line.attempts.size == @attempts_ended(line.test)
       if ending?.reason is some(:canceled | :stopped) or @is_excused(line.test) { continue }
 
-      expect @is_done_with(line.test) and line.attempts.size == @times_started(line.test)
+      expect @is_final_if_lost(line.test) and line.attempts.size == @times_started(line.test)
     }
   }
 

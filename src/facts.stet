@@ -15,13 +15,28 @@ pub spec fn State.runners_hold_their_tests(self) -> Bool {
 pub spec fn State.stages_fit_attempts(self) -> Bool {
   every key: EntryKey {
     if @entries.row(key) is some(entry) {
-      (entry.stage is :settled) == attempts.are_final(entry.attempts)
+      (entry.stage is :settled) == standing.is_final_spec(entry.attempts)
         and (entry.stage is not :planned(_) or entry.attempts.is_empty())
     }
   }
 }
 
 pub proof fn new_state_is_valid() { claim State {}.is_valid() }
+
+pub spec fn State.is_quarantined_spec(self, project: Str, test: TestName) -> Bool {
+  @quarantine.row((project, test)) is not none
+}
+
+// These two give the standing of an open run's test, by the quarantine as it is now.
+pub spec fn State.is_excused_at(self, run: RunKey, number: Int) -> Bool {
+  @entries.row((run.0, run.1, number)) is some(entry)
+    and standing.is_excused_spec(entry.attempts, @is_quarantined_spec(run.0, entry.test.name))
+}
+
+pub spec fn State.is_broken_at(self, run: RunKey, number: Int) -> Bool {
+  @entries.row((run.0, run.1, number)) is some(entry)
+    and standing.is_broken_spec(entry.attempts, @is_quarantined_spec(run.0, entry.test.name))
+}
 
 // A test is judged by its own attempts, its own build and its own project's quarantine.
 pub spec fn State.evidence(
@@ -35,7 +50,7 @@ pub spec fn State.evidence(
     test,
     attempts: made,
     on_build: @outcomes.row((project, build, test)) else Seen {},
-    quarantined: @quarantine.row((project, test)) is not none,
+    quarantined: @is_quarantined_spec(project, test),
   }
 }
 
@@ -52,7 +67,7 @@ pub spec fn State.judges_rightly(self, key: RunKey) -> Bool {
         test = @evidence(key.0, run.build, line.test, line.attempts)
         line.quarantined == test.quarantined
           and test.deserves(verdict)
-          and if report.suite_passed { test.quarantined or test.is_sound() }
+          and if report.suite_passed { test.quarantined or standing.is_sound_spec(line.attempts) }
       }
     }
 }
@@ -82,14 +97,13 @@ spec fn is_line_of(line: Line, entry: Entry, extra: Int) -> Bool {
     and (line.attempts == entry.attempts or (extra == 1 and carries_on(entry, line.attempts)))
 }
 
-// If the run was completed, each of its tests has had all the attempts that it's due. One that's
-// quarantined may have gone without its retries, but it has run.
+// If the run was completed, each of its tests is final or excused.
 pub spec fn State.skimps_on_no_test(self, key: RunKey) -> Bool {
   report = @reports.row(key) else return false
   @runs.row(key)?.ending?.reason != :completed or every verdict: Verdict {
     every line in report.list(verdict) {
-      attempts.are_final(line.attempts)
-        or (line.quarantined and any attempt in line.attempts { attempt.outcome is :failed })
+      standing.is_final_spec(line.attempts)
+        or standing.is_excused_spec(line.attempts, line.quarantined)
     }
   }
 }

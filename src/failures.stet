@@ -4,6 +4,7 @@ import ./attempts { Attempt }
 import ./names { TestName }
 import ./report { Evidence, Line, Report }
 import ./runs { RunKey }
+import ./standing
 import ./state { State }
 
 // All but `retrying` are lists of the report.
@@ -26,12 +27,12 @@ pub fn of_run(state: State, key: RunKey) -> List<Failure> {
 
 // The test has failed, or else been lost three times.
 fn is_listed(made: [Attempt]) -> Bool {
-  attempts.include(made, :failed) or attempts.ended_badly(made)
+  attempts.include(made, :failed) or standing.ended_badly(made)
 }
 
 // A listed test's status in an open run, which no other run of its build can affect.
 fn status_of(made: [Attempt]) -> Status {
-  if attempts.needs_retry(made) { return :retrying }
+  if not standing.is_final(made) { return :retrying }
   if attempts.include(made, :passed) { return :flaky }
   if attempts.include(made, :failed) { :failed } else { :not_run }
 }
@@ -40,7 +41,7 @@ fn status_of(made: [Attempt]) -> Status {
 // whatever the quarantine and the build's record come to say.
 pub proof fn status_foretells_report(test: Evidence) {
   require is_listed(test.attempts)
-  claim (status_of(test.attempts) is :retrying) != attempts.are_final(test.attempts)
+  claim (status_of(test.attempts) is :retrying) != standing.is_final_spec(test.attempts)
   claim match status_of(test.attempts) {
     :retrying => true
     :failed => test.deserves(:failed)
@@ -57,7 +58,7 @@ fn so_far(state: State, key: RunKey) -> List<Failure> {
     found.push(Failure {
       test: entry.test.name,
       status: status_of(entry.attempts),
-      quarantined: state.quarantine.has((key.0, entry.test.name)),
+      quarantined: state.is_quarantined(key.0, entry.test.name),
       attempts: entry.attempts,
     })
   }

@@ -1,28 +1,24 @@
 // Judges each of a run's tests, and the suite as a whole.
 import json { Json }
-import ./attempts { Attempt, Outcome }
+import ./attempts { Attempt }
 import ./history { Seen }
 import ./names { TestName }
+import ./standing
 
 // All that's known of a test when its run ends. `on_build` includes the build's other runs.
 pub data Evidence { test: TestName, attempts: List<Attempt>, on_build: Seen, quarantined: Bool }
 
 pub type Verdict = passed | flaky | failed | skipped | not_run
 
-fn Evidence.has(self, outcome: Outcome) -> Bool {
-  claim result == any attempt in @attempts { attempt.outcome == outcome }
-
-  @attempts.any(attempt => attempt.outcome == outcome)
-}
-
 // Another run can show that a pass was flaky, but never stands in for running or passing the test.
 fn Evidence.verdict(self) -> Verdict {
-  if @has(:passed) {
-    return if @has(:failed) or @on_build.failed { :flaky } else { :passed }
+  has_failed = attempts.include(@attempts, :failed)
+  if attempts.include(@attempts, :passed) {
+    return if has_failed or @on_build.failed { :flaky } else { :passed }
   }
 
-  if @has(:failed) { return :failed }
-  if @has(:skipped) { :skipped } else { :not_run }
+  if has_failed { return :failed }
+  if attempts.include(@attempts, :skipped) { :skipped } else { :not_run }
 }
 
 fn Evidence.fails_suite(self) -> Bool { not @quarantined and @verdict() is :failed | :not_run }
@@ -40,22 +36,17 @@ pub data Report {
 
 pub Report is Json
 
-spec fn Evidence.ever_failed(self) -> Bool { @has(:failed) or @on_build.failed }
-
-// Going by this run alone, the test passed, or else it was skipped and never failed.
-pub spec fn Evidence.is_sound(self) -> Bool {
-  @has(:passed) or (@has(:skipped) and not @has(:failed))
-}
-
 // Which list a test belongs in. A lost attempt isn't a result.
 pub spec fn Evidence.deserves(self, verdict: Verdict) -> Bool {
-  was_run = @has(:passed) or @has(:failed)
+  passed = attempts.include_spec(@attempts, :passed)
+  failed = attempts.include_spec(@attempts, :failed)
+  skipped = attempts.include_spec(@attempts, :skipped)
   match verdict {
-    :passed => @has(:passed) and not @ever_failed()
-    :flaky => @has(:passed) and @ever_failed()
-    :failed => @has(:failed) and not @has(:passed)
-    :skipped => not was_run and @has(:skipped)
-    :not_run => not was_run and not @has(:skipped)
+    :passed => passed and not (failed or @on_build.failed)
+    :flaky => passed and (failed or @on_build.failed)
+    :failed => failed and not passed
+    :skipped => not (passed or failed) and skipped
+    :not_run => not (passed or failed or skipped)
   }
 }
 
@@ -106,15 +97,10 @@ pub fn compile(tests: [Evidence]) -> Report {
     }
   }
 
-  claim every line in result.flaky {
-    any test in tests {
-      test.test == line.test and test.has(:passed) and test.ever_failed()
-    }
-  }
-
   // A quarantined test never fails the suite. Any other does if it has only failed in this run, or
   // never ran in it.
-  claim result.suite_passed == every test in tests { test.quarantined or test.is_sound() }
+  claim result.suite_passed
+    == every test in tests { test.quarantined or standing.is_sound_spec(test.attempts) }
   claim result.suite_passed == result.blames_only_quarantined()
 
   var report = Report { suite_passed: not tests.any(test => test.fails_suite()) }

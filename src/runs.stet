@@ -7,6 +7,7 @@ import ./history
 import ./names { Build, RunnerName, TestName }
 import ./plan { RunnerCount, Test }
 import ./report { Evidence }
+import ./standing
 import ./state { State, complete_run_skimps_on_no_test, reports_on_earlier }
 
 const max_runs_per_project = 100_000
@@ -50,7 +51,7 @@ pub type Stage =
   | queued(RunnerName)     // in a runner's bundle, and not started
   | running(RunnerName)
   | waiting  // for a retry, or because its runner was lost
-  | settled
+  | settled  // Its attempts are final.
 
 // A test in an open run. Each has a row of its own, so that saving a result doesn't rewrite the
 // suite.
@@ -101,7 +102,7 @@ pub EntryIndexes is store.Indexes<EntryKey, Entry> {
       :queued(runner) => @queued.add((project, run, runner))
       :waiting => @waiting.add((project, run))
       :running(_) => {}
-      :settled => if attempts.ended_badly(entry.attempts) { @ended_badly.add((project, run)) }
+      :settled => if standing.ended_badly(entry.attempts) { @ended_badly.add((project, run)) }
     }
   }
 }
@@ -272,21 +273,14 @@ fn evidence_of(state: State, project: Str, build: Build, entry: Entry) -> Eviden
     test: name,
     attempts: entry.attempts,
     on_build: history.seen(state, (project, build, name)),
-    quarantined: state.quarantine.has((project, name)),
+    quarantined: state.is_quarantined(project, name),
   }
-}
-
-pub spec fn is_broken(state: State, key: RunKey, number: Int) -> Bool {
-  entry = state.entries.row((key.0, key.1, number)) else return false
-  run = state.runs.row(key) else return false
-  test = state.evidence(key.0, run.build, entry.test.name, entry.attempts)
-  attempts.are_final(entry.attempts) and not test.is_sound() and not test.quarantined
 }
 
 // Whether at least `stop_after` of the run's tests are broken, by the quarantine as it is now.
 fn has_enough_broken(state: State, key: RunKey) -> Bool {
   claim if result {
-    any number: Int { is_broken(state, key, number) }
+    any number: Int { state.is_broken_at(key, number) }
   }
 
   stop_after = state.runs.get(key)?.stop_after else return false
@@ -297,23 +291,20 @@ fn has_enough_broken(state: State, key: RunKey) -> Bool {
   if at_most < stop_after { return false }
 
   ended_badly = state.entries.all_with_key(it => it.ended_badly, key).values()
-  ended_badly.count(entry => not state.quarantine.has((key.0, entry.test.name))) >= stop_after
+  broken = ended_badly.count(entry => {
+    standing.is_broken(entry.attempts, state.is_quarantined(key.0, entry.test.name))
+  })
+
+  broken >= stop_after
 }
 
-// Each test is settled, or else is quarantined and only lacks its retries.
+// A run is complete when each of its tests is settled or excused.
 pub spec fn is_complete(state: State, key: RunKey) -> Bool {
   every number: Int {
     if state.entries.row((key.0, key.1, number)) is some(entry) {
-      entry.stage is :settled
-        or (state.quarantine.row((key.0, entry.test.name)) is not none
-          and any attempt in entry.attempts { attempt.outcome is :failed })
+      entry.stage is :settled or state.is_excused_at(key, number)
     }
   }
-}
-
-// A quarantined test still has to run, so it's only excused its retries.
-pub fn is_excused(state: State, project: Str, entry: Entry) -> Bool {
-  attempts.include(entry.attempts, :failed) and state.quarantine.has((project, entry.test.name))
 }
 
 // The number of some test that the run has to wait for, by the quarantine as it is now.
@@ -323,15 +314,19 @@ fn find_awaited(state: State, key: RunKey) -> Int? {
   // Going on from the last one saves each result from looking through the same excused tests.
   if state.last_awaited.get(key) is some(last) {
     for row in state.entries.all_with_key(it => it.unsettled, key).from(entry_key(key, last)) {
-      if not is_excused(state, key.0, row.value()) { return row.key().2 }
+      if is_awaited(state, key.0, row.value()) { return row.key().2 }
     }
   }
 
   for row in state.entries.all_with_key(it => it.unsettled, key) {
-    if not is_excused(state, key.0, row.value()) { return row.key().2 }
+    if is_awaited(state, key.0, row.value()) { return row.key().2 }
   }
 
   none
+}
+
+fn is_awaited(state: State, project: Str, unsettled: Entry) -> Bool {
+  not standing.is_excused(unsettled.attempts, state.is_quarantined(project, unsettled.test.name))
 }
 
 // If `has_attempt_ended`, ends a run that's complete or due to stop. Call this once the change,

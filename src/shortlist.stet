@@ -5,6 +5,7 @@ import server/store
 import ./attempts { Attempt }
 import ./plan { Setup }
 import ./runs { Entry, RunKey }
+import ./standing
 import ./state { State }
 
 // The project, the run, who has tried the test, a shelf, and the test's place. Each waiting failure
@@ -64,8 +65,8 @@ pub fn add(edit state: State, run: RunKey, number: Int, entry: Entry) {
     return
   }
 
-  if state.quarantine.has((run.0, entry.test.name)) { return }
-  if attempts.ended_badly(entry.attempts) {
+  if state.is_quarantined(run.0, entry.test.name) { return }
+  if standing.is_broken(entry.attempts, quarantined: false) {
     _ = state.shortlists.broken_counts.update(run, count => { count += 1 })
   }
 

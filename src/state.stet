@@ -11,6 +11,7 @@ import ./plan { Estimate }
 import ./report { Evidence, Line, Report, Verdict }
 import ./runs { Entry, EntryIndexes, EntryKey, Run, RunIndexes, RunKey, kept_for }
 import ./shortlist { Shortlists }
+import ./standing
 import ./tallies { Tally }
 
 pub data Project { name: Label, creator: Text }
@@ -63,6 +64,10 @@ pub const database = saved_state.Database<State>.new()
 
 pub fn State.is_maintainer(self, project: Str, member: Str) -> Bool {
   @roles.get((project, member)) is some(:maintainer)
+}
+
+pub fn State.is_quarantined(self, project: Str, test: TestName) -> Bool {
+  @quarantine.has((project, test))
 }
 
 fn State.is_past_keeping(self, key: RunKey, now: Moment) -> Bool {
@@ -146,11 +151,11 @@ pub State is saved_state.Stored {
 
     tx.guard_rule("an open run's list of tests never changes", tests_stay)
 
-    is_complete = runs.all_changes(before.runs, (key, old_run, run) => {
+    ends_whole = runs.all_changes(before.runs, (key, old_run, run) => {
       old_run?.ending is not none or run?.ending is none or lists_each_test_once(before, after, key)
     })
 
-    tx.guard_rule("a run ends with a report that lists each test exactly once", is_complete)
+    tx.guard_rule("a run ends with a report that lists each test exactly once", ends_whole)
 
     run_stays = runs.all_changes(before.runs, (key, old_run, run) => {
       match (old_run, run) {
@@ -217,7 +222,7 @@ pub State is saved_state.Stored {
     tx.guard_rule("a test keeps its attempts, and only its runner adds one", only_runner_adds)
 
     retried_as_due = entries.all_changes(before.entries, (_, _, entry) => {
-      entry is not some(now) or (now.stage is :settled) == is_done_with(now.attempts)
+      entry is not some(now) or (now.stage is :settled) == standing.is_final(now.attempts)
     })
 
     tx.guard_rule("a test is settled just when it needs no more attempts", retried_as_due)
@@ -274,12 +279,11 @@ fn lists_each_test_once(before: State, after: State, key: RunKey) -> Bool {
 fn shows_why_stopped(state: State, key: RunKey) -> Bool {
   stop_after = state.runs.get(key)?.stop_after else return false
   report = state.reports.get(key) else return false
-  not report.suite_passed
-    and count_broken(report.failed) + count_broken(report.not_run) >= stop_after
-}
+  broken = [report.failed[..], report.not_run[..]].sum(lines => {
+    lines.count(line => standing.is_broken(line.attempts, line.quarantined))
+  })
 
-fn count_broken(lines: [Line]) -> Size {
-  lines.count(line => not line.quarantined and is_done_with(line.attempts))
+  not report.suite_passed and broken >= stop_after
 }
 
 // Whether `attempts` are the entry's own, with at most one more from the runner that's running it.
@@ -289,12 +293,6 @@ fn carries_on(entry: Entry, attempts: [Attempt]) -> Bool {
     or (attempts.size == size + 1
       and attempts[..size] == entry.attempts[..]
       and entry.stage == :running(attempts[size].runner))
-}
-
-fn is_done_with(made: [Attempt]) -> Bool {
-  claim result == attempts.are_final(made)
-
-  not made.is_empty() and not attempts.needs_retry(made)
 }
 
 fn shows_both(record: Seen?) -> Bool { record is some(seen) and seen.passed and seen.failed }
