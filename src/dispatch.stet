@@ -110,12 +110,13 @@ pub fn record(edit state: State, call: Call, turn: Turn, attempt: Attempt) -> En
     var kept = attempt
     if not runs.has_room_for_message(state, call.run) { kept.message = none }
     end_attempt(edit state, call.run, work.running, kept)
-    build = runs.find(state, call.run).build
-    history.record(edit state, (call.run.0, build, turn.test), attempt, call.now)
+    run = runs.find(state, call.run)
+    history.record(edit state, (call.run.0, run.build, turn.test), attempt, call.now)
     tallies.add(edit state, call.runner_key(), attempt.outcome)
     runner.work = none
     runner.last_reported = turn
     state.runners.put(call.runner_key(), runner)
+    if run.stop_after is not none { shortlist.refresh(edit state, call.run) }
     prove if (old state).is_valid() { state.is_valid() }
     carry_on(edit state, call, entry.test.setup, work.queued_ms)
   }
@@ -243,6 +244,7 @@ fn start_next(edit state: State, call: Call, ready: Setup?, queued_ms: Int) {
   claim keeps_leases(old state, state)
   claim if (old state).runners_hold_their_tests() { state.runners_hold_their_tests() }
   claim if (old state).stages_fit_attempts() { state.stages_fit_attempts() }
+  claim if shortlist.all_are_true(old state) { shortlist.all_are_true(state) }
 
   // Only a test from the runner's own queue is touched.
   claim every key: EntryKey {
@@ -272,11 +274,12 @@ fn first_queued(state: State, call: Call) -> Int? {
 }
 
 fn end_attempt(edit state: State, run: RunKey, number: Int, attempt: Attempt) {
-  var entry = entry_at(state, run, number)
-  entry.attempts.push(attempt)
-  entry.stage = if standing.is_final(entry.attempts) { :settled } else { :waiting }
-  shortlist.add(edit state, run, number, entry)
-  state.entries.put(entry_key(run, number), entry)
+  claim if shortlist.all_are_true(old state) { shortlist.all_are_true(state) }
+
+  update_entry(edit state, run, number, entry => {
+    entry.attempts.push(attempt)
+    entry.stage = if standing.is_final(entry.attempts) { :settled } else { :waiting }
+  })
 }
 
 fn set_stages(edit state: State, run: RunKey, numbers: [Int], stage: Stage) {
@@ -293,11 +296,19 @@ fn set_stages(edit state: State, run: RunKey, numbers: [Int], stage: Stage) {
 }
 
 fn set_stage(edit state: State, run: RunKey, number: Int, stage: Stage) {
+  claim if shortlist.all_are_true(old state) { shortlist.all_are_true(state) }
+
+  update_entry(edit state, run, number, entry => { entry.stage = stage })
+}
+
+// Every change to an entry goes through here, which keeps its run's shortlist up to date.
+inline fn update_entry(edit state: State, run: RunKey, number: Int, change: fn(edit Entry)) {
+  key = entry_key(run, number)
   var entry = entry_at(state, run, number)
-  state.shortlists.remove(run, number, entry)
-  entry.stage = stage
-  shortlist.add(edit state, run, number, entry)
-  state.entries.put(entry_key(run, number), entry)
+  shortlist.remove(edit state, key, entry)
+  change(edit entry)
+  shortlist.add(edit state, key, entry)
+  state.entries.put(key, entry)
 }
 
 fn entry_at(state: State, run: RunKey, number: Int) -> Entry {

@@ -364,16 +364,16 @@ fn World.take_step(edit self, step: Step) {
 fn World.check_shortlist(self) {
   (run, kept) = (@current.key(), @state.shortlists)
   if @is_over() {
-    expect kept.broken_count(run) is none and kept.contenders(run, none).is_empty()
+    expect kept.broken_count(run) is none and shortlist.contenders(@state, run, none).is_empty()
   }
 
   if kept.broken_count(run) is none { return }
   var fresh = copy @state
   fresh.shortlists = Shortlists()
-  shortlist.prepare(edit fresh, run)
+  shortlist.refresh(edit fresh, run)
   expect kept.broken_count(run) == fresh.shortlists.broken_count(run)
   for ready in Set.of(@entries().map(entry => entry.test.setup)) {
-    expect kept.contenders(run, ready) == fresh.shortlists.contenders(run, ready)
+    expect shortlist.contenders(@state, run, ready) == shortlist.contenders(fresh, run, ready)
   }
 }
 

@@ -2,7 +2,9 @@
 part of state
 
 // What every change keeps true, and the proofs of the rules rely on.
-pub spec fn State.is_valid(self) -> Bool { @runners_hold_their_tests() and @stages_fit_attempts() }
+pub spec fn State.is_valid(self) -> Bool {
+  @runners_hold_their_tests() and @stages_fit_attempts() and shortlist.all_are_true(self)
+}
 
 pub spec fn State.runners_hold_their_tests(self) -> Bool {
   every key: RunnerKey {
@@ -27,7 +29,7 @@ pub spec fn State.is_quarantined_spec(self, project: Str, test: TestName) -> Boo
   @quarantine.row((project, test)) is not none
 }
 
-// These two give the standing of an open run's test, by the quarantine as it is now.
+// These three give the standing of an open run's test, by the quarantine as it is now.
 pub spec fn State.is_excused_at(self, run: RunKey, number: Int) -> Bool {
   @entries.row((run.0, run.1, number)) is some(entry)
     and standing.is_excused_spec(entry.attempts, @is_quarantined_spec(run.0, entry.test.name))
@@ -36,6 +38,13 @@ pub spec fn State.is_excused_at(self, run: RunKey, number: Int) -> Bool {
 pub spec fn State.is_broken_at(self, run: RunKey, number: Int) -> Bool {
   @entries.row((run.0, run.1, number)) is some(entry)
     and standing.is_broken_spec(entry.attempts, @is_quarantined_spec(run.0, entry.test.name))
+}
+
+pub spec fn State.is_unconfirmed_at(self, run: RunKey, number: Int) -> Bool {
+  @entries.row((run.0, run.1, number)) is some(entry)
+    and entry.stage is :waiting
+    and attempts.include_spec(entry.attempts, :failed)
+    and not @is_quarantined_spec(run.0, entry.test.name)
 }
 
 // A test is judged by its own attempts, its own build and its own project's quarantine.

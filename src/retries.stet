@@ -5,13 +5,20 @@ part of dispatch
 // tests should take `queued_ms` after that one.
 fn carry_on(edit state: State, call: Call, ready: Setup?, queued_ms: Int) {
   claim state.differs_only_in(old state, call.run.0)
-  claim only_moves(old state, state)
   claim keeps_leases(old state, state)
-  claim if (old state).runners_hold_their_tests() { state.runners_hold_their_tests() }
-  claim if (old state).stages_fit_attempts() { state.stages_fit_attempts() }
+  claim if (old state).is_valid() { state.is_valid() and only_moves(old state, state) }
 
-  if state.runs.get(call.run)?.stop_after is not none { shortlist.prepare(edit state, call.run) }
-  contenders = state.shortlists.contenders(call.run, ready)
+  // All that goes ahead of the runner's own queue is a waiting failure that isn't quarantined.
+  claim if (old state).is_valid() {
+    every key: EntryKey {
+      was = (old state).entries.row(key)
+      state.entries.row(key) == was
+        or was?.stage == some(:queued(call.runner))
+        or (old state).is_unconfirmed_at((key.0, key.1), key.2)
+    }
+  }
+
+  contenders = shortlist.contenders(state, call.run, ready)
   if not contenders.is_empty()
       and best_retry(state, call, company_for(state, call), contenders, ready) is some(number) {
     start_retry(edit state, call, number, ready, queued_ms)
@@ -28,15 +35,7 @@ fn rank(entry: Entry, ready: Setup?) -> Rank {
   (-failures, entry.test.setup != ready, entry.test.name)
 }
 
-spec fn may_confirm(state: State, call: Call, company: Company, number: Int) -> Bool {
-  state.entries.row((call.run.0, call.run.1, number)) is some(entry)
-    and entry.stage is :waiting
-    and entry.attempts.any(attempt => attempt.outcome is :failed)
-    and state.quarantine.row((call.run.0, entry.test.name)) is none
-    and may_have(state, call, company, number)
-}
-
-// The number of the waiting failure that the caller should retry now.
+// The number of the contender that the caller should retry now.
 fn best_retry(
   state: State,
   call: Call,
@@ -44,15 +43,13 @@ fn best_retry(
   contenders: [Int],
   ready: Setup?,
 ) -> Int? {
-  claim if result is some(number) { may_confirm(state, call, company, number) }
+  claim if result is some(number) {
+    contenders.has(number) and may_have(state, call, company, number)
+  }
 
   var best: (Int, Rank)? = none
   for contender in contenders {
     entry = entry_at(state, call.run, contender)
-    if not entry.is_waiting_failure() or state.quarantine.has((call.run.0, entry.test.name)) {
-      panic("a shortlist is up to date")
-    }
-
     if not company.allows(call.runner, entry) { continue }
     own = rank(entry, ready)
     if best is not some((_, lowest)) or own < lowest { best = (contender, own) }

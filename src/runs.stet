@@ -62,10 +62,6 @@ pub data Turn { test: TestName, attempt: Int }
 
 pub fn Entry.turn(self) -> Turn { Turn { test: @test.name, attempt: @attempts.size + 1 } }
 
-pub fn Entry.is_waiting_failure(self) -> Bool {
-  @stage is :waiting and attempts.include(@attempts, :failed)
-}
-
 pub spec fn Entry.is_unstarted(self) -> Bool { @stage is :planned(_) | :queued(_) | :waiting }
 
 // This is `was`, with one more attempt by the runner that was running it.
@@ -285,11 +281,11 @@ fn has_enough_broken(state: State, key: RunKey) -> Bool {
 
   stop_after = state.runs.get(key)?.stop_after else return false
 
-  // Most results stop here, without reading any test.
-  at_most =
-    state.shortlists.broken_count(key) else state.entries.count_by(it => it.ended_badly, key)
-  if at_most < stop_after { return false }
+  // Most calls are answered by one of these counts, without reading any test.
+  if state.entries.count_by(it => it.ended_badly, key) < stop_after { return false }
+  if state.shortlists.broken_count(key) is some(count) and count < stop_after { return false }
 
+  // A run is only stopped on the word of its saved rows.
   ended_badly = state.entries.all_with_key(it => it.ended_badly, key).values()
   broken = ended_badly.count(entry => {
     standing.is_broken(entry.attempts, state.is_quarantined(key.0, entry.test.name))

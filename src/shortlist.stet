@@ -1,122 +1,199 @@
-// What a run with `stop_after` needs to know of its failures at each result, kept so that it
-// needn't look through them. None of it is saved, since it's all worked out from the entries and
-// the quarantine.
+// At each result, a run with `stop_after` has to know how many of its tests are broken, and which
+// failure to confirm next. Its *shortlist* has both ready, so that a result needn't read them all.
+//
+// A shortlist isn't saved, since it's worked out from the entries and the quarantine. `refresh`
+// makes it, `remove` and `add` keep it up to date as an entry changes, and a change of quarantine
+// leaves it stale until the next `refresh`.
 import server/store
 import ./attempts { Attempt }
 import ./plan { Setup }
-import ./runs { Entry, RunKey }
+import ./runs { Entry, EntryKey, RunKey }
 import ./standing
 import ./state { State }
 
-// The project, the run, who has tried the test, a shelf, and the test's place. Each waiting failure
-// is on two shelves: its own setup's, and `any_setup`.
-type RetryKey = (Text, Text, Text, Text, Int)
+// Where a test comes in the order of its run's names. It takes less room in a key than the name.
+type Place = Int
 
-const any_setup = ""
+// The tests in one group have as many failures, and may be retried by the same runners. `tried_by`
+// has a line for each attempt's runner, since a key can't hold a list.
+data Group { failures: Int, tried_by: Text }
+Group is Ordered
 
-fn shelf_of(setup: Setup?) -> Text { "setup {setup?.name else ""}" }
-
-// Tests that have the same one of these may go to the same runners, and have as many failures.
-fn tried_by(made: [Attempt]) -> Text {
-  made.map(attempt => "{attempt.outcome} {attempt.runner}").join("\n")
+fn group_of(made: [Attempt]) -> Group {
+  Group {
+    failures: made.count(attempt => attempt.outcome is :failed),
+    tried_by: made.map(attempt => attempt.runner).join("\n"),
+  }
 }
 
+// This is empty for a test with no setup, as no setup's own name can be.
+type SetupName = Text
+
+fn name_of(setup: Setup?) -> SetupName { setup?.name else "" }
+
+// Each begins with the project and the run.
+type ByName = (Text, Text, Group, Place)
+type BySetup = (Text, Text, Group, SetupName, Place)
+
 pub type Shortlists {
-  // Each test's place in the order of its run's names, which takes less room in a key than its
-  // name.
-  places: store.Table<RunKey, Frozen<List<Int>>, store.Unsaved> = store.Table(),
+  // The runs whose shortlists can be used. Any other's rows in the next three tables are stale.
+  up_to_date: store.Table<RunKey, (), store.Unsaved> = store.Table(),
 
-  // A run has a row here just while this and its `retries` are being kept up to date.
-  broken_counts: store.Table<RunKey, Int, store.Unsaved> = store.Table(),
+  broken: store.Table<EntryKey, (), store.Unsaved> = store.Table(),
 
-  // The number of each waiting failure that isn't quarantined.
-  retries: store.Table<RetryKey, Int, store.Unsaved> = store.Table(),
+  // The number of each unconfirmed failure, in two orders.
+  by_name: store.Table<ByName, Int, store.Unsaved> = store.Table(),
+  by_setup: store.Table<BySetup, Int, store.Unsaved> = store.Table(),
+
+  // Each test's place, by its number. These don't depend on the quarantine, so they're never stale.
+  places: store.Table<RunKey, Frozen<List<Place>>, store.Unsaved> = store.Table(),
 }
 
 pub Shortlists is store.Tables
 
 pub fn Shortlists.new() -> Shortlists { Shortlists {} }
 
-// Makes the run's shortlist, unless it has one.
-pub fn prepare(edit state: State, run: RunKey) {
-  if state.shortlists.broken_counts.has(run) { return }
+// Each failure on an up-to-date shortlist is unconfirmed, and is filed where `remove` will look.
+pub spec fn all_are_true(state: State) -> Bool {
+  (every key: ByName {
+    if state.shortlists.by_name.row(key) is some(number) {
+      is_true_of(state, (key.0, key.1), number, key.2, none, key.3)
+    }
+  })
+    and (every key: BySetup {
+      if state.shortlists.by_setup.row(key) is some(number) {
+        is_true_of(state, (key.0, key.1), number, key.2, some(key.3), key.4)
+      }
+    })
+}
+
+spec fn is_true_of(
+  state: State,
+  run: RunKey,
+  number: Int,
+  group: Group,
+  setup: SetupName?,
+  place: Place,
+) -> Bool {
+  if state.shortlists.up_to_date.row(run) is none { return true }
+  entry = state.entries.row((run.0, run.1, number)) else return false
+  places = state.shortlists.places.row(run) else return false
+  state.is_unconfirmed_at(run, number)
+    and group == group_of(entry.attempts)
+    and (setup is none or setup == some(name_of(entry.test.setup)))
+    and places.get(number) == some(place)
+}
+
+// Makes the run's shortlist, unless it's up to date.
+pub fn refresh(edit state: State, run: RunKey) {
+  claim identical(state, State { ..old state, shortlists: state.shortlists })
+  claim if all_are_true(old state) { all_are_true(state) }
+
+  if state.shortlists.up_to_date.has(run) { return }
   if not state.shortlists.places.has(run) {
     state.shortlists.places.put(run, Frozen.of(places_by_name(state, run)))
   }
 
-  state.shortlists.broken_counts.put(run, 0)
-  _ = state.shortlists.retries.remove_range(:under(run))
+  state.shortlists.clear(run)
+  state.shortlists.up_to_date.put(run, ())
   rows = state.entries.all_with_key(it => it.waiting, run).to_list()
     + state.entries.all_with_key(it => it.ended_badly, run).to_list()
-  for (key, entry) in rows { add(edit state, run, key.2, entry) }
+  for (key, entry) in rows {
+    invariant identical(state, State { ..old state, shortlists: state.shortlists })
+    invariant if all_are_true(old state) { all_are_true(state) }
+
+    add(edit state, key, entry)
+  }
 }
 
-fn places_by_name(state: State, run: RunKey) -> List<Int> {
+fn places_by_name(state: State, run: RunKey) -> List<Place> {
   var named = state.entries.all().under(run).map(row => (copy row.value().test.name, row.key().2))
   named.sort()
-  var places = List<Int>.filled(named.size, 0)
+  var places = List<Place>.filled(named.size, 0)
   for place, (_, number) in named { places[number] = place }
   places
 }
 
-// Call this with each entry that's saved.
-pub fn add(edit state: State, run: RunKey, number: Int, entry: Entry) {
-  if entry.stage is not :waiting | :settled or not state.shortlists.broken_counts.has(run) {
-    return
-  }
+// Puts an entry on its run's shortlist, if it belongs there. Doing that twice does no harm.
+pub fn add(edit state: State, key: EntryKey, entry: Entry) {
+  claim identical(state, State { ..old state, shortlists: state.shortlists })
+  claim if all_are_true(old state) and state.entries.row(key) == some(entry) { all_are_true(state) }
 
-  if state.is_quarantined(run.0, entry.test.name) { return }
-  if standing.is_broken(entry.attempts, quarantined: false) {
-    _ = state.shortlists.broken_counts.update(run, count => { count += 1 })
-  }
+  if entry.stage is not :waiting | :settled { return }
+  if not state.shortlists.up_to_date.has((key.0, key.1)) { return }
 
-  for key in state.shortlists.keys_for(run, number, entry) {
-    state.shortlists.retries.put(key, number)
+  quarantined = state.is_quarantined(key.0, entry.test.name)
+  if standing.is_broken(entry.attempts, quarantined) { state.shortlists.broken.put(key, ()) }
+  if entry.stage is :waiting and attempts.include(entry.attempts, :failed) and not quarantined {
+    (by_name, by_setup) = state.shortlists.keys_for(key, entry)
+    state.shortlists.by_name.put(by_name, key.2)
+    state.shortlists.by_setup.put(by_setup, key.2)
   }
 }
 
-// Call this with an entry that's about to change its stage.
-pub fn Shortlists.remove(edit self, run: RunKey, number: Int, entry: Entry) {
-  for key in @keys_for(run, number, entry) { @retries.remove(key) }
+// Takes an entry that's about to change off its run's shortlist. A broken one never changes.
+pub fn remove(edit state: State, key: EntryKey, entry: Entry) {
+  if entry.stage is not :waiting or not state.shortlists.up_to_date.has((key.0, key.1)) { return }
+
+  (by_name, by_setup) = state.shortlists.keys_for(key, entry)
+  state.shortlists.by_name.remove(by_name)
+  state.shortlists.by_setup.remove(by_setup)
 }
 
-fn Shortlists.keys_for(self, run: RunKey, number: Int, entry: Entry) -> List<RetryKey> {
-  if not entry.is_waiting_failure() { return [] }
-  place = (@places.get(run) else return [])[number]
-  tried = tried_by(entry.attempts)
-  [
-    (run.0, run.1, tried, any_setup, place),
-    (run.0, run.1, tried, shelf_of(entry.test.setup), place),
-  ]
+fn Shortlists.keys_for(self, key: EntryKey, entry: Entry) -> (ByName, BySetup) {
+  (project, run, number) = key
+  places = @places.get((project, run)) else panic("a shortlist has its run's places")
+  group = group_of(entry.attempts)
+  (
+    (project, run, group, places[number]),
+    (project, run, group, name_of(entry.test.setup), places[number]),
+  )
 }
 
 // Call this when a project's quarantine changes.
 pub fn Shortlists.mark_stale(edit self, project: Str) {
-  _ = @broken_counts.remove_range(:under(project))
+  _ = @up_to_date.remove_range(:under(project))
 }
 
-pub fn Shortlists.are_stale(self, project: Str) -> Bool { @broken_counts.count_under(project) == 0 }
+pub fn Shortlists.are_stale(self, project: Str) -> Bool { @up_to_date.count_under(project) == 0 }
 
 pub fn Shortlists.discard(edit self, run: RunKey) {
+  @clear(run)
+  @up_to_date.remove(run)
   @places.remove(run)
-  @broken_counts.remove(run)
-  _ = @retries.remove_range(:under(run))
 }
 
-// It's none unless the run has a shortlist.
-pub fn Shortlists.broken_count(self, run: RunKey) -> Int? { @broken_counts.get(run) }
+fn Shortlists.clear(edit self, run: RunKey) {
+  _ = @broken.remove_range(:under(run))
+  _ = @by_name.remove_range(:under(run))
+  _ = @by_setup.remove_range(:under(run))
+}
 
-// The numbers of the waiting failures that could be next for a runner with the setup `ready`. Among
-// those that have been tried alike, that's just the first by name, and the first with that setup.
-pub fn Shortlists.contenders(self, run: RunKey, ready: Setup?) -> List<Int> {
-  var numbers = List<Int>(), next = @retries.all().under(run).limit(1).keys()
-  while next.first() is some(key) {
-    tried = copy key.2
-    for shelf in [any_setup, shelf_of(ready)] {
-      numbers.extend(@retries.all().under((run.0, run.1, tried, shelf)).limit(1).values())
+// It's none unless the run's shortlist is up to date.
+pub fn Shortlists.broken_count(self, run: RunKey) -> Int? {
+  if @up_to_date.has(run) { @broken.count_under(run) } else { none }
+}
+
+// The numbers of the failures that could be next for a runner with the setup `ready`. In each
+// group, that's just the first by name, and the first with that setup.
+pub fn contenders(state: State, run: RunKey, ready: Setup?) -> List<Int> {
+  claim if all_are_true(state) {
+    every number in result { state.is_unconfirmed_at(run, number) }
+  }
+
+  Shortlists { up_to_date, by_name, by_setup, .. } = state.shortlists
+  if not up_to_date.has(run) { return [] }
+  var numbers = List<Int>(), next = by_name.all().under(run).limit(1).to_list()
+  while next.first() is some((key, first)) {
+    invariant if all_are_true(state) {
+      (every number in numbers { state.is_unconfirmed_at(run, number) })
+        and every row in next { state.is_unconfirmed_at(run, row.1) }
     }
 
-    next = @retries.all().under(run).after((run.0, run.1, tried)).limit(1).keys()
+    group = copy key.2
+    numbers.push(first)
+    numbers.extend(by_setup.all().under((run.0, run.1, group, name_of(ready))).limit(1).values())
+    next = by_name.all().under(run).after((run.0, run.1, group)).limit(1).to_list()
   }
 
   numbers

@@ -234,7 +234,7 @@ test "a build's record stays while it has an open run, or more than one" {
 
 test "a change of quarantine can't leave a shortlist as it was" {
   var before = sample()
-  shortlist.prepare(edit before, open)
+  shortlist.refresh(edit before, open)
   is_marked = each(false, true)
   broken = broken_from(before, "ann", state => {
     state.quarantine.put(("shop", "a"), Quarantined { reason: "", since: Moment.epoch() })
