@@ -57,7 +57,7 @@ fn hand_out(edit state: State, call: Call, company: Company) -> List<Entry> {
     numbers = tail.numbers
   }
 
-  set_stages(edit state, call.run, numbers, :queued(call.runner))
+  entries.set_stages(edit state, call.run, numbers, :queued(call.runner))
   bundle = numbers.map(number => entry_at(state, call.run, number))
   start_next(edit state, call, none, plan.total_ms(bundle.map(entry => entry.test), none))
   bundle
@@ -219,12 +219,12 @@ fn remainder_of(
     result.may_move[at] == may_take(state, call, company, number)
   }
 
-  entries = numbers.map(number => entry_at(state, call.run, number))
+  bundle = numbers.map(number => entry_at(state, call.run, number))
   is_suspect = tallies.is_suspect(state, call.runner_key())
   Remainder {
-    tests: entries.map(entry => entry.test),
+    tests: bundle.map(entry => entry.test),
     running_ms: work.running_ms(call.now),
-    may_move: entries.map(entry => {
+    may_move: bundle.map(entry => {
       company.allows(call.runner, entry)
         and (not is_suspect or attempts.include(entry.attempts, :failed))
     }),

@@ -6,10 +6,11 @@ part bundles, retries
 
 import error
 import ./attempts { Attempt }
+import ./entries { Entry, EntryKey, Stage, Turn, entry_at, entry_key }
 import ./history
 import ./names { RunnerName }
 import ./plan { Setup }
-import ./runs { Entry, EntryKey, RunKey, Stage, Turn, entry_key }
+import ./runs { RunKey }
 import ./shortlist
 import ./standing
 import ./state { State }
@@ -109,7 +110,7 @@ pub fn record(edit state: State, call: Call, turn: Turn, attempt: Attempt) -> En
     if entry.turn() != turn { fail not_running() }
     var kept = attempt
     if not runs.has_room_for_message(state, call.run) { kept.message = none }
-    end_attempt(edit state, call.run, work.running, kept)
+    entries.end_attempt(edit state, call.run, work.running, kept)
     run = runs.find(state, call.run)
     history.record(edit state, (call.run.0, run.build, turn.test), attempt, call.now)
     tallies.add(edit state, call.runner_key(), attempt.outcome)
@@ -181,10 +182,14 @@ fn drop_runner(edit state: State, key: RunnerKey, now: Moment) {
   run: RunKey = (key.0, key.1)
   if runner_at(state, key).work is some(work) {
     ms = (now - work.started_at).ms().clamp(0, plan.longest_ms)  // The clock may have moved.
-    end_attempt(edit state, run, work.running, Attempt { runner: key.2, outcome: :lost, ms })
+    entries.end_attempt(edit state, run, work.running, Attempt {
+      runner: key.2,
+      outcome: :lost,
+      ms,
+    })
   }
 
-  set_stages(edit state, run, queued_numbers(state, key), :waiting)
+  entries.set_stages(edit state, run, queued_numbers(state, key), :waiting)
   state.runners.remove(key)
 }
 
@@ -255,7 +260,7 @@ fn start_next(edit state: State, call: Call, ready: Setup?, queued_ms: Int) {
   var runner = runner_at(state, call.runner_key())
   runner.work = none
   if first_queued(state, call) is some(number) {
-    set_stage(edit state, call.run, number, :running(call.runner))
+    entries.set_stage(edit state, call.run, number, :running(call.runner))
     ms = entry_at(state, call.run, number).test.ms_after(ready)
     runner.work = Work {
       running: number,
@@ -271,48 +276,6 @@ fn start_next(edit state: State, call: Call, ready: Setup?, queued_ms: Int) {
 fn first_queued(state: State, call: Call) -> Int? {
   queued = state.entries.all_with_key(it => it.queued, call.runner_key()).limit(1).keys()
   queued.first()?.2
-}
-
-fn end_attempt(edit state: State, run: RunKey, number: Int, attempt: Attempt) {
-  claim if shortlist.all_are_true(old state) { shortlist.all_are_true(state) }
-
-  update_entry(edit state, run, number, entry => {
-    entry.attempts.push(attempt)
-    entry.stage = if standing.is_final(entry.attempts) { :settled } else { :waiting }
-  })
-}
-
-fn set_stages(edit state: State, run: RunKey, numbers: [Int], stage: Stage) {
-  claim every key: EntryKey {
-    was = (old state).entries.row(key)
-    if (key.0, key.1) == run and numbers.has(key.2) {
-      was is some(entry) and state.entries.row(key) == some(Entry { ..entry, stage })
-    } else {
-      state.entries.row(key) == was
-    }
-  }
-
-  for number in numbers { set_stage(edit state, run, number, stage) }
-}
-
-fn set_stage(edit state: State, run: RunKey, number: Int, stage: Stage) {
-  claim if shortlist.all_are_true(old state) { shortlist.all_are_true(state) }
-
-  update_entry(edit state, run, number, entry => { entry.stage = stage })
-}
-
-// Every change to an entry goes through here, which keeps its run's shortlist up to date.
-inline fn update_entry(edit state: State, run: RunKey, number: Int, change: fn(edit Entry)) {
-  key = entry_key(run, number)
-  var entry = entry_at(state, run, number)
-  shortlist.remove(edit state, key, entry)
-  change(edit entry)
-  shortlist.add(edit state, key, entry)
-  state.entries.put(key, entry)
-}
-
-fn entry_at(state: State, run: RunKey, number: Int) -> Entry {
-  state.entries.get(entry_key(run, number)) else panic("an open run has all of its tests")
 }
 
 fn runner_at(state: State, key: RunnerKey) -> Runner {

@@ -2,8 +2,9 @@
 import runtime
 import ./attempts { Attempt, Outcome }
 import ./dispatch { Call }
+import ./entries { Turn }
 import ./plan { Setup, Test }
-import ./runs { Draft, RunKey, Turn }
+import ./runs { Draft, RunKey }
 import ./state { Quarantined, State }
 
 const run: RunKey = ("shop", "run")

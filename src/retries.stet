@@ -68,7 +68,7 @@ fn start_retry(edit state: State, call: Call, number: Int, ready: Setup?, queued
     extra_ms = resumed.ms_after(retry.setup) - resumed.ms_after(ready)
   }
 
-  set_stage(edit state, call.run, number, :running(call.runner))
+  entries.set_stage(edit state, call.run, number, :running(call.runner))
   var runner = runner_at(state, call.runner_key())
   runner.work = Work {
     running: number,

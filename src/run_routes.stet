@@ -5,6 +5,7 @@ import runtime
 import server/http { Created, Reply, Request, Response, SignedIn }
 import server/verbs { Verbs }
 import ./access
+import ./entries
 import ./failures { Failure }
 import ./history
 import ./paging { Listing, Wanted, listing }
@@ -50,7 +51,7 @@ fn view(state: State, key: RunKey) -> RunView {
     build: run.build,
     submitted_at: run.submitted_at,
     tests: run.test_count,
-    unfinished: runs.unsettled_count(state, key),
+    unfinished: entries.unsettled_count(state, key),
     stop_after: run.stop_after,
     ending: run.ending,
   }

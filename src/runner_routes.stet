@@ -7,10 +7,11 @@ import server/verbs { Verbs }
 import ./access
 import ./attempts { Attempt, Outcome }
 import ./dispatch { Call }
+import ./entries { Entry, Turn }
 import ./names { RunnerName, TestName }
 import ./plan { Millis }
 import ./run_routes
-import ./runs { Entry, Turn }
+import ./runs
 import ./state { State, database }
 
 pub fn add_routes(edit router: http.Router<Text>) {

@@ -2,9 +2,9 @@
 import error
 import server/store
 import ./attempts { Attempt, Outcome }
-import ./dispatch { RunnerKey }
+import ./entries { Entry, EntryKey, entry_key }
 import ./history
-import ./names { Build, RunnerName, TestName }
+import ./names { Build }
 import ./plan { RunnerCount, Test }
 import ./report { Evidence }
 import ./standing
@@ -16,8 +16,7 @@ const max_messages_per_run = 1_000
 const open_for = 24h
 pub const kept_for = 24h * 30
 
-pub type RunKey = (Text, Text)         // the project and the run
-pub type EntryKey = (Text, Text, Int)  // those, and the test's place in the running order
+pub type RunKey = (Text, Text)  // the project and the run
 
 pub type Reason = completed | canceled | expired | stopped
 pub data Ending { at: Moment, reason: Reason, suite_passed: Bool }
@@ -44,66 +43,6 @@ pub RunIndexes is store.Indexes<RunKey, Run> {
     @build.add((key.0, run.build))
   }
 }
-
-// Where a test is. It has one stage, so it can't be in two bundles.
-pub type Stage =
-  | planned(bundle: Size)  // in a bundle that nobody has fetched
-  | queued(RunnerName)     // in a runner's bundle, and not started
-  | running(RunnerName)
-  | waiting  // for a retry, or because its runner was lost
-  | settled  // Its attempts are final.
-
-// A test in an open run. Each has a row of its own, so that saving a result doesn't rewrite the
-// suite.
-pub data Entry { test: Test, stage: Stage, attempts: List<Attempt> = [] }
-
-// One attempt at one test.
-pub data Turn { test: TestName, attempt: Int }
-
-pub fn Entry.turn(self) -> Turn { Turn { test: @test.name, attempt: @attempts.size + 1 } }
-
-pub spec fn Entry.is_unstarted(self) -> Bool { @stage is :planned(_) | :queued(_) | :waiting }
-
-// This is `was`, with one more attempt by the runner that was running it.
-pub spec fn Entry.adds_attempt_to(self, was: Entry) -> Bool {
-  size = was.attempts.size
-  @test == was.test
-    and @attempts.size == size + 1
-    and @attempts[..size] == was.attempts[..]
-    and was.stage == :running(@attempts[size].runner)
-}
-
-// This is `was`, or else `was` hadn't started, and only its stage differs.
-pub spec fn Entry.is_or_moves(self, was: Entry) -> Bool {
-  @test == was.test and @attempts == was.attempts and (@stage == was.stage or was.is_unstarted())
-}
-
-pub data EntryIndexes {
-  planned: store.Index<(Text, Text, Int)>,
-  queued: store.Index<RunnerKey>,
-  waiting: store.Index<RunKey>,
-  unsettled: store.Index<RunKey>,
-  ended_badly: store.Index<RunKey>,
-  messages: store.Index<RunKey>,  // with how many each test has
-}
-
-pub EntryIndexes is store.Indexes<EntryKey, Entry> {
-  fn add_keys(edit self, key: EntryKey, entry: Entry) {
-    (project, run, _) = key
-    if entry.stage is not :settled { @unsettled.add((project, run)) }
-    message_count = entry.attempts.count(attempt => attempt.message is not none)
-    if message_count > 0 { @messages.add_amount((project, run), message_count) }
-    match entry.stage {
-      :planned(bundle) => @planned.add((project, run, bundle))
-      :queued(runner) => @queued.add((project, run, runner))
-      :waiting => @waiting.add((project, run))
-      :running(_) => {}
-      :settled => if standing.ended_badly(entry.attempts) { @ended_badly.add((project, run)) }
-    }
-  }
-}
-
-pub fn entry_key(run: RunKey, number: Int) -> EntryKey { (run.0, run.1, number) }
 
 // A run that's ready to be saved. `bundles` has a number for each of `tests`.
 pub data Draft {
@@ -173,20 +112,6 @@ pub fn begin(edit state: State, key: RunKey, draft: Draft, now: Moment) {
 }
 
 pub fn find(state: State, key: RunKey) -> Run { error.found(state.runs.get(key)) }
-
-pub spec fn is_all_settled(state: State, key: RunKey) -> Bool {
-  every other: EntryKey {
-    if (other.0, other.1) == key and state.entries.row(other) is some(entry) {
-      entry.stage is :settled
-    }
-  }
-}
-
-pub fn unsettled_count(state: State, key: RunKey) -> Int {
-  claim result >= 0 and (result == 0) == is_all_settled(state, key)
-
-  state.entries.count_by(it => it.unsettled, key)
-}
 
 pub fn has_room_for_message(state: State, key: RunKey) -> Bool {
   state.entries.sum_by(it => it.messages, key) < max_messages_per_run

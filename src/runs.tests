@@ -2,6 +2,7 @@
 import tasks
 import server/scenarios { move_clock }
 import ./dispatch { Call }
+import ./entries { Turn }
 import ./main { with_server }
 import ./scenes { Started, Team, names_in, new_team, suite, with_stop_after }
 import ./state { Quarantined }

@@ -6,8 +6,9 @@
 // leaves it stale until the next `refresh`.
 import server/store
 import ./attempts { Attempt }
+import ./entries { Entry, EntryKey }
 import ./plan { Setup }
-import ./runs { Entry, EntryKey, RunKey }
+import ./runs { RunKey }
 import ./standing
 import ./state { State }
 

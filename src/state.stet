@@ -5,11 +5,12 @@ import server/saved_state { Tx }
 import server/store
 import ./attempts { Attempt, Outcome }
 import ./dispatch { Runner, RunnerKey }
+import ./entries { Entry, EntryIndexes, EntryKey }
 import ./history { BuildKey, Flakiness, Seen, TestKey }
 import ./names { Build, Label, Note, RunnerName, TestName }
 import ./plan { Estimate }
 import ./report { Evidence, Line, Report, Verdict }
-import ./runs { Entry, EntryIndexes, EntryKey, Run, RunIndexes, RunKey, kept_for }
+import ./runs { Run, RunIndexes, RunKey, kept_for }
 import ./shortlist { Shortlists }
 import ./standing
 import ./tallies { Tally }

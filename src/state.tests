@@ -2,8 +2,9 @@
 // would notice if a rule were weakened or removed.
 import ./attempts { Outcome }
 import ./dispatch { Call }
+import ./entries { Stage, Turn, entry_key }
 import ./plan { Test }
-import ./runs { Draft, Ending, Stage, StopAfter, Turn, entry_key }
+import ./runs { Draft, Ending, StopAfter }
 
 const open: RunKey = ("shop", "open")
 const ended: RunKey = ("shop", "ended")
