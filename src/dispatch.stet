@@ -6,6 +6,7 @@ part bundles, retries
 
 import error
 import ./attempts { Attempt }
+import ./endings
 import ./entries { Entry, EntryKey, Stage, Turn, entry_at, entry_key }
 import ./history
 import ./names { RunnerName }
@@ -68,8 +69,10 @@ pub fn fetch(edit state: State, call: Call) -> List<Entry> {
 
   // A lost attempt may have been the last one that the run was waiting for, or may stop it.
   has_lost_attempt = drop_lost_runners(edit state, call)
-  runs.finish_if_due(edit state, call.run, has_lost_attempt, call.now, proof_only(old state))
-  if runs.is_over(state, call.run) { return [] }
+  if has_lost_attempt {
+    endings.finish_if_due(edit state, call.run, call.now, proof_only(old state))
+    if runs.is_over(state, call.run) { return [] }
+  }
 
   check_in(edit state, call)
   company = company_for(state, call)
@@ -123,7 +126,10 @@ pub fn record(edit state: State, call: Call, turn: Turn, attempt: Attempt) -> En
   }
 
   renew_lease(edit state, call)
-  runs.finish_if_due(edit state, call.run, is_new, call.now, proof_only(old state))
+  if is_new {
+    endings.finish_if_due(edit state, call.run, call.now, proof_only(old state))
+  }
+
   if runs.is_over(state, call.run) { return none }
   entry_at(state, call.run, try runner_at(state, call.runner_key()).work?.running)
 }

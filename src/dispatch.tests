@@ -329,7 +329,7 @@ fn World.take_step(edit self, step: Step) {
       @state.shortlists = Shortlists()
       @state.last_awaited.clear()
     }
-    :cancel => runs.finish(edit @state, key, :canceled, @now) catch e {
+    :cancel => endings.finish(edit @state, key, :canceled, @now) catch e {
       expect e.status == 409 and @is_over()
     }
   }

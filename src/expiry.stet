@@ -1,6 +1,7 @@
 // Ends abandoned runs, and deletes old ones.
 import server/http
 import server/jobs
+import ./endings
 import ./runs { RunKey }
 import ./state { State, database }
 
@@ -21,7 +22,7 @@ fn step(edit state: State, key: RunKey, now: Moment, max_outcomes: Int) {
   claim state.differs_only_in(old state, key.0)
 
   var run = state.runs.get(key) else panic("a run that's due is there")
-  if run.ending is none { return runs.finish(edit state, key, :expired, now) }
+  if run.ending is none { return endings.finish(edit state, key, :expired, now) }
 
   build = (copy key.0, copy run.build)
   if state.runs.count_by(it => it.build, build) == 1 {

@@ -118,7 +118,7 @@ pub spec fn State.skimps_on_no_test(self, key: RunKey) -> Bool {
 }
 
 pub proof fn complete_run_skimps_on_no_test(before: State, after: State, key: RunKey) {
-  require before.stages_fit_attempts(), runs.is_complete(before, key)
+  require before.stages_fit_attempts(), endings.is_complete(before, key)
   require after.reports_on(before, key, 0), after.judges_rightly(key)
   require identical(after.quarantine, before.quarantine)
   claim after.skimps_on_no_test(key)

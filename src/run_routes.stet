@@ -5,6 +5,7 @@ import runtime
 import server/http { Created, Reply, Request, Response, SignedIn }
 import server/verbs { Verbs }
 import ./access
+import ./endings
 import ./entries
 import ./failures { Failure }
 import ./history
@@ -116,7 +117,7 @@ fn cancel(caller: SignedIn<Text>, request: Request, project: Str, run: Str) -> R
   database.write(request, caller, (state, tx) => {
     key = access.admit(state, tx, caller, project, :submit).key(run)
     tx.allow_when_full()
-    runs.finish(edit state, key, :canceled, tx.now)
+    endings.finish(edit state, key, :canceled, tx.now)
     http.json_of(200, view(state, key))
   })
 }

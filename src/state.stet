@@ -5,6 +5,7 @@ import server/saved_state { Tx }
 import server/store
 import ./attempts { Attempt, Outcome }
 import ./dispatch { Runner, RunnerKey }
+import ./endings
 import ./entries { Entry, EntryIndexes, EntryKey }
 import ./history { BuildKey, Flakiness, Seen, TestKey }
 import ./names { Build, Label, Note, RunnerName, TestName }

@@ -17,7 +17,7 @@ fn sample() -> State {
   state.roles.put(("shop", "bo"), :developer)
   draft = Draft("b1", 1, [Test { name: "a", ms: 1 }, Test { name: "b", ms: 1 }])
   for key in [open, ended] { runs.begin(edit state, key, draft, Moment.epoch()) }
-  runs.finish(edit state, ended, :canceled, Moment.epoch())
+  endings.finish(edit state, ended, :canceled, Moment.epoch())
   state
 }
 
@@ -51,7 +51,7 @@ test "a run can't gain, lose or rename a test" {
 }
 
 fn finish_and_alter(edit state: State, alter: fn(edit Report)) {
-  runs.finish(edit state, open, :canceled, Moment.epoch())
+  endings.finish(edit state, open, :canceled, Moment.epoch())
   _ = state.reports.update(open, alter)
 }
 
@@ -70,7 +70,7 @@ test "a report can't leave out, repeat or swap a test" {
 
 test "a run can't end without a report" {
   broken = broken_by("ann", state => {
-    runs.finish(edit state, open, :canceled, Moment.epoch())
+    endings.finish(edit state, open, :canceled, Moment.epoch())
     state.reports.remove(open)
   })
 
@@ -176,7 +176,7 @@ fn may_stop(stop_after: StopAfter?, outcomes: [Outcome], is_quarantined: Bool) -
   }
 
   broken =
-    broken_from(before, "ann", state => runs.finish(edit state, open, :stopped, Moment.epoch()))
+    broken_from(before, "ann", state => endings.finish(edit state, open, :stopped, Moment.epoch()))
   expect broken == "" or broken.contains("a stopped run")
   broken == ""
 }
@@ -228,7 +228,7 @@ test "a build's record stays while it has an open run, or more than one" {
   var before = under_way()
   situation = each("only an open run", "two ended runs")
   if situation == "only an open run" { before.runs.remove(ended) }
-  if situation == "two ended runs" { runs.finish(edit before, open, :canceled, Moment.epoch()) }
+  if situation == "two ended runs" { endings.finish(edit before, open, :canceled, Moment.epoch()) }
   expect broken_from(before, "ann", state => state.outcomes.remove(a_on_b1))
     .contains("only goes with its last run")
 }

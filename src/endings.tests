@@ -1,9 +1,12 @@
 // When a run ends: by stopping early, or without the retries of its quarantined tests.
 import tasks
 import server/scenarios { move_clock }
+import ./attempts { Attempt }
 import ./dispatch { Call }
 import ./entries { Turn }
 import ./main { with_server }
+import ./plan { Test }
+import ./runs { Draft }
 import ./scenes { Started, Team, names_in, new_team, suite, with_stop_after }
 import ./state { Quarantined }
 
@@ -426,7 +429,7 @@ test "the search for a test to wait for goes on from the last one, and only then
   call = Call { run: ("shop", "run"), runner: "r1", now: Moment.epoch() }
   var state = State {}
   tests = [Test { name: "a", ms: 1 }, Test { name: "b", ms: 1 }]
-  begin(edit state, call.run, Draft("b1", 1, tests), call.now)
+  runs.begin(edit state, call.run, Draft("b1", 1, tests), call.now)
   state.quarantine.put(("shop", "a"), Quarantined { reason: "", since: call.now })
   _ = dispatch.fetch(edit state, call)
   failure = Attempt { runner: "r1", outcome: :failed, ms: 1 }
