@@ -1,27 +1,12 @@
 // A test's attempts in one run, and which runner may make the next.
+import ./messages { Message }
 import ./names { RunnerName }
 import ./plan { Millis }
 
 // `lost` means that the runner went away without giving a result, which isn't a failure.
 pub type Outcome = passed | failed | skipped | lost
 
-const max_message_bytes = 2_000
-
-// Why an attempt failed, in its runner's words.
-pub type Message = Text where 1 <= it.size <= max_message_bytes
-
 pub data Attempt { runner: RunnerName, outcome: Outcome, ms: Millis, message: Message? = none }
-
-// What's worth keeping of the message that came with a result.
-pub fn message_to_keep(outcome: Outcome, sent: Str) -> Message? {
-  claim (result is not none) == (outcome is :failed and not sent.is_empty())
-  claim if result is some(kept) {
-    kept.size <= 2_000 and sent.starts_with(kept) and (kept == sent or sent.size > 2_000)
-  }
-
-  if outcome is not :failed or sent.is_empty() { return none }
-  sent.first_bytes(max_message_bytes)
-}
 
 pub fn include(attempts: [Attempt], outcome: Outcome) -> Bool {
   claim result == include_spec(attempts, outcome)

@@ -16,8 +16,3 @@ test "a third runner is preferred to the two that have failed a test" {
   expect may_retry_on(made, "ann", ["ann", "bo"], more_expected: false)
   expect not may_retry_on(made, "ann", ["ann", "bo", "cy"], more_expected: false)
 }
-
-test "a long message is cut to the whole characters that fit" {
-  expect message_to_keep(:failed, "x" + "é".repeat(1_000)) == some("x" + "é".repeat(999))
-  expect message_to_keep(:failed, "é".repeat(each(1_000, 1_001))) == some("é".repeat(1_000))
-}

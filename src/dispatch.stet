@@ -111,9 +111,7 @@ pub fn record(edit state: State, call: Call, turn: Turn, attempt: Attempt) -> En
     work = runner.work else fail not_running()
     entry = entry_at(state, call.run, work.running)
     if entry.turn() != turn { fail not_running() }
-    var kept = attempt
-    if not runs.has_room_for_message(state, call.run) { kept.message = none }
-    entries.end_attempt(edit state, call.run, work.running, kept)
+    entries.end_attempt(edit state, call.run, work.running, attempt)
     run = runs.find(state, call.run)
     history.record(edit state, (call.run.0, run.build, turn.test), attempt, call.now)
     tallies.add(edit state, call.runner_key(), attempt.outcome)

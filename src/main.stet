@@ -14,15 +14,17 @@ import ./accounts
 import ./dispatch
 import ./expiry
 import ./keys
+import ./memory
 import ./projects
 import ./run_routes
 import ./runner_routes
 import ./test_routes
 import ./state { database }
 
-// A message is only taken while there's room for a new run, so it can't crowd out the open ones.
+// No route gets round the rule about memory in messages.stet. A claim about the whole program has
+// to be in this file.
 claim before dispatch.record(_, _, _, attempt) inside runner_routes.record {
-  attempt.message is none or run_routes.has_memory_for_new_run() returned true
+  attempt.message is none or memory.has_room_for_new_run() returned true
 }
 
 fn add_routes(edit router: http.Router<Text>) {

@@ -1,7 +1,6 @@
 // The routes by which a developer submits a suite and follows its run.
 import error
 import json { Json }
-import runtime
 import server/http { Created, Reply, Request, Response, SignedIn }
 import server/verbs { Verbs }
 import ./access
@@ -9,6 +8,7 @@ import ./endings
 import ./entries
 import ./failures { Failure }
 import ./history
+import ./memory
 import ./paging { Listing, Wanted, listing }
 import ./report { Report }
 import ./runs { Draft, Ending, RunKey }
@@ -71,7 +71,7 @@ fn submit(
     Draft(submission.build, submission.runners, submission.to_tests(timings), submission.stop_after)
   })
 
-  has_room = has_memory_for_new_run()
+  has_room = memory.has_room_for_new_run()
   database.write(request, caller, (state, tx) => {
     key = access.admit(state, tx, caller, project, :submit).key(tx.new_id())
 
@@ -83,14 +83,6 @@ fn submit(
     runs.begin(edit state, key, draft, tx.now)
     Created(view(state, key)).respond()
   })
-}
-
-// Handing out a run's tests and ending it take memory too. If open runs could fill it, none of them
-// could end, and nothing else frees any.
-pub fn has_memory_for_new_run() -> Bool {
-  limit = runtime.read(:memory_limit) else return true
-  in_use = runtime.read(:memory_long_lived) else return true
-  in_use < limit / 2
 }
 
 fn show(caller: SignedIn<Text>, request: Request, project: Str, run: Str) -> RunView {

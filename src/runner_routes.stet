@@ -8,6 +8,8 @@ import ./access
 import ./attempts { Attempt, Outcome }
 import ./dispatch { Call }
 import ./entries { Entry, Turn }
+import ./memory
+import ./messages
 import ./names { RunnerName, TestName }
 import ./plan { Millis }
 import ./run_routes
@@ -129,10 +131,11 @@ fn record(
   sent: Result,
 ) -> Response {
   turn = Turn { test: sent.test, attempt: sent.attempt }
-  var message = attempts.message_to_keep(sent.outcome.saved, sent.message_text())
-  if message is not none and not run_routes.has_memory_for_new_run() { message = none }
-  attempt = Attempt { runner: sent.runner, outcome: sent.outcome.saved, ms: sent.ms, message }
+  (outcome, text) = (sent.outcome.saved, sent.message_text())
+  has_memory = memory.has_room_for_new_run()
   answer(caller, request, project, run, sent.runner, (state, call) => {
+    message = messages.to_keep(state, call.run, outcome, text, has_memory)
+    attempt = Attempt { runner: sent.runner, outcome, ms: sent.ms, message }
     next = dispatch.record(edit state, call, turn, attempt)
     http.json_of(200, Next { next: next.map(TestView.of) })
   })

@@ -8,7 +8,6 @@ import ./state { State }
 
 const max_runs_per_project = 100_000
 const max_open_tests_per_project = 500_000
-const max_messages_per_run = 1_000
 const open_for = 24h
 pub const kept_for = 24h * 30
 
@@ -108,10 +107,6 @@ pub fn begin(edit state: State, key: RunKey, draft: Draft, now: Moment) {
 }
 
 pub fn find(state: State, key: RunKey) -> Run { error.found(state.runs.get(key)) }
-
-pub fn has_room_for_message(state: State, key: RunKey) -> Bool {
-  state.entries.sum_by(it => it.messages, key) < max_messages_per_run
-}
 
 pub fn is_over(state: State, key: RunKey) -> Bool { find(state, key).ending is not none }
 
