@@ -59,7 +59,7 @@ fn hand_out(edit state: State, call: Call, company: Company) -> List<Entry> {
 
   entries.set_stages(edit state, call.run, numbers, :queued(call.runner))
   bundle = numbers.map(number => entry_at(state, call.run, number))
-  start_next(edit state, call, none, plan.total_ms(bundle.map(entry => entry.test), none))
+  start_queued(edit state, call, none, plan.total_ms(bundle.map(entry => entry.test), none))
   bundle
 }
 

@@ -105,31 +105,43 @@ pub fn record(edit state: State, call: Call, turn: Turn, attempt: Attempt) -> En
   }
 
   runs.check_open(state, call.run)
-  var runner = state.runners.get(call.runner_key()) else fail not_running()
-  is_new = runner.last_reported != some(turn)
-  if is_new {
-    work = runner.work else fail not_running()
-    entry = entry_at(state, call.run, work.running)
-    if entry.turn() != turn { fail not_running() }
-    entries.end_attempt(edit state, call.run, work.running, attempt)
-    run = runs.find(state, call.run)
-    history.record(edit state, (call.run.0, run.build, turn.test), attempt, call.now)
-    tallies.add(edit state, call.runner_key(), attempt.outcome)
-    runner.work = none
-    runner.last_reported = turn
-    state.runners.put(call.runner_key(), runner)
-    if run.stop_after is not none { shortlist.refresh(edit state, call.run) }
+  runner = state.runners.get(call.runner_key()) else fail not_running()
+  if runner.last_reported == some(turn) {
+    renew_lease(edit state, call)
+  } else {
+    (work, ready) = check_turn(state, call, runner, turn)
+    save_result(edit state, call, work.running, turn, attempt)
+    if runs.find(state, call.run).stop_after is not none { shortlist.refresh(edit state, call.run) }
     prove if (old state).is_valid() { state.is_valid() }
-    carry_on(edit state, call, entry.test.setup, work.queued_ms)
-  }
-
-  renew_lease(edit state, call)
-  if is_new {
+    start_next(edit state, call, ready, work.queued_ms)
+    renew_lease(edit state, call)
     endings.finish_if_due(edit state, call.run, call.now, proof_only(old state))
+    if runs.is_over(state, call.run) { return none }
   }
 
-  if runs.is_over(state, call.run) { return none }
   entry_at(state, call.run, try runner_at(state, call.runner_key()).work?.running)
+}
+
+// Refuses any turn but the one that the runner was told to run. Returns the runner's work, and the
+// setup that this test leaves it with.
+fn check_turn(state: State, call: Call, runner: Runner, turn: Turn) -> (Work, Setup?) {
+  work = runner.work else fail not_running()
+  entry = entry_at(state, call.run, work.running)
+  if entry.turn() != turn { fail not_running() }
+  (work, entry.test.setup)
+}
+
+// Adds a new result to its test, its project's history and its runner's tally, and frees the
+// runner.
+fn save_result(edit state: State, call: Call, number: Int, turn: Turn, attempt: Attempt) {
+  entries.end_attempt(edit state, call.run, number, attempt)
+  build = runs.find(state, call.run).build
+  history.record(edit state, (call.run.0, build, turn.test), attempt, call.now)
+  tallies.add(edit state, call.runner_key(), attempt.outcome)
+  var runner = runner_at(state, call.runner_key())
+  runner.work = none
+  runner.last_reported = turn
+  state.runners.put(call.runner_key(), runner)
 }
 
 // Keeps a runner's bundle for it during a long test.
@@ -247,8 +259,8 @@ fn check_in(edit state: State, call: Call) {
   }
 }
 
-// Starts the first of the runner's queued tests, which between them should take `queued_ms`.
-fn start_next(edit state: State, call: Call, ready: Setup?, queued_ms: Int) {
+// Starts the first of the runner's queued tests, if it has any. They should take `queued_ms`.
+fn start_queued(edit state: State, call: Call, ready: Setup?, queued_ms: Int) {
   claim only_moves(old state, state)
   claim keeps_leases(old state, state)
   claim if (old state).runners_hold_their_tests() { state.runners_hold_their_tests() }
@@ -261,17 +273,20 @@ fn start_next(edit state: State, call: Call, ready: Setup?, queued_ms: Int) {
     state.entries.row(key) == was or was?.stage == some(:queued(call.runner))
   }
 
+  if first_queued(state, call) is some(number) { start(edit state, call, number, ready, queued_ms) }
+}
+
+// Starts a test on a runner whose last one had the setup `ready`. This test and those that stay
+// queued should take `total_ms` between them.
+fn start(edit state: State, call: Call, number: Int, ready: Setup?, total_ms: Int) {
+  entries.set_stage(edit state, call.run, number, :running(call.runner))
+  ms = entry_at(state, call.run, number).test.ms_after(ready)
   var runner = runner_at(state, call.runner_key())
-  runner.work = none
-  if first_queued(state, call) is some(number) {
-    entries.set_stage(edit state, call.run, number, :running(call.runner))
-    ms = entry_at(state, call.run, number).test.ms_after(ready)
-    runner.work = Work {
-      running: number,
-      started_at: call.now,
-      expected_ms: ms,
-      queued_ms: queued_ms - ms,
-    }
+  runner.work = Work {
+    running: number,
+    started_at: call.now,
+    expected_ms: ms,
+    queued_ms: total_ms - ms,
   }
 
   state.runners.put(call.runner_key(), runner)

@@ -3,7 +3,7 @@ part of dispatch
 
 // Starts the next test of a runner that has just reported one with the setup `ready`. Its queued
 // tests should take `queued_ms` after that one.
-fn carry_on(edit state: State, call: Call, ready: Setup?, queued_ms: Int) {
+fn start_next(edit state: State, call: Call, ready: Setup?, queued_ms: Int) {
   claim state.differs_only_in(old state, call.run.0)
   claim keeps_leases(old state, state)
   claim if (old state).is_valid() { state.is_valid() and only_moves(old state, state) }
@@ -21,9 +21,10 @@ fn carry_on(edit state: State, call: Call, ready: Setup?, queued_ms: Int) {
   contenders = shortlist.contenders(state, call.run, ready)
   if not contenders.is_empty()
       and best_retry(state, call, company_for(state, call), contenders, ready) is some(number) {
-    start_retry(edit state, call, number, ready, queued_ms)
+    total_ms = ms_with_retry(state, call, number, ready, queued_ms)
+    start(edit state, call, number, ready, total_ms)
   } else {
-    start_next(edit state, call, ready, queued_ms)
+    start_queued(edit state, call, ready, queued_ms)
   }
 }
 
@@ -58,24 +59,15 @@ fn best_retry(
   best?.0
 }
 
-// Starts a waiting test ahead of the runner's queue, which may change what the first of those has
-// to set up.
-fn start_retry(edit state: State, call: Call, number: Int, ready: Setup?, queued_ms: Int) {
+// How long a retry and the runner's queue should take, with the retry first. That may change what
+// the first queued test has to set up.
+fn ms_with_retry(state: State, call: Call, number: Int, ready: Setup?, queued_ms: Int) -> Int {
   retry = entry_at(state, call.run, number).test
-  var extra_ms = 0
+  var total_ms = retry.ms_after(ready) + queued_ms
   if first_queued(state, call) is some(first) {
     resumed = entry_at(state, call.run, first).test
-    extra_ms = resumed.ms_after(retry.setup) - resumed.ms_after(ready)
+    total_ms += resumed.ms_after(retry.setup) - resumed.ms_after(ready)
   }
 
-  entries.set_stage(edit state, call.run, number, :running(call.runner))
-  var runner = runner_at(state, call.runner_key())
-  runner.work = Work {
-    running: number,
-    started_at: call.now,
-    expected_ms: retry.ms_after(ready),
-    queued_ms: queued_ms + extra_ms,
-  }
-
-  state.runners.put(call.runner_key(), runner)
+  total_ms
 }
