@@ -64,7 +64,7 @@ fn hand_out(edit state: State, call: Call, company: Company) -> List<Entry> {
 }
 
 spec fn stage_of(state: State, run: RunKey, number: Int) -> Stage? {
-  state.entries.row((run.0, run.1, number))?.stage
+  state.entries.row(entry_key(run, number))?.stage
 }
 
 // The numbers of the tests in the first bundle that nobody has fetched.
@@ -98,7 +98,7 @@ fn Company.allows(self, runner: RunnerName, entry: Entry) -> Bool {
 }
 
 spec fn may_have(state: State, call: Call, company: Company, number: Int) -> Bool {
-  state.entries.row((call.run.0, call.run.1, number)) is some(entry)
+  state.entries.row(entry_key(call.run, number)) is some(entry)
     and attempts.may_retry_on(entry.attempts, call.runner, company.present, company.more_expected)
 }
 
@@ -106,7 +106,7 @@ spec fn may_have(state: State, call: Call, company: Company, number: Int) -> Boo
 spec fn may_take(state: State, call: Call, company: Company, number: Int) -> Bool {
   may_have(state, call, company, number)
     and if tallies.is_suspect(state, call.runner_key()) {
-      state.entries.row((call.run.0, call.run.1, number)) is some(entry)
+      state.entries.row(entry_key(call.run, number)) is some(entry)
         and attempts.include_spec(entry.attempts, :failed)
     }
 }
@@ -138,7 +138,7 @@ fn waiting_for(state: State, call: Call, company: Company) -> List<Int> {
   for row in state.entries.all_with_key(it => it.waiting, call.run) {
     invariant every number: Int {
       is_seen = is_on_offer(state, call, company, number)
-        and _rest.rows_left().get((call.run.0, call.run.1, number)) is none
+        and _rest.rows_left().get(entry_key(call.run, number)) is none
       awaited.has(number) == (is_seen and not state.is_excused_at(call.run, number))
         and excused.has(number) == (is_seen and state.is_excused_at(call.run, number))
     }
@@ -200,7 +200,8 @@ fn best_tail(state: State, call: Call, company: Company) -> Tail? {
   Tail { from: key, numbers: moved, work_left: Work { ..work, queued_ms } }
 }
 
-// What's left of a busy runner's bundle, whose tests have these numbers.
+// What's left of a busy runner's bundle, whose tests have these numbers, and which of them the
+// caller may take.
 fn remainder_of(
   state: State,
   call: Call,
@@ -210,11 +211,11 @@ fn remainder_of(
 ) -> Remainder {
   claim result.running_ms == work.running_ms(call.now) and result.tests.size == numbers.size
   claim every at, number in numbers {
-    state.entries.row((call.run.0, call.run.1, number))?.test == result.tests[at]
+    state.entries.row(entry_key(call.run, number))?.test == result.tests[at]
   }
 
-  // The bundle may have retries of this runner's own failures, which have to stay where they are.
-  // So does any test that hasn't failed, if it's a suspect. Nothing else limits the cut.
+  // A retry that the caller mayn't have yet stays with the busy runner. If the caller is a suspect,
+  // so does any test that hasn't failed. Nothing else limits the cut.
   claim every at, number in numbers {
     result.may_move[at] == may_take(state, call, company, number)
   }

@@ -70,7 +70,7 @@ pub fn finish_if_due(edit state: State, key: RunKey, now: Moment, before: ProofO
 // A run is complete when each of its tests is settled or excused.
 pub spec fn is_complete(state: State, key: RunKey) -> Bool {
   every number: Int {
-    if state.entries.row((key.0, key.1, number)) is some(entry) {
+    if state.entries.row(entry_key(key, number)) is some(entry) {
       entry.stage is :settled or state.is_excused_at(key, number)
     }
   }

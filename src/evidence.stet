@@ -1,5 +1,5 @@
 // Gathers what the stored rows say of a run's tests, for its report.
-import ./entries { Entry }
+import ./entries { Entry, entry_key }
 import ./history
 import ./names { Build }
 import ./report { Evidence }
@@ -10,19 +10,19 @@ import ./state { State }
 pub fn of_run(state: State, key: RunKey, build: Build) -> List<Evidence> {
   claim every test in result {
     any number: Int {
-      state.entries.row((key.0, key.1, number)) is some(entry)
+      state.entries.row(entry_key(key, number)) is some(entry)
         and test == state.evidence(key.0, build, entry.test.name, entry.attempts)
     }
   }
 
   claim every number: Int {
-    if state.entries.row((key.0, key.1, number)) is some(entry) {
+    if state.entries.row(entry_key(key, number)) is some(entry) {
       result.has(state.evidence(key.0, build, entry.test.name, entry.attempts))
     }
   }
 
   rows = state.entries.all().under(key).to_list()
-  prove every row in rows { state.entries.row((key.0, key.1, row.0.2)) == some(row.1) }
+  prove every row in rows { state.entries.row(entry_key(key, row.0.2)) == some(row.1) }
   var tests = List<Evidence>()
   for at, (_, entry) in rows {
     invariant tests.size == at

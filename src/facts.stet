@@ -9,7 +9,8 @@ pub spec fn State.is_valid(self) -> Bool {
 pub spec fn State.runners_hold_their_tests(self) -> Bool {
   every key: RunnerKey {
     if @runners.row(key)?.work is some(work) {
-      @entries.row((key.0, key.1, work.running)) is some(entry) and entry.stage == :running(key.2)
+      @entries.row(entry_key((key.0, key.1), work.running)) is some(entry)
+        and entry.stage == :running(key.2)
     }
   }
 }
@@ -31,17 +32,17 @@ pub spec fn State.is_quarantined_spec(self, project: Str, test: TestName) -> Boo
 
 // These three give the standing of an open run's test, by the quarantine as it is now.
 pub spec fn State.is_excused_at(self, run: RunKey, number: Int) -> Bool {
-  @entries.row((run.0, run.1, number)) is some(entry)
+  @entries.row(entry_key(run, number)) is some(entry)
     and standing.is_excused_spec(entry.attempts, @is_quarantined_spec(run.0, entry.test.name))
 }
 
 pub spec fn State.is_broken_at(self, run: RunKey, number: Int) -> Bool {
-  @entries.row((run.0, run.1, number)) is some(entry)
+  @entries.row(entry_key(run, number)) is some(entry)
     and standing.is_broken_spec(entry.attempts, @is_quarantined_spec(run.0, entry.test.name))
 }
 
 pub spec fn State.is_unconfirmed_at(self, run: RunKey, number: Int) -> Bool {
-  @entries.row((run.0, run.1, number)) is some(entry)
+  @entries.row(entry_key(run, number)) is some(entry)
     and entry.stage is :waiting
     and attempts.include_spec(entry.attempts, :failed)
     and not @is_quarantined_spec(run.0, entry.test.name)
@@ -88,12 +89,12 @@ pub spec fn State.reports_on(self, before: State, key: RunKey, extra: Int) -> Bo
   (every verdict: Verdict {
     every line in report.list(verdict) {
       any number: Int {
-        before.entries.row((key.0, key.1, number)) is some(entry) and is_line_of(line, entry, extra)
+        before.entries.row(entry_key(key, number)) is some(entry) and is_line_of(line, entry, extra)
       }
     }
   })
     and (every number: Int {
-      if before.entries.row((key.0, key.1, number)) is some(entry) {
+      if before.entries.row(entry_key(key, number)) is some(entry) {
         any verdict: Verdict {
           any line in report.list(verdict) { is_line_of(line, entry, extra) }
         }
@@ -103,7 +104,7 @@ pub spec fn State.reports_on(self, before: State, key: RunKey, extra: Int) -> Bo
 
 spec fn is_line_of(line: Line, entry: Entry, extra: Int) -> Bool {
   line.test == entry.test.name
-    and (line.attempts == entry.attempts or (extra == 1 and carries_on(entry, line.attempts)))
+    and (line.attempts == entry.attempts or (extra == 1 and extends_attempts(entry, line.attempts)))
 }
 
 // If the run was completed, each of its tests is final or excused.
@@ -208,7 +209,8 @@ spec fn State.has_same_runs(self, before: State, project: Text) -> Bool {
     @runs.row((project, run)) == before.runs.row((project, run))
       and @reports.row((project, run)) == before.reports.row((project, run))
       and (every number: Int {
-        @entries.row((project, run, number)) == before.entries.row((project, run, number))
+        key = entry_key((project, run), number)
+        @entries.row(key) == before.entries.row(key)
       })
       and (every name: RunnerName {
         @runners.row((project, run, name)) == before.runners.row((project, run, name))

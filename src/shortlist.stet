@@ -6,7 +6,7 @@
 // leaves it stale until the next `refresh`.
 import server/store
 import ./attempts { Attempt }
-import ./entries { Entry, EntryKey }
+import ./entries { Entry, EntryKey, entry_key }
 import ./plan { Setup }
 import ./runs { RunKey }
 import ./standing
@@ -77,7 +77,7 @@ spec fn is_true_of(
   place: Place,
 ) -> Bool {
   if state.shortlists.up_to_date.row(run) is none { return true }
-  entry = state.entries.row((run.0, run.1, number)) else return false
+  entry = state.entries.row(entry_key(run, number)) else return false
   places = state.shortlists.places.row(run) else return false
   state.is_unconfirmed_at(run, number)
     and group == group_of(entry.attempts)

@@ -6,7 +6,7 @@ import server/store
 import ./attempts { Attempt, Outcome }
 import ./dispatch { Runner, RunnerKey }
 import ./endings
-import ./entries { Entry, EntryIndexes, EntryKey }
+import ./entries { Entry, EntryIndexes, EntryKey, entry_key }
 import ./history { BuildKey, Flakiness, Seen, TestKey }
 import ./names { Build, Label, Note, RunnerName, TestName }
 import ./plan { Estimate }
@@ -215,7 +215,7 @@ pub State is saved_state.Stored {
 
     only_runner_adds = entries.all_changes(before.entries, (_, old_entry, entry) => {
       match (old_entry, entry) {
-        (some(was), some(now)) => carries_on(was, now.attempts)
+        (some(was), some(now)) => extends_attempts(was, now.attempts)
         (none, some(now)) => now.attempts.is_empty()
         (_, none) => true
       }
@@ -289,7 +289,7 @@ fn shows_why_stopped(state: State, key: RunKey) -> Bool {
 }
 
 // Whether `attempts` are the entry's own, with at most one more from the runner that's running it.
-fn carries_on(entry: Entry, attempts: [Attempt]) -> Bool {
+fn extends_attempts(entry: Entry, attempts: [Attempt]) -> Bool {
   size = entry.attempts.size
   attempts == entry.attempts[..]
     or (attempts.size == size + 1
