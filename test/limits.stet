@@ -1,17 +1,16 @@
 // Fills a project to each of its large limits, through the built server. Many callers race for the
-// last places, and exactly as many as NOTES.md allows have to get one.
+// last places, and exactly as many as README.md allows have to get one.
 import exec
 import json
 import tasks
 import web
-import ./built { Made, new_project, sign_up, start }
+import ./built { Made, new_project, numbered_tests, send, sign_up, start, suite }
 
 const caller_count = 50
 
 // Returns "" if the server accepts the request, or else the code of its 409.
 fn refusal(api: web.Client, method: Str, path: Url, body: Str = `{}`) -> Text {
-  :response(reply) =
-    api.send(path, web.Request { method, body: :json(body) }) else panic("the server didn't reply")
+  reply = send(api, method, path, body)
   if reply.ok() { return "" }
   check("a refusal is a 409", reply.status == 409)
   reply.json().at("error").text()
@@ -19,11 +18,6 @@ fn refusal(api: web.Client, method: Str, path: Url, body: Str = `{}`) -> Text {
 
 fn check(what: Literal, holds: Bool) {
   if not holds { panic(what) }
-}
-
-fn suite(size: Size) -> Text {
-  tests = List.filled_by(size, at => Map.of_pairs([("name", "t{at}")]))
-  json.object().put("build", "b1").put("runners", 1).put("tests", tests).finish()
 }
 
 // Makes `count` calls from many tasks, and returns the codes of those that were refused.
@@ -56,35 +50,33 @@ fn fill_quarantine(api: web.Client) {
 fn fill_open_tests(api: web.Client) {
   (project, other) = (new_project(api), new_project(api))
   path: Url = "/projects/{project}/runs"
-  largest = suite(20_000)
+  largest = suite(numbered_tests(20_000))
   for _ in 0..24 { _ = api.post_json<Made>(path, largest) }
-  last = api.post_json<Made>(path, suite(19_990)).id
-  check("a suite has to fit whole", refusal(api, "POST", path, suite(11)) == "too_many_tests")
-  refused = refusals_of(20, _ => refusal(api, "POST", path, suite(1)))
+  last = api.post_json<Made>(path, suite(numbered_tests(19_990))).id
+  check(
+    "a suite has to fit whole",
+    refusal(api, "POST", path, suite(numbered_tests(11))) == "too_many_tests",
+  )
+  refused = refusals_of(20, _ => refusal(api, "POST", path, suite(numbered_tests(1))))
   check("500,000 tests are open", refused == List<Text>.filled(10, "too_many_tests"))
-  elsewhere = refusal(api, "POST", "/projects/{other}/runs", suite(1))
+  elsewhere = refusal(api, "POST", "/projects/{other}/runs", suite(numbered_tests(1)))
   check("another project has its own room", elsewhere == "")
   _ = refusal(api, "POST", "/projects/{project}/runs/{last}/cancel")
-  check("a run's end makes room", refusal(api, "POST", path, suite(19_990)) == "")
+  check("a run's end makes room", refusal(api, "POST", path, suite(numbered_tests(19_990))) == "")
 }
 
 fn overfill_suite(api: web.Client) {
   path: Url = "/projects/{new_project(api)}/runs"
-  check("a suite has at most 20,000 tests", status_of(api, path, suite(20_001)) == 400)
-  check("a body may have 16 MiB", status_of(api, path, suite(1).pad_end(16 << 20)) == 201)
-  check("and no more", status_of(api, path, suite(1).pad_end((16 << 20) + 1)) == 413)
-}
-
-fn status_of(api: web.Client, path: Url, body: Str) -> Int {
-  request = web.Request { method: "POST", body: :json(body) }
-  :response(reply) = api.send(path, request) else panic("the server didn't reply")
-  reply.status
+  (too_many, smallest) = (suite(numbered_tests(20_001)), suite(numbered_tests(1)))
+  check("a suite has at most 20,000 tests", send(api, "POST", path, too_many).status == 400)
+  check("a body may have 16 MiB", send(api, "POST", path, smallest.pad_end(16 << 20)).status == 201)
+  check("and no more", send(api, "POST", path, smallest.pad_end((16 << 20) + 1)).status == 413)
 }
 
 fn fill_runs(api: web.Client) {
   (project, other) = (new_project(api), new_project(api))
   path: Url = "/projects/{project}/runs"
-  smallest = suite(1)
+  smallest = suite(numbered_tests(1))
   ended = api.post_json<Made>(path, smallest).id
   _ = refusal(api, "POST", "/projects/{project}/runs/{ended}/cancel")
   refused = refusals_of(100_009, _ => refusal(api, "POST", path, smallest))

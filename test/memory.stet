@@ -1,26 +1,17 @@
 // Submits runs until a server with little memory takes no more. Ending a run needs memory too, and
 // is the only way to free any, so the runs that were accepted have to be able to end.
 import exec
-import json
 import tasks
 import web
-import ./built { Made, new_project, sign_up, start, use_new_key }
+import ./built { Made, new_project, numbered_tests, send, sign_up, start, suite, use_new_key }
 
 const caller_count = 3
-
-// Each name has the full 500 bytes.
-fn suite(size: Size) -> Text {
-  tests = List.filled_by(size, at => Map.of_pairs([("name", "{at}".pad_end(500, 'x'))]))
-  json.object().put("build", "b1").put("runners", 1).put("tests", tests).finish()
-}
 
 // Returns the ids of the runs that were accepted.
 fn submit_until_refused(api: web.Client, project: Str, body: Str) -> List<Text> {
   var ids = List<Text>()
   loop {
-    request = web.Request { method: "POST", body: :json(body) }
-    :response(reply) =
-      api.send("/projects/{project}/runs", request) else panic("the server didn't reply")
+    reply = send(api, "POST", "/projects/{project}/runs", body)
     if reply.status == 507 { return ids }
     if not reply.ok() {
       panic("a run was neither accepted nor refused for want of room")
@@ -35,12 +26,14 @@ fn main() {
   api = sign_up()
 
   // One project's whole quota fits.
-  (largest, full) = (suite(20_000), new_project(api))
+  largest = suite(numbered_tests(20_000, name_size: 500))
+  small = suite(numbered_tests(500, name_size: 500))
+  full = new_project(api)
   quota = List.filled_by(25, _ => api.post_json<Made>("/projects/{full}/runs", largest).id)
 
   projects = List.filled_by(caller_count, _ => new_project(api))
   accepted = tasks.map(projects, project => {
-    submit_until_refused(api, project, largest) + submit_until_refused(api, project, suite(500))
+    submit_until_refused(api, project, largest) + submit_until_refused(api, project, small)
   })
 
   var runner = copy api

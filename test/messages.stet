@@ -4,25 +4,15 @@ import exec
 import json { Json }
 import tasks
 import web
-import ./built { Made, new_project, sign_up, start, use_new_key }
+import ./built {
+  Made, Next, Result, fetch, new_project, numbered_tests, sign_up, start, suite, use_new_key,
+}
 
 const caller_count = 20
 
-data Turn is Json { test: Text, attempt: Int }
-data Bundle is Json { tests: List<Turn> }
-data Next is Json { next: Turn? }
 data Attempt { message: Text? }
 data Failure { attempts: List<Attempt> }
 data Failures is Json { items: List<Failure> }
-
-data Result is Json {
-  runner: Text = "r1",
-  test: Text,
-  attempt: Int,
-  outcome: Text = "failed",
-  ms: Int = 5,
-  message: Text,
-}
 
 // A project, and a client that's signed in with its key.
 data Team { api: web.Client, project: Text }
@@ -34,22 +24,22 @@ fn new_team(maintainer: web.Client) -> Team {
 }
 
 fn Team.submit(self, size: Size) -> Text {
-  tests = List.filled_by(size, at => Map.of_pairs([("name", "t{at.zero_pad(4)}")]))
-  body = json.object().put("build", "b1").put("runners", 1).put("tests", tests).finish()
-  @api.post_json<Made>("/projects/{@project}/runs", body).id
-}
-
-fn Team.fetch(self, run: Str) -> Bundle {
-  @api.post_json<Bundle>("/projects/{@project}/runs/{run}/bundles", `{"runner":"r1"}`)
+  @api.post_json<Made>("/projects/{@project}/runs", suite(numbered_tests(size))).id
 }
 
 fn message_for(run: Str, at: Int) -> Text { "{run} {at} ".pad_end(2_000, 'x') }
 
 // Fetches the run, and fails its first `count` tests. Any refusal fails the script.
 fn Team.send_failures(self, run: Str, count: Size) {
-  var turn = @fetch(run).tests[0]
+  var turn = fetch(@api, @project, run, "r1").tests[0]
   for at in 0..count {
-    sent = Result { test: turn.test, attempt: turn.attempt, message: message_for(run, at) }
+    sent = Result {
+      runner: "r1",
+      test: turn.test,
+      attempt: turn.attempt,
+      message: message_for(run, at),
+    }
+
     reply = @api.post_json<Next>("/projects/{@project}/runs/{run}/results", json.encode(sent))
     turn = reply.next else panic("the bundle has another test")
   }

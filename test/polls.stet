@@ -4,7 +4,7 @@ import exec
 import json
 import tasks
 import web
-import ./built { Made, new_project, sign_up, start, use_new_key }
+import ./built { Made, new_project, numbered_tests, sign_up, start, suite, use_new_key }
 
 const runner_count = 50
 const polls_each = 2_020
@@ -20,8 +20,7 @@ fn main() {
   var api = sign_up()
   project = new_project(api)
   use_new_key(edit api, project)
-  suite = `{"build":"b1","runners":1,"tests":[{"name":"slow"}]}`
-  run = api.post_json<Made>("/projects/{project}/runs", suite).id
+  run = api.post_json<Made>("/projects/{project}/runs", suite(numbered_tests(1))).id
   _ = tasks.map_index(runner_count, runner => {
     for at in 0..polls_each {
       poll(api, "/projects/{project}/runs/{run}/bundles", "r{runner}", "{runner}-{at}")

@@ -4,25 +4,13 @@ import json { Json }
 import tasks
 import unix
 import web
-import ./built { Made, new_project, sign_up, start, use_new_key }
+import ./built {
+  Listed, Made, Next, Result, Turn, fetch, new_project, send, sign_up, start, suite, use_new_key,
+}
 
 const test_count = 20_000
 const runner_count = 100
 
-data Listed is Json { name: Text, setup: Text }
-data Turn is Json { test: Text, attempt: Int }
-data Bundle is Json { action: Text, tests: List<Turn> }
-
-data Result is Json {
-  runner: Text,
-  test: Text,
-  attempt: Int,
-  outcome: Text,
-  ms: Int,
-  message: Text,
-}
-
-data Next is Json { next: Turn? }
 data Attempt { message: Text? }
 data Line is Json { test: Text, attempts: List<Attempt> }
 data Failures is Json { items: List<Line>, next: Text? }
@@ -56,9 +44,7 @@ fn send_result(
   sent: Result,
   may_end_early: Bool,
 ) -> Turn? {
-  request = web.Request { method: "POST", body: :json(json.encode(sent)) }
-  :response(reply) = api.send("/projects/{project}/runs/{run}/results", request)
-    else panic("the server didn't reply")
+  reply = send(api, "POST", "/projects/{project}/runs/{run}/results", json.encode(sent))
   if reply.status == 200 { return reply.parse_json<Next>().next }
   is_late = reply.status == 409 and reply.json().at("error").text() == "run_over"
   if not (may_end_early and is_late) { panic("a result was refused") }
@@ -67,8 +53,7 @@ fn send_result(
 
 fn work(api: web.Client, project: Str, run: Str, runner: Str, may_end_early: Bool) {
   loop {
-    asking = json.object().put("runner", runner).finish()
-    bundle = api.post_json<Bundle>("/projects/{project}/runs/{run}/bundles", asking)
+    bundle = fetch(api, project, run, runner)
     if bundle.action == "done" { return }
     if bundle.action == "wait" { _ = tasks.sleep(200ms) }
 
@@ -92,10 +77,8 @@ fn play(
   stop_after: Int?,
   has_quarantine: Bool = false,
 ) -> Text {
-  setups = Map.of(tests, test => (copy test.setup, 2_000))
-  var body = json.object().put("build", "b1").put("runners", runner_count).put("setups", setups)
-  if stop_after is some(count) { body = body.put("stop_after", count) }
-  run = api.post_json<Made>("/projects/{project}/runs", body.put("tests", tests).finish()).id
+  body = suite(tests, runner_count, stop_after)
+  run = api.post_json<Made>("/projects/{project}/runs", body).id
   may_end_early = stop_after is not none or has_quarantine
   _ = tasks.map_index(runner_count, at => work(api, project, run, "runner {at}", may_end_early))
   run

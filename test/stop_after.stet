@@ -3,35 +3,23 @@
 import exec
 import json { Json }
 import web
-import ./built { Made, new_project, sign_up, start, use_new_key }
+import ./built {
+  Made, Next, Result, Turn, fetch, new_project, numbered_tests, sign_up, start, suite, use_new_key,
+}
 
 const test_count = 20_000
 
-data Turn is Json { test: Text, attempt: Int }
-data Bundle is Json { tests: List<Turn> }
-data Next is Json { next: Turn? }
 data Ending { reason: Text }
 data Shown is Json { ending: Ending? }
-
-data Result is Json {
-  runner: Text = "r2",
-  test: Text,
-  attempt: Int,
-  outcome: Text = "failed",
-  ms: Int = 5,
-}
 
 // A run, r2's bundle in it, and how long its results have taken.
 data Timed { path: Url, bundle: List<Turn>, spent: Duration = 0s }
 
 fn submit(api: web.Client, project: Str, build: Str, stop_after: Int?) -> Timed {
-  tests = List.filled_by(test_count, at => Map.of_pairs([("name", "t{at}")]))
-  var body = json.object().put("build", build).put("runners", 2).put("tests", tests)
-  if stop_after is some(count) { body = body.put("stop_after", count) }
-  run = api.post_json<Made>("/projects/{project}/runs", body.finish()).id
-  path: Url = "/projects/{project}/runs/{run}"
-  _ = api.post_json<Bundle>("{path}/bundles", `{"runner":"r1"}`)
-  Timed { path, bundle: api.post_json<Bundle>("{path}/bundles", `{"runner":"r2"}`).tests }
+  body = suite(numbered_tests(test_count), runners: 2, stop_after, build)
+  run = api.post_json<Made>("/projects/{project}/runs", body).id
+  _ = fetch(api, project, run, "r1")
+  Timed { path: "/projects/{project}/runs/{run}", bundle: fetch(api, project, run, "r2").tests }
 }
 
 fn Timed.fail_test(edit self, api: web.Client, at: Int) {
@@ -40,7 +28,7 @@ fn Timed.fail_test(edit self, api: web.Client, at: Int) {
     _ = api.request("{@path}/heartbeats", beat)
   }
 
-  body = json.encode(Result { test: @bundle[at].test, attempt: 1 })
+  body = json.encode(Result { runner: "r2", test: @bundle[at].test, attempt: 1 })
   began = Clock.monotonic()
   next = api.post_json<Next>("{@path}/results", body).next
   @spent += Clock.monotonic() - began
