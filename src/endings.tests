@@ -14,15 +14,8 @@ with scenarios
 
 fn is_open(run: Started) -> Bool { run.key.get(run.path).json_at("ending") == "null" }
 
-fn check_ending(run: Started, reason: Reason, suite_passed: Bool) {
-  shown = run.key.get(run.path)
-  expect shown.text_at("ending.reason") == reason.name
-  expect shown.json_at("ending.suite_passed") == "{suite_passed}"
-  expect run.report().json_at("suite_passed") == "{suite_passed}"
-}
-
 fn check_stopped(run: Started, failed: List<Text>, passed: List<Text>, not_run: List<Text>) {
-  check_ending(run, :stopped, suite_passed: false)
+  run.check_ending(:stopped, suite_passed: false)
   report = run.report()
   expect names_in(report, "failed") == failed
   expect names_in(report, "passed") == passed
@@ -103,7 +96,7 @@ test "a run with no unfinished test is completed, however many are broken" {
     run = new_team("ann").submit_stopping(["a"], stop_after: 1)
     _ = run.fetch("r1")
     expect fail_three_times(run, "a") == "null"
-    check_ending(run, :completed, suite_passed: false)
+    run.check_ending(:completed, suite_passed: false)
   })
 }
 
@@ -138,7 +131,7 @@ test "a flaky test doesn't stop the run" {
     expect run.statuses() == ["a flaky"]
     for test in ["c", "e"] { _ = run.send("r1", test, "passed") }
     for test in ["d", "f"] { _ = run.send("r2", test, "passed") }
-    check_ending(run, :completed, suite_passed: true)
+    run.check_ending(:completed, suite_passed: true)
   })
 }
 
@@ -179,7 +172,7 @@ test "a quarantined test is retried in later bundles, and doesn't stop the run" 
     expect run.next_after("r3", "a", "failed", attempt: 3) == "null"
     expect run.next_after("r1", "c", "passed") == "null"
 
-    check_ending(run, :completed, suite_passed: true)
+    run.check_ending(:completed, suite_passed: true)
     team.release("a")
     expect run.statuses() == ["a failed"]
     expect run.failures().json_at("items.0.quarantined") == "true"
@@ -208,7 +201,7 @@ fn team_with_quarantined(test: Str) -> Team {
 }
 
 // Each line of one of the report's lists, with its attempts' outcomes, as in "a failed lost".
-fn lines_in(run: Started, list: Str) -> List<Text> {
+fn outcomes_in(run: Started, list: Str) -> List<Text> {
   report = run.report()
   List.filled_by(report.int_at("{list}.size"), at => {
     outcomes = List.filled_by(report.int_at("{list}.{at}.attempts.size"), attempt => {
@@ -227,7 +220,7 @@ test "a run is completed without the retries of a quarantined test" {
     expect run.next_after("r1", "a", "failed") == "b 1"
     expect run.next_after("r1", "b", "passed") == "c 1"
     expect run.next_after("r1", "c", "passed") == "null"
-    check_ending(run, :completed, suite_passed: true)
+    run.check_ending(:completed, suite_passed: true)
     expect run.fetch("r1").text_at("action") == "done"
 
     made = `"quarantined":true,"attempts":[{"runner":"r1","outcome":"failed","ms":1000}]}]`
@@ -250,12 +243,12 @@ fn two_runners_near_the_end(team: Team) -> Started {
 }
 
 fn check_retry(team: Team, run: Started, counted: Bool) {
-  check_ending(run, :completed, suite_passed: true)
+  run.check_ending(:completed, suite_passed: true)
   flaky = names_in(team.key.get("{team.path}/flaky"), "items")
   if counted {
-    expect lines_in(run, "flaky") == ["b failed passed"] and flaky == ["b"]
+    expect outcomes_in(run, "flaky") == ["b failed passed"] and flaky == ["b"]
   } else {
-    expect lines_in(run, "failed") == ["b failed"] and flaky.is_empty()
+    expect outcomes_in(run, "failed") == ["b failed"] and flaky.is_empty()
   }
 }
 
@@ -305,8 +298,9 @@ test "a retry that counts isn't put behind a quarantined test's, which goes to t
     retry = run.fetch("r2")
     expect names_in(retry, "tests") == ["a"] and retry.int_at("tests.0.attempt") == 2
     expect run.next_after("r3", "b", "passed", attempt: 2) == "null"
-    check_ending(run, :completed, suite_passed: true)
-    expect lines_in(run, "failed") == ["a failed"] and lines_in(run, "flaky") == ["b failed passed"]
+    run.check_ending(:completed, suite_passed: true)
+    expect outcomes_in(run, "failed") == ["a failed"]
+      and outcomes_in(run, "flaky") == ["b failed passed"]
   })
 }
 
@@ -326,9 +320,10 @@ test "a fetch leaves out a quarantined test's retry, going by the quarantine at 
 
     expect names_in(run.fetch("r1"), "tests") == ["b"]
     expect run.next_after("r1", "b", "passed", attempt: 2) == "null"
-    check_ending(run, :completed, suite_passed: true)
-    expect lines_in(run, "failed") == ["a failed"]
-    expect lines_in(run, "flaky") == ["b failed passed"] and lines_in(run, "passed") == ["c passed"]
+    run.check_ending(:completed, suite_passed: true)
+    expect outcomes_in(run, "failed") == ["a failed"]
+    expect outcomes_in(run, "flaky") == ["b failed passed"]
+      and outcomes_in(run, "passed") == ["c passed"]
   })
 }
 
@@ -354,7 +349,7 @@ test "once a test's quarantine is lifted, the run waits for its retries" {
       expect run.next_after("r1", "a", "failed", attempt) == "null"
     }
 
-    check_ending(run, :completed, suite_passed: false)
+    run.check_ending(:completed, suite_passed: false)
   })
 }
 
@@ -377,8 +372,8 @@ test "once a test is quarantined, only the end of an attempt completes the run" 
       expect run.fetch("r1").body == `{"action":"done","tests":[]}`
     }
 
-    check_ending(run, :completed, suite_passed: true)
-    expect lines_in(run, "failed") == ["a failed {outcome}"]
+    run.check_ending(:completed, suite_passed: true)
+    expect outcomes_in(run, "failed") == ["a failed {outcome}"]
   })
 }
 
@@ -388,8 +383,8 @@ test "a run that could stop as it's completed is completed" {
     _ = run.fetch("r1")
     expect run.next_after("r1", "a", "failed") == "b 1"
     expect fail_three_times(run, "b") == "null"
-    check_ending(run, :completed, suite_passed: false)
-    expect lines_in(run, "failed") == ["a failed", "b failed failed failed"]
+    run.check_ending(:completed, suite_passed: false)
+    expect outcomes_in(run, "failed") == ["a failed", "b failed failed failed"]
   })
 }
 
@@ -401,8 +396,8 @@ test "a quarantined test still runs if it's dealt last, or its first attempt is 
     _ = run.send("r1", "a", "passed")
     expect is_open(run)
     expect run.next_after("r{runners}", "b", "failed") == "null"
-    check_ending(run, :completed, suite_passed: true)
-    expect lines_in(run, "failed") == ["b failed"]
+    run.check_ending(:completed, suite_passed: true)
+    expect outcomes_in(run, "failed") == ["b failed"]
   })
 }
 
@@ -411,8 +406,8 @@ test "a quarantined test that has only been lost is waited for, until it's given
     run = team_with_quarantined("a").submit(["a"])
     for attempt in 1..=3 { expect run.fetch("r1").int_at("tests.0.attempt") == attempt }
     expect run.fetch("r1").text_at("action") == "done"
-    check_ending(run, :completed, suite_passed: true)
-    expect lines_in(run, "not_run") == ["a lost lost lost"]
+    run.check_ending(:completed, suite_passed: true)
+    expect outcomes_in(run, "not_run") == ["a lost lost lost"]
   })
 }
 

@@ -1,7 +1,8 @@
-// How a test is judged when its build is run twice.
+// How a test is judged when it has also been in other runs.
 import server/scenarios { day, move_clock, wait }
 import ./main { with_server }
-import ./scenes { Started, Team, names_in, new_team }
+import ./runs { Reason }
+import ./scenes { Started, Team, always_fails, names_in, new_team }
 
 with scenarios
 
@@ -13,12 +14,10 @@ fn fail_paths(run: Started, attempt: Int) {
   expect run.send("r{attempt}", "paths", "failed", attempt).status() == 200
 }
 
-// The report has "paths" in that list, and the run's ending agrees with it.
-fn check_verdict(run: Started, verdict: Verdict, suite_passed: Bool) {
+// The report's lists that have "paths".
+fn verdicts(run: Started) -> List<Verdict> {
   report = run.report()
-  expect names_in(report, verdict.name) == ["paths"]
-  expect report.json_at("suite_passed") == "{suite_passed}"
-  expect run.key.get(run.path).json_at("ending.suite_passed") == "{suite_passed}"
+  Verdict.all.filter(verdict => names_in(report, verdict.name) == ["paths"])
 }
 
 test "a test that only fails is failed though it passed in another run, even if it's quarantined" {
@@ -32,24 +31,26 @@ test "a test that only fails is failed though it passed in another run, even if 
     if is_quarantined { team.quarantine("paths") }
     fail_paths(second, 3)
 
-    check_verdict(second, :failed, suite_passed: is_quarantined)
+    second.check_ending(:completed, suite_passed: is_quarantined)
+    expect verdicts(second) == [:failed]
     expect second.report().json_at("failed.0.quarantined") == "{is_quarantined}"
-    check_verdict(first, :passed, suite_passed: true)
+    first.check_ending(:completed, suite_passed: true)
+    expect verdicts(first) == [:passed]
     flaky = team.key.get("{team.path}/flaky")
     expect names_in(flaky, "items") == ["paths"] and flaky.int_at("items.0.builds") == 1
   })
 }
 
 test "a pass in another run doesn't excuse one failure, however the run ends" {
-  reason = each("canceled", "expired", "completed")
+  reason = each(Reason.canceled, :expired, :completed)
   with_server(() => {
     team = new_team("ann")
     _ = submit_paths(team).play("paths", ["passed"])
     second = submit_paths(team)
     fail_paths(second, 1)
     match reason {
-      "canceled" => _ = second.cancel()
-      "expired" => {
+      :canceled => _ = second.cancel()
+      :expired => {
         move_clock(day)
         wait(5s)
       }
@@ -59,20 +60,30 @@ test "a pass in another run doesn't excuse one failure, however the run ends" {
       }
     }
 
-    expect second.key.get(second.path).text_at("ending.reason") == reason
-    check_verdict(second, :failed, suite_passed: false)
+    second.check_ending(reason, suite_passed: false)
+    expect verdicts(second) == [:failed]
   })
 }
 
-test "a test that passes at once is flaky if it failed in another run" {
+test "a test that fails in one run of a build is flaky in another, just if it passes there" {
   with_server(() => {
     team = new_team("ann")
     first = submit_paths(team)
     for attempt in 1..=3 { fail_paths(first, attempt) }
+    report = first.report()
     second = submit_paths(team)
     _ = second.play("paths", ["passed"])
-    check_verdict(second, :flaky, suite_passed: true)
-    check_verdict(first, :failed, suite_passed: false)
+    second.check_ending(:completed, suite_passed: true)
+    expect verdicts(second) == [:flaky]
+    expect names_in(submit_paths(team).play("paths", always_fails), "failed") == ["paths"]
+    first.check_ending(:completed, suite_passed: false)
+    expect verdicts(first) == [:failed]
+    expect first.report().body == report.body
+
+    // The flaky list counts each build once.
+    _ = team.submit(["paths"], build: "b2").play("paths", ["failed", "passed"])
+    flaky = team.key.get("{team.path}/flaky")
+    expect flaky.int_at("items.0.builds") == 2 and flaky.text_at("items.0.last_build") == "b2"
   })
 }
 
@@ -82,6 +93,29 @@ test "a test that passed in another run is flaky if it passes on its last attemp
     _ = submit_paths(team).play("paths", ["passed"])
     second = submit_paths(team)
     _ = second.play("paths", ["failed", "failed", "passed"])
-    check_verdict(second, :flaky, suite_passed: true)
+    second.check_ending(:completed, suite_passed: true)
+    expect verdicts(second) == [:flaky]
+  })
+}
+
+test "a pass on another build, or in another project, doesn't make a failure flaky" {
+  with_server(() => {
+    team = new_team("ann")
+    _ = team.submit(["t"], build: "b1").play("t", ["passed"])
+    _ = new_team("bo").submit(["t"], build: "b2").play("t", ["passed"])
+    expect names_in(team.submit(["t"], build: "b2").play("t", always_fails), "failed") == ["t"]
+    expect names_in(team.submit(["t"], build: "b3").play("t", ["passed"]), "passed") == ["t"]
+    expect team.key.get("{team.path}/flaky").int_at("items.size") == 0
+  })
+}
+
+test "an earlier pass doesn't stand in for running a test, and nor does a skip" {
+  with_server(() => {
+    team = new_team("ann")
+    _ = team.submit(["t"]).play("t", ["failed", "passed"])
+    canceled = team.submit(["t"])
+    expect canceled.cancel().json_at("ending.suite_passed") == "false"
+    expect names_in(canceled.report(), "not_run") == ["t"]
+    expect names_in(team.submit(["u"]).play("u", ["failed", "skipped"]), "failed") == ["u"]
   })
 }

@@ -1,6 +1,7 @@
 // Helpers for the tests that run the real server on a simulated network, disk and clock.
 import json
 import server/scenarios { Reply, TestClient, anonymous, as_user }
+import ./runs { Reason }
 
 pub fn sign_up(name: Str) -> TestClient {
   as_user(name).with_login(anonymous().post("/join", "name={name}&password={name}+password", :form))
@@ -99,6 +100,14 @@ pub fn Started.report(self) -> Reply { @key.get("{@path}/report") }
 pub fn Started.cancel(self) -> Reply { @key.post("{@path}/cancel", "") }
 pub fn Started.failures(self, query: Str = "") -> Reply { @key.get("{@path}/failures{query}") }
 
+// The run has ended for this reason, and its ending and its report agree on whether it passed.
+pub fn Started.check_ending(self, reason: Reason, suite_passed: Bool) {
+  shown = @key.get(@path)
+  expect shown.text_at("ending.reason") == reason.name
+  expect shown.json_at("ending.suite_passed") == "{suite_passed}"
+  expect @report().json_at("suite_passed") == "{suite_passed}"
+}
+
 // Each of the run's failures and its status, as in "a retrying".
 pub fn Started.statuses(self) -> List<Text> {
   reply = @failures()
@@ -106,6 +115,8 @@ pub fn Started.statuses(self) -> List<Text> {
     "{reply.text_at("items.{at}.test")} {reply.text_at("items.{at}.status")}"
   })
 }
+
+pub const always_fails: List<Str> = ["failed", "failed", "failed"]
 
 // Has one runner give the run's only test these outcomes in turn, and returns the report.
 pub fn Started.play(self, test: Str, outcomes: [Str]) -> Reply {
