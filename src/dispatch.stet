@@ -273,12 +273,14 @@ fn start_queued(edit state: State, call: Call, ready: Setup?, queued_ms: Int) {
     state.entries.row(key) == was or was?.stage == some(:queued(call.runner))
   }
 
-  if first_queued(state, call) is some(number) { start(edit state, call, number, ready, queued_ms) }
+  if first_queued(state, call) is some(number) {
+    start_test(edit state, call, number, ready, queued_ms)
+  }
 }
 
 // Starts a test on a runner whose last one had the setup `ready`. This test and those that stay
 // queued should take `total_ms` between them.
-fn start(edit state: State, call: Call, number: Int, ready: Setup?, total_ms: Int) {
+fn start_test(edit state: State, call: Call, number: Int, ready: Setup?, total_ms: Int) {
   entries.set_stage(edit state, call.run, number, :running(call.runner))
   ms = entry_at(state, call.run, number).test.ms_after(ready)
   var runner = runner_at(state, call.runner_key())

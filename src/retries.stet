@@ -22,7 +22,7 @@ fn start_next(edit state: State, call: Call, ready: Setup?, queued_ms: Int) {
   if not contenders.is_empty()
       and best_retry(state, call, company_for(state, call), contenders, ready) is some(number) {
     total_ms = ms_with_retry(state, call, number, ready, queued_ms)
-    start(edit state, call, number, ready, total_ms)
+    start_test(edit state, call, number, ready, total_ms)
   } else {
     start_queued(edit state, call, ready, queued_ms)
   }
