@@ -112,6 +112,8 @@ pub fn record(edit state: State, call: Call, turn: Turn, attempt: Attempt) -> En
     (work, ready) = check_turn(state, call, runner, turn)
     save_result(edit state, call, work.running, turn, attempt)
     if runs.find(state, call.run).stop_after is not none { shortlist.refresh(edit state, call.run) }
+
+    // So what `start_next` claims of a valid state holds at each result.
     prove if (old state).is_valid() { state.is_valid() }
     start_next(edit state, call, ready, work.queued_ms)
     renew_lease(edit state, call)
@@ -134,6 +136,26 @@ fn check_turn(state: State, call: Call, runner: Runner, turn: Turn) -> (Work, Se
 // Adds a new result to its test, its project's history and its runner's tally, and frees the
 // runner.
 fn save_result(edit state: State, call: Call, number: Int, turn: Turn, attempt: Attempt) {
+  spec key = entry_key(call.run, number)
+  claim state.differs_only_in(old state, call.run.0)
+  claim keeps_leases(old state, state) and identical(state.runs, old state.runs)
+  claim if succeeds {
+    state.entries.differs_only_at(old state.entries, key)
+      and state.gains(old state, key, attempt.outcome)
+      and (old state).runs.row(call.run) is some(run)
+      and history.records(old state, state, (call.run.0, run.build, turn.test), attempt.outcome)
+  }
+
+  claim if succeeds
+      and (old state).is_valid()
+      and (old state).runners.row(call.runner_key())?.work?.running == number
+      and attempt.runner == call.runner {
+    state.is_valid()
+      and (old state).entries.row(key) is some(was)
+      and state.entries.row(key) is some(now)
+      and now.adds_attempt_to(was)
+  }
+
   entries.end_attempt(edit state, call.run, number, attempt)
   build = runs.find(state, call.run).build
   history.record(edit state, (call.run.0, build, turn.test), attempt, call.now)
@@ -198,11 +220,8 @@ fn drop_runner(edit state: State, key: RunnerKey, now: Moment) {
   run: RunKey = (key.0, key.1)
   if runner_at(state, key).work is some(work) {
     ms = (now - work.started_at).ms().clamp(0, plan.longest_ms)  // The clock may have moved.
-    entries.end_attempt(edit state, run, work.running, Attempt {
-      runner: key.2,
-      outcome: :lost,
-      ms,
-    })
+    loss = Attempt { runner: key.2, outcome: :lost, ms }
+    entries.end_attempt(edit state, run, work.running, loss)
   }
 
   entries.set_stages(edit state, run, queued_numbers(state, key), :waiting)

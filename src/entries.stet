@@ -12,12 +12,7 @@ import ./state { State }
 // The project, the run, and the test's *number*, which is where it comes in the running order.
 pub type EntryKey = (Text, Text, Int)
 
-pub fn entry_key(run: RunKey, number: Int) -> EntryKey {
-  // Other claims find their rows by this function, so a slip in it mustn't pass unseen.
-  claim (result.0, result.1) == run and result.2 == number
-
-  (run.0, run.1, number)
-}
+pub fn entry_key(run: RunKey, number: Int) -> EntryKey { (run.0, run.1, number) }
 
 // Where a test is. It has one stage, so it can't be in two bundles.
 pub type Stage =
@@ -113,6 +108,8 @@ pub fn set_stages(edit state: State, run: RunKey, numbers: [Int], stage: Stage) 
       state.entries.row(key) == was
     }
   }
+
+  claim if shortlist.all_are_true(old state) { shortlist.all_are_true(state) }
 
   for number in numbers { set_stage(edit state, run, number, stage) }
 }

@@ -26,26 +26,28 @@ pub spec fn State.stages_fit_attempts(self) -> Bool {
 
 pub proof fn new_state_is_valid() { claim State {}.is_valid() }
 
-pub spec fn State.is_quarantined_spec(self, project: Str, test: TestName) -> Bool {
-  @quarantine.row((project, test)) is not none
-}
-
 // These three give the standing of an open run's test, by the quarantine as it is now.
 pub spec fn State.is_excused_at(self, run: RunKey, number: Int) -> Bool {
   @entries.row(entry_key(run, number)) is some(entry)
-    and standing.is_excused_spec(entry.attempts, @is_quarantined_spec(run.0, entry.test.name))
+    and standing.is_excused_spec(
+      entry.attempts,
+      @quarantine.row((run.0, entry.test.name)) is not none,
+    )
 }
 
 pub spec fn State.is_broken_at(self, run: RunKey, number: Int) -> Bool {
   @entries.row(entry_key(run, number)) is some(entry)
-    and standing.is_broken_spec(entry.attempts, @is_quarantined_spec(run.0, entry.test.name))
+    and standing.is_broken_spec(
+      entry.attempts,
+      @quarantine.row((run.0, entry.test.name)) is not none,
+    )
 }
 
 pub spec fn State.is_unconfirmed_at(self, run: RunKey, number: Int) -> Bool {
   @entries.row(entry_key(run, number)) is some(entry)
     and entry.stage is :waiting
     and attempts.include_spec(entry.attempts, :failed)
-    and not @is_quarantined_spec(run.0, entry.test.name)
+    and @quarantine.row((run.0, entry.test.name)) is none
 }
 
 // A test is judged by its own attempts, its own build and its own project's quarantine.
@@ -60,7 +62,7 @@ pub spec fn State.evidence(
     test,
     attempts: made,
     on_build: @outcomes.row((project, build, test)) else Seen {},
-    quarantined: @is_quarantined_spec(project, test),
+    quarantined: @quarantine.row((project, test)) is not none,
   }
 }
 
@@ -209,8 +211,7 @@ spec fn State.has_same_runs(self, before: State, project: Text) -> Bool {
     @runs.row((project, run)) == before.runs.row((project, run))
       and @reports.row((project, run)) == before.reports.row((project, run))
       and (every number: Int {
-        key = entry_key((project, run), number)
-        @entries.row(key) == before.entries.row(key)
+        @entries.row((project, run, number)) == before.entries.row((project, run, number))
       })
       and (every name: RunnerName {
         @runners.row((project, run, name)) == before.runners.row((project, run, name))

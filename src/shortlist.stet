@@ -21,6 +21,8 @@ data Group { failures: Int, tried_by: Text }
 Group is Ordered
 
 fn group_of(made: [Attempt]) -> Group {
+  claim is_group_of(result, made)
+
   Group {
     failures: made.count(attempt => attempt.outcome is :failed),
     tried_by: made.map(attempt => attempt.runner).join("\n"),
@@ -56,33 +58,31 @@ pub fn Shortlists.new() -> Shortlists { Shortlists {} }
 
 // Each failure on an up-to-date shortlist is unconfirmed, and is filed where `remove` will look.
 pub spec fn all_are_true(state: State) -> Bool {
+  Shortlists { up_to_date, by_name, by_setup, places, .. } = state.shortlists
   (every key: ByName {
-    if state.shortlists.by_name.row(key) is some(number) {
-      is_true_of(state, (key.0, key.1), number, key.2, none, key.3)
+    (project, run, group, place) = key
+    if up_to_date.row((project, run)) is not none and by_name.row(key) is some(number) {
+      state.is_unconfirmed_at((project, run), number)
+        and state.entries.row(entry_key((project, run), number)) is some(entry)
+        and is_group_of(group, entry.attempts)
+        and places.row((project, run))?.get(number) == some(place)
     }
   })
     and (every key: BySetup {
-      if state.shortlists.by_setup.row(key) is some(number) {
-        is_true_of(state, (key.0, key.1), number, key.2, some(key.3), key.4)
+      (project, run, group, setup, place) = key
+      if up_to_date.row((project, run)) is not none and by_setup.row(key) is some(number) {
+        state.is_unconfirmed_at((project, run), number)
+          and state.entries.row(entry_key((project, run), number)) is some(entry)
+          and is_group_of(group, entry.attempts)
+          and setup == (entry.test.setup?.name else "")
+          and places.row((project, run))?.get(number) == some(place)
       }
     })
 }
 
-spec fn is_true_of(
-  state: State,
-  run: RunKey,
-  number: Int,
-  group: Group,
-  setup: SetupName?,
-  place: Place,
-) -> Bool {
-  if state.shortlists.up_to_date.row(run) is none { return true }
-  entry = state.entries.row(entry_key(run, number)) else return false
-  places = state.shortlists.places.row(run) else return false
-  state.is_unconfirmed_at(run, number)
-    and group == group_of(entry.attempts)
-    and (setup is none or setup == some(name_of(entry.test.setup)))
-    and places.get(number) == some(place)
+spec fn is_group_of(group: Group, made: [Attempt]) -> Bool {
+  group.failures == made.count(attempt => attempt.outcome is :failed)
+    and group.tried_by == made.map(attempt => attempt.runner).join("\n")
 }
 
 // Makes the run's shortlist, unless it's up to date.
