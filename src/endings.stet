@@ -58,6 +58,7 @@ pub fn finish_if_due(edit state: State, key: RunKey, now: Moment, before: ProofO
 
   // The report also covers the tests as they were before this change's attempts.
   prove if middle.advances(before) { state.reports_on(before, key, 1) } by {
+    // Each of those tests has since had at most one more attempt.
     reports_on_earlier(before, middle, state, key)
   }
 

@@ -44,7 +44,8 @@ pub type Shortlists {
 
   broken: store.Table<EntryKey, (), store.Unsaved> = store.Table(),
 
-  // The number of each unconfirmed failure, in two orders.
+  // The number of each *unconfirmed* failure, in two orders. That's a test that has failed, is
+  // waiting for its retry and isn't quarantined.
   by_name: store.Table<ByName, Int, store.Unsaved> = store.Table(),
   by_setup: store.Table<BySetup, Int, store.Unsaved> = store.Table(),
 
@@ -100,7 +101,6 @@ pub fn refresh(edit state: State, run: RunKey) {
   rows = state.entries.all_with_key(it => it.waiting, run).to_list()
     + state.entries.all_with_key(it => it.ended_badly, run).to_list()
   for (key, entry) in rows {
-    invariant identical(state, State { ..old state, shortlists: state.shortlists })
     invariant if all_are_true(old state) { all_are_true(state) }
 
     add(edit state, key, entry)
