@@ -1,5 +1,5 @@
 // Fills a project to each of its large limits, through the built server. Many callers race for the
-// last places, and exactly as many as README.md allows have to get one.
+// last places, and exactly as many as NOTES.md allows have to get one.
 import exec
 import json
 import tasks
